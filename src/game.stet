@@ -1,0 +1,159 @@
+// A game record, and how it's read from SGF's properties.
+import ./board { BoardSize, Point }
+import ./sgf { Problem }
+import ./steps { Color, Setup, Step }
+
+// These are the games whose empty board looks the same from every side. `code` is SGF's GM.
+pub table Kind | code: Int | title: Str | usual_size: BoardSize {
+  go           | 1         | "Go"       | 19
+  gomoku       | 4         | "Gomoku"   | 15
+}
+
+pub data Board { kind: Kind, size: BoardSize }
+
+pub type Outcome = black_won | white_won | drawn | unknown
+
+// Where a side variation leaves an earlier line of its game: after that many of the line's steps.
+pub data Fork { line: Size, step_count: Size }
+
+pub data Line { fork: Fork? = none, steps: List<Step> = [] }
+
+// The first line is the main line, and is the only one with no fork.
+pub data Game { board: Board, outcome: Outcome, lines: List<Line> }
+
+// Finds a fact about the whole game. Those are usually in the root, but some may come later.
+fn find_property(tree: sgf.Tree, name: Str) -> read sgf.Property? {
+  for node in tree.lines[0].nodes {
+    if node.properties.first_where(property => property.name == name) is some(found) {
+      return found
+    }
+  }
+
+  none
+}
+
+fn refusal(property: sgf.Property, value: [u8], reason: Str) -> Problem {
+  Problem { offset: property.offset, message: "{property.name}[{value.utf8_lossy()}] {reason}" }
+}
+
+fn read_kind(tree: sgf.Tree) -> Kind {
+  property = find_property(tree, "GM") else return :go
+  value = property.values[0]
+  Kind.all.first_where(kind => value.trim().to_int() == kind.code)
+    else fail refusal(property, value, "isn't Go or Gomoku")
+}
+
+fn parse_size(value: [u8]) -> BoardSize? {
+  (columns, rows) = value.cut(':')
+  size = try columns.trim().to_int()
+  if (rows else columns).trim().to_int() == size { BoardSize.of(size) } else { none }
+}
+
+pub fn read_board(tree: sgf.Tree) -> Board {
+  kind = read_kind(tree)
+  property = find_property(tree, "SZ") else return Board { kind, size: kind.usual_size }
+  size = parse_size(property.values[0])
+    else fail refusal(property, property.values[0], "isn't a square board of 1 to 52 lines")
+  Board { kind, size }
+}
+
+fn parse_outcome(value: [u8]) -> Outcome {
+  (winner, _) = value.cut('+')
+  match winner.trim().utf8_lossy().lower_ascii() {
+    "b" | "black" => :black_won
+    "w" | "white" => :white_won
+    "0" | "draw" | "jigo" => :drawn
+    else => :unknown
+  }
+}
+
+fn off_board(property: sgf.Property, value: [u8], size: BoardSize) -> Problem {
+  refusal(property, value, "isn't on a {size}x{size} board")
+}
+
+// Returns the points that the node's properties of this name list, sorted and without repeats.
+fn read_points(node: sgf.Node, name: Str, size: BoardSize) -> List<Point> {
+  var points = List<Point>()
+  for property in node.properties {
+    if property.name != name { continue }
+    for value in property.values {
+      if value.trim().is_empty() { continue }
+      points.append(
+        board.parse_points(value.trim(), size) else fail off_board(property, value, size)
+      )
+    }
+  }
+
+  points.sort()
+  points.dedup()
+  points
+}
+
+fn read_setup(node: sgf.Node, size: BoardSize) -> Step? {
+  black = read_points(node, "AB", size)
+  white = read_points(node, "AW", size)
+  cleared = read_points(node, "AE", size)
+  if black.is_empty() and white.is_empty() and cleared.is_empty() { return none }
+  :set_up(Setup { black, white, cleared })
+}
+
+// Older records write a pass as "tt", on boards that are too small to have that point.
+fn is_pass(name: [u8], size: BoardSize) -> Bool { name.is_empty() or (name == "tt" and size <= 19) }
+
+fn read_move(node: sgf.Node, size: BoardSize) -> Step? {
+  var move: Step? = none
+  for property in node.properties {
+    color = Color.all.first_where(each => each.letter == property.name) else continue
+    for value in property.values {
+      if move is not none {
+        fail refusal(property, value, "is a second move in one node")
+      }
+
+      move = if is_pass(value.trim(), size) {
+        :pass(color)
+      } else {
+        point = board.parse_point(value.trim(), size) else fail off_board(property, value, size)
+        :play(color, point)
+      }
+    }
+  }
+
+  move
+}
+
+// A node may have no step, or two, so its place in a line says little about the position.
+fn Line.add_node(edit self, node: sgf.Node, size: BoardSize) {
+  if read_setup(node, size) is some(setup) { @steps.push(setup) }
+  if read_move(node, size) is some(move) { @steps.push(move) }
+}
+
+fn read_lines(tree: sgf.Tree, size: BoardSize) -> List<Line> {
+  var lines = List<Line>()
+  var step_counts = List<List<Size>>()  // For each line, how many steps it has after each node.
+  for source in tree.lines {
+    var line = Line {}, counts = List<Size>()
+    if source.fork is some(fork) {
+      line.fork = Fork { line: fork.line, step_count: step_counts[fork.line][fork.node_count - 1] }
+    }
+
+    for node in source.nodes {
+      line.add_node(node, size)
+      counts.push(line.steps.size)
+    }
+
+    lines.push(line)
+    step_counts.push(counts)
+  }
+
+  lines
+}
+
+pub fn read_game(tree: sgf.Tree) -> Game {
+  played_on = read_board(tree)
+  result = find_property(tree, "RE")
+  Game {
+    board: played_on,
+    outcome: if result is some(property) { parse_outcome(property.values[0]) } else { :unknown },
+    lines: read_lines(tree, played_on.size),
+  }
+}

@@ -1,0 +1,42 @@
+import ./samples { describe_lines, sample }
+
+fn describe(text: [u8]) -> Text {
+  record = sample(text) catch problem { return problem.message }
+  describe_lines(record)
+}
+
+test "moves, passes and setups become steps" {
+  expect describe("(;B[pd];W[];B[tt];W[ dp ])") == "Bpd W- B- Wdp"
+  expect describe("(;SZ[21];B[tt])") == "Btt"
+  expect describe("(;W[cc]AB[pd][aa:ab]AB[pd]AW[dd];AE[aa];AB[])") == "(aa,ab,pd/dd/) Wcc (//aa)"
+}
+
+test "a variation forks at its position, whatever nodes lead there" {
+  expect describe("(;GM[1];AB[aa]W[bb];;(;B[cc])(;;B[dd](;W[ee])(;W[ff])))")
+    == "(aa//) Wbb Bcc | 0.2: Bdd Wee | 1.1: Wff"
+}
+
+test "the board is 19x19 Go unless the record says otherwise" {
+  expect sample("(;)").board == Board { kind: :go, size: 19 }
+  expect sample("(;SZ[9:9])").board == Board { kind: :go, size: 9 }
+  expect sample("(;GM[4])").board == Board { kind: :gomoku, size: 15 }
+}
+
+test "the result is read from the main line" {
+  expect sample(each("(;RE[B+R])", "(;RE[b+0.5])", "(;RE[B+])", "(;;RE[Black+T])")).outcome
+    == :black_won
+  expect sample(each("(;RE[W+12.5])", "(;(;RE[W+F])(;RE[B+R]))")).outcome == :white_won
+  expect sample(each("(;RE[0])", "(;RE[Draw])", "(;RE[Jigo])")).outcome == :drawn
+  expect sample(
+    each("(;)", "(;RE[?])", "(;RE[Void])", "(;RE[Both lost])", "(;(;)(;RE[B+R]))")
+  ).outcome == :unknown
+}
+
+test "a record that makes no sense is refused" {
+  expect describe("(;GM[3])") == "GM[3] isn't Go or Gomoku"
+  size = each("0", "53", "19:13", "x", "", "99999999999999999999")
+  expect describe("(;SZ[{size}])") == "SZ[{size}] isn't a square board of 1 to 52 lines"
+  expect describe("(;SZ[9];B[jj])") == "B[jj] isn't on a 9x9 board"
+  expect describe("(;SZ[9](;B[aa])(;AW[aa:jj]))") == "AW[aa:jj] isn't on a 9x9 board"
+  expect describe("(;B[aa]W[bb])") == "W[bb] is a second move in one node"
+}

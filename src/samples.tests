@@ -1,0 +1,30 @@
+// Helpers that let tests write games, and what they expect of them, as short texts.
+import ./board { BoardSize, Point }
+import ./game { Game }
+import ./sgf
+import ./steps { Step }
+
+pub fn sample(text: [u8]) -> Game { game.read_game(sgf.parse(text)[0]) }
+
+fn names(points: [Point], size: BoardSize) -> Text {
+  points.map(point => point.name(size)).sorted().join(",")
+}
+
+pub fn describe_step(step: Step, size: BoardSize) -> Text {
+  match step {
+    :play(color, point) => "{color.letter}{point.name(size)}"
+    :pass(color) => "{color.letter}-"
+    :set_up(setup) =>
+      "({names(setup.black, size)}/{names(setup.white, size)}/{names(setup.cleared, size)})"
+  }
+}
+
+// Lists each line's steps, after the line and the step count at which it forks.
+pub fn describe_lines(record: Game) -> Text {
+  record.lines
+    .map(line => {
+      start = if line.fork is some(fork) { "{fork.line}.{fork.step_count}: " } else { "" }
+      start + line.steps.map(step => describe_step(step, record.board.size)).join(" ")
+    })
+    .join(" | ")
+}
