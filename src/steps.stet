@@ -1,6 +1,6 @@
 // The changes to the board that a line of play is made of. Lines share a branch for as long as
 // their steps are equal.
-import ./board { Point }
+import ./board { Point, Turn }
 
 pub table Color | letter: Str {
   black         | "B"
@@ -12,3 +12,28 @@ pub table Color | letter: Str {
 pub data Setup { black: List<Point>, white: List<Point>, cleared: List<Point> }
 
 pub type Step = play(Color, Point) | pass(Color) | set_up(Setup)
+
+fn turned_points(points: [Point], turn: Turn) -> List<Point> {
+  points.map(point => point.turned(turn)).sorted()
+}
+
+pub fn Step.turned(self, turn: Turn) -> Step {
+  match self {
+    :play(color, point) => :play(color, point.turned(turn))
+    :pass(color) => :pass(color)
+    :set_up(setup) => :set_up(Setup {
+      black: turned_points(setup.black, turn),
+      white: turned_points(setup.white, turn),
+      cleared: turned_points(setup.cleared, turn),
+    })
+  }
+}
+
+// Orders the turned copies of one step. It has all that a turn can change.
+pub fn Step.sort_key(self) -> List<List<Point>> {
+  match self {
+    :play(_, point) => [[point]]
+    :pass(_) => []
+    :set_up(setup) => [setup.black, setup.white, setup.cleared]
+  }
+}
