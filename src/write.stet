@@ -1,0 +1,75 @@
+// Writes the merged tree as SGF, with a node on each line.
+import ./board { BoardSize, Point }
+import ./branches { Branch, root }
+import ./merge { Tally, Tree }
+import ./steps { Step }
+
+fn property(name: Str, values: [Text]) -> Text {
+  if values.is_empty() { "" } else { "{name}[{values.join("][")}]" }
+}
+
+fn point_list(name: Str, points: [Point], size: BoardSize) -> Text {
+  property(name, points.map(point => point.name(size)).sorted())
+}
+
+fn step_properties(step: Step, size: BoardSize) -> Text {
+  match step {
+    :play(color, point) => "{color.letter}[{point.name(size)}]"
+    :pass(color) => "{color.letter}[]"
+    :set_up(setup) => point_list("AB", setup.black, size)
+      + point_list("AW", setup.white, size)
+      + point_list("AE", setup.cleared, size)
+  }
+}
+
+fn describe_tally(tally: Tally) -> Text {
+  if tally.games() == 0 { return "0 games (side variation)" }
+  var text = tally.games().with_noun("game", "games")
+  text.add(": Black won {tally.black_won}, White won {tally.white_won}")
+  if tally.drawn > 0 { text.add(", drawn {tally.drawn}") }
+  if tally.unknown > 0 { text.add(", no result {tally.unknown}") }
+  text
+}
+
+// Where one game or a side variation just goes on, the count would only repeat the one before.
+fn shows_tally(tally: Tally, previous: Tally, is_choice: Bool) -> Bool {
+  is_choice or tally.games() > 1 or tally != previous
+}
+
+fn annotations(tree: Tree, position: Size, has_tally: Bool) -> Text {
+  if has_tally { "C[{describe_tally(tree.tallies[position])}]" } else { "" }
+}
+
+// What's left to write is kept on a stack, since a tree may be too deep for recursion.
+type Pending = node(from: Size, branch: Branch, is_choice: Bool) | closing_parenthesis
+
+// The most played branch is written first, which makes it the main line.
+fn push_branches(edit pending: List<Pending>, tree: Tree, from: Size, leaving: [Branch]) {
+  is_choice = leaving.size > 1
+  for branch in reverse leaving.sorted_by(each => -tree.tallies[each.position].games()) {
+    if is_choice { pending.push(:closing_parenthesis) }
+    pending.push(:node(from, branch, is_choice))
+  }
+}
+
+pub fn to_sgf(tree: Tree) -> Text {
+  size = tree.board.size
+  leaving = tree.branches.by_position()
+  var output = "(;FF[4]GM[{tree.board.kind.code}]CA[UTF-8]SZ[{size}]{annotations(tree, root, true)}"
+  var pending: List<Pending> = [:closing_parenthesis]
+  push_branches(edit pending, tree, root, leaving[root])
+  while pending.pop() is some(next) {
+    match next {
+      :closing_parenthesis => output.add(")")
+      :node(from, branch, is_choice) => {
+        has_tally = shows_tally(tree.tallies[branch.position], tree.tallies[from], is_choice)
+        output.add(if is_choice { "\n(;" } else { "\n;" })
+        output.add(step_properties(branch.step, size))
+        output.add(annotations(tree, branch.position, has_tally))
+        push_branches(edit pending, tree, branch.position, leaving[branch.position])
+      }
+    }
+  }
+
+  output + "\n"
+}
