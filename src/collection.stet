@@ -1,0 +1,59 @@
+// Gathers the games of several files into a tree, along with whatever is wrong with them.
+import ./board { BoardSize }
+import ./game { Board }
+import ./merge { Tree }
+import ./sgf { Problem }
+
+pub type Collection {
+  only_size: BoardSize?,
+  pub readonly tree: Tree? = none,  // The first game decides its board.
+  pub readonly problems: List<Text> = [],
+  pub readonly other_size_count: Size = 0,
+}
+
+pub fn Collection.new(only_size: BoardSize?) -> Collection { Collection { only_size } }
+
+fn describe_board(played_on: Board) -> Text {
+  "{played_on.size}x{played_on.size} {played_on.kind.title}"
+}
+
+fn describe_mismatch(found: Board, expected: Board) -> Text {
+  hint = if found.size == expected.size { "" } else { " (choose one with --size)" }
+  "this game is {describe_board(found)}, but the first is {describe_board(expected)}{hint}"
+}
+
+fn Collection.add_game(edit self, source: sgf.Tree) {
+  played_on = game.read_board(source)
+  if @only_size is some(size) and played_on.size != size {
+    @other_size_count += 1
+    return
+  }
+
+  if @tree is none { @tree = Tree.new(played_on) }
+  edit tree = @tree else panic("the tree was just made")
+  if played_on != tree.board {
+    fail Problem { offset: source.offset, message: describe_mismatch(played_on, tree.board) }
+  }
+
+  tree.add(game.read_game(source))
+}
+
+fn locate(problem: Problem, file_name: Str, contents: [u8]) -> Text {
+  line_number = contents[..problem.offset].count(byte => byte == '\n') + 1
+  "{file_name}:{line_number}: {problem.message}"
+}
+
+// This goes on after a problem, so that one run can list them all.
+pub fn Collection.add_file(edit self, name: Str, contents: [u8]) {
+  sources = sgf.parse(contents) catch problem {
+    return @problems.push(locate(problem, name, contents))
+  }
+
+  for source in sources {
+    @add_game(source) catch problem { @problems.push(locate(problem, name, contents)) }
+  }
+}
+
+pub fn Collection.add_unreadable_file(edit self, name: Str, reason: Str) {
+  @problems.push("{name}: {reason}")
+}
