@@ -33,7 +33,64 @@ pub fn find_closing_bracket(input: [u8]) -> Size? {
   none
 }
 
+// Text that's safe to write between brackets.
+pub type Escaped { pub readonly bytes: List<u8> }
+  claim is_escaped(@bytes)
+
+// Takes text that already has its escapes, or returns none if they aren't right.
+pub fn Escaped.of(text: [u8]) -> Escaped? {
+  claim if is_escaped(text) { result is some(kept) and kept.bytes == text } else { result is none }
+
+  closed = text + [']']
+  prove closed[..text.size] == text
+  if find_closing_bracket(closed) == text.size { Escaped { bytes: text } } else { none }
+}
+
+pub fn escape(plain: [u8]) -> Escaped {
+  var bytes = List<u8>()
+  for byte in plain {
+    invariant is_escaped(bytes)
+
+    piece: List<u8> = if byte is ']' | '\\' { ['\\', byte] } else { [byte] }
+    proof joined_text_is_escaped(bytes, piece)
+    bytes.extend(piece)
+  }
+
+  Escaped { bytes }
+}
+
+pub fn Escaped.add(edit self, more: Escaped) {
+  claim @bytes == old @bytes + more.bytes
+
+  proof joined_text_is_escaped(@bytes, more.bytes)
+  @bytes.extend(more.bytes)
+}
+
+pub fn join(parts: [Escaped], separator: Str) -> Escaped {
+  var joined = Escaped { bytes: [] }
+  for index, part in parts {
+    if index > 0 { joined.add(escape(separator)) }
+    joined.add(part)
+  }
+
+  joined
+}
+
+proof fn joined_text_is_escaped(first: [u8], second: [u8]) {
+  require is_escaped(first), is_escaped(second)
+
+  claim is_escaped(first + second)
+
+  if first.size > 0 {
+    joined_text_is_escaped(first[if first[0] == '\\' { 2 } else { 1 }..], second)
+  }
+}
+
 expect find_closing_bracket(`]`) == 0
 expect find_closing_bracket(`a\]b]c]`) == 4
 expect find_closing_bracket(`a\\]b]`) == 3
 expect find_closing_bracket(each("", `a\]`, `a\`)) is none
+
+expect escape(`a[1]\b`).bytes == `a[1\]\\b`.bytes
+expect Escaped.of(each(`a]`, `a\`, `a\\]`)) is none
+expect join([escape("a]"), escape(""), escape("b")], "]").bytes == `a\]\]\]b`.bytes
