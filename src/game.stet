@@ -1,6 +1,7 @@
 // A game record, and how it's read from SGF's properties.
-import ./board { BoardSize, Point }
-import ./sgf { Problem }
+import ./board { BoardSize }
+import ./properties { find_property, off_board, read_points, refusal }
+import ./sgf
 import ./steps { Color, Setup, Step }
 
 // These are the games whose empty board looks the same from every side. `code` is SGF's GM.
@@ -20,21 +21,6 @@ pub data Line { fork: Fork? = none, steps: List<Step> = [] }
 
 // The first line is the main line, and is the only one with no fork.
 pub data Game { board: Board, outcome: Outcome, lines: List<Line> }
-
-// Finds a fact about the whole game. Those are usually in the root, but some may come later.
-fn find_property(tree: sgf.Tree, name: Str) -> read sgf.Property? {
-  for node in tree.lines[0].nodes {
-    if node.properties.first_where(property => property.name == name) is some(found) {
-      return found
-    }
-  }
-
-  none
-}
-
-fn refusal(property: sgf.Property, value: [u8], reason: Str) -> Problem {
-  Problem { offset: property.offset, message: "{property.name}[{value.utf8_lossy()}] {reason}" }
-}
 
 fn read_kind(tree: sgf.Tree) -> Kind {
   property = find_property(tree, "GM") else return :go
@@ -65,28 +51,6 @@ fn parse_outcome(value: [u8]) -> Outcome {
     "0" | "draw" | "jigo" => :drawn
     else => :unknown
   }
-}
-
-fn off_board(property: sgf.Property, value: [u8], size: BoardSize) -> Problem {
-  refusal(property, value, "isn't on a {size}x{size} board")
-}
-
-// Returns the points that the node's properties of this name list, sorted and without repeats.
-fn read_points(node: sgf.Node, name: Str, size: BoardSize) -> List<Point> {
-  var points = List<Point>()
-  for property in node.properties {
-    if property.name != name { continue }
-    for value in property.values {
-      if value.trim().is_empty() { continue }
-      points.append(
-        board.parse_points(value.trim(), size) else fail off_board(property, value, size)
-      )
-    }
-  }
-
-  points.sort()
-  points.dedup()
-  points
 }
 
 fn read_setup(node: sgf.Node, size: BoardSize) -> Step? {

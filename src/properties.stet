@@ -1,0 +1,40 @@
+// Reads the kinds of values that several of SGF's properties share.
+import ./board { BoardSize, Point }
+import ./sgf { Problem }
+
+// Finds a fact about the whole game. Those are usually in the root, but some may come later.
+pub fn find_property(tree: sgf.Tree, name: Str) -> read sgf.Property? {
+  for node in tree.lines[0].nodes {
+    if node.properties.first_where(property => property.name == name) is some(found) {
+      return found
+    }
+  }
+
+  none
+}
+
+pub fn refusal(property: sgf.Property, value: [u8], reason: Str) -> Problem {
+  Problem { offset: property.offset, message: "{property.name}[{value.utf8_lossy()}] {reason}" }
+}
+
+pub fn off_board(property: sgf.Property, value: [u8], size: BoardSize) -> Problem {
+  refusal(property, value, "isn't on a {size}x{size} board")
+}
+
+// Returns the points that the node's properties of this name list, sorted and without repeats.
+pub fn read_points(node: sgf.Node, name: Str, size: BoardSize) -> List<Point> {
+  var points = List<Point>()
+  for property in node.properties {
+    if property.name != name { continue }
+    for value in property.values {
+      if value.trim().is_empty() { continue }
+      points.append(
+        board.parse_points(value.trim(), size) else fail off_board(property, value, size)
+      )
+    }
+  }
+
+  points.sort()
+  points.dedup()
+  points
+}
