@@ -22,7 +22,7 @@ fn describe_mismatch(found: Board, expected: Board) -> Text {
   "this game is {describe_board(found)}, but the first is {describe_board(expected)}{hint}"
 }
 
-fn Collection.add_game(edit self, source: sgf.Tree) {
+fn Collection.add_game(edit self, source: sgf.Tree, name: Str) {
   played_on = game.read_board(source)
   if @only_size is some(size) and played_on.size != size {
     @other_size_count += 1
@@ -35,7 +35,7 @@ fn Collection.add_game(edit self, source: sgf.Tree) {
     fail Problem { offset: source.offset, message: describe_mismatch(played_on, tree.board) }
   }
 
-  tree.add(game.read_game(source))
+  tree.add(game.read_game(source, name))
 }
 
 fn locate(problem: Problem, file_name: Str, contents: [u8]) -> Text {
@@ -49,8 +49,9 @@ pub fn Collection.add_file(edit self, name: Str, contents: [u8]) {
     return @problems.push(locate(problem, name, contents))
   }
 
-  for source in sources {
-    @add_game(source) catch problem { @problems.push(locate(problem, name, contents)) }
+  for index, source in sources {
+    game_name = if sources.size == 1 { "{name}" } else { "{name} #{index + 1}" }
+    @add_game(source, game_name) catch problem { @problems.push(locate(problem, name, contents)) }
   }
 }
 

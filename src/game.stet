@@ -1,7 +1,10 @@
 // A game record, and how it's read from SGF's properties.
 import ./board { BoardSize }
+import ./comments { read_comments, read_detail, read_encoding, read_title }
+import ./encoding { Encoding }
 import ./properties { find_property, off_board, read_points, refusal }
 import ./sgf
+import ./sgf_text { Escaped }
 import ./steps { Color, Setup, Step }
 
 // These are the games whose empty board looks the same from every side. `code` is SGF's GM.
@@ -17,10 +20,18 @@ pub type Outcome = black_won | white_won | drawn | unknown
 // Where a side variation leaves an earlier line of its game: after that many of the line's steps.
 pub data Fork { line: Size, step_count: Size }
 
-pub data Line { fork: Fork? = none, steps: List<Step> = [] }
+// What a record says about the position after that many of a line's steps.
+pub data Note { step_count: Size, comments: List<Escaped> }
+
+pub data Line { fork: Fork? = none, steps: List<Step> = [], notes: List<Note> = [] }
 
 // The first line is the main line, and is the only one with no fork.
-pub data Game { board: Board, outcome: Outcome, lines: List<Line> }
+pub data Game {
+  title: Escaped,
+  board: Board,
+  result: Escaped?,  // As it was written, such as B+2.5.
+  lines: List<Line>,
+}
 
 fn read_kind(tree: sgf.Tree) -> Kind {
   property = find_property(tree, "GM") else return :go
@@ -43,8 +54,9 @@ pub fn read_board(tree: sgf.Tree) -> Board {
   Board { kind, size }
 }
 
-fn parse_outcome(value: [u8]) -> Outcome {
-  (winner, _) = value.cut('+')
+pub fn Game.outcome(self) -> Outcome {
+  written = @result else return :unknown
+  (winner, _) = written.bytes.cut('+')
   match winner.trim().utf8_lossy().lower_ascii() {
     "b" | "black" => :black_won
     "w" | "white" => :white_won
@@ -86,12 +98,15 @@ fn read_move(node: sgf.Node, size: BoardSize) -> Step? {
 }
 
 // A node may have no step, or two, so its place in a line says little about the position.
-fn Line.add_node(edit self, node: sgf.Node, size: BoardSize) {
+fn Line.add_node(edit self, node: sgf.Node, size: BoardSize, encoding: Encoding) {
   if read_setup(node, size) is some(setup) { @steps.push(setup) }
   if read_move(node, size) is some(move) { @steps.push(move) }
+
+  comments = read_comments(node, encoding)
+  if not comments.is_empty() { @notes.push(Note { step_count: @steps.size, comments }) }
 }
 
-fn read_lines(tree: sgf.Tree, size: BoardSize) -> List<Line> {
+fn read_lines(tree: sgf.Tree, size: BoardSize, encoding: Encoding) -> List<Line> {
   var lines = List<Line>()
   var step_counts = List<List<Size>>()  // For each line, how many steps it has after each node.
   for source in tree.lines {
@@ -101,7 +116,7 @@ fn read_lines(tree: sgf.Tree, size: BoardSize) -> List<Line> {
     }
 
     for node in source.nodes {
-      line.add_node(node, size)
+      line.add_node(node, size, encoding)
       counts.push(line.steps.size)
     }
 
@@ -112,12 +127,14 @@ fn read_lines(tree: sgf.Tree, size: BoardSize) -> List<Line> {
   lines
 }
 
-pub fn read_game(tree: sgf.Tree) -> Game {
+// `source` says where the record came from.
+pub fn read_game(tree: sgf.Tree, source: Str) -> Game {
   played_on = read_board(tree)
-  result = find_property(tree, "RE")
+  encoding = read_encoding(tree)
   Game {
+    title: read_title(tree, source, encoding),
     board: played_on,
-    outcome: if result is some(property) { parse_outcome(property.values[0]) } else { :unknown },
-    lines: read_lines(tree, played_on.size),
+    result: read_detail(tree, "RE", encoding),
+    lines: read_lines(tree, played_on.size, encoding),
   }
 }

@@ -23,13 +23,13 @@ test "the board is 19x19 Go unless the record says otherwise" {
 }
 
 test "the result is read from the main line" {
-  expect sample(each("(;RE[B+R])", "(;RE[b+0.5])", "(;RE[B+])", "(;;RE[Black+T])")).outcome
+  expect sample(each("(;RE[B+R])", "(;RE[b+0.5])", "(;RE[B+])", "(;;RE[Black+T])")).outcome()
     == :black_won
-  expect sample(each("(;RE[W+12.5])", "(;(;RE[W+F])(;RE[B+R]))")).outcome == :white_won
-  expect sample(each("(;RE[0])", "(;RE[Draw])", "(;RE[Jigo])")).outcome == :drawn
-  expect sample(
-    each("(;)", "(;RE[?])", "(;RE[Void])", "(;RE[Both lost])", "(;(;)(;RE[B+R]))")
-  ).outcome == :unknown
+  expect sample(each("(;RE[W+12.5])", "(;(;RE[W+F])(;RE[B+R]))")).outcome() == :white_won
+  expect sample(each("(;RE[0])", "(;RE[Draw])", "(;RE[Jigo])")).outcome() == :drawn
+  expect sample(each("(;)", "(;RE[?])", "(;RE[Void])", "(;RE[Both lost])", "(;(;)(;RE[B+R]))"))
+      .outcome()
+    == :unknown
 }
 
 test "a record that makes no sense is refused" {

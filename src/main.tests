@@ -20,7 +20,10 @@ fn with_tool(scene: fn()) {
 const both_merged = """
   (;FF[4]GM[1]CA[UTF-8]SZ[19]C[2 games: Black won 1, White won 1]
   ;B[pd]C[2 games: Black won 1, White won 1]
-  ;W[dp]C[2 games: Black won 1, White won 1])
+  ;W[dp]C[2 games: Black won 1, White won 1
+
+  End of a.sgf: B+R
+  End of b.sgf: W+R])
 
   """
 
@@ -39,7 +42,11 @@ test "files are merged to standard output, or to --out" with scenarios {
 test "standard input is read if no file is named" with scenarios {
   with_tool(() => {
     expect run_command("", input: "(;RE[B+R];B[pd];W[dp])\n(;RE[W+R];B[dd];W[pp])")
-      == CommandResult { stdout: both_merged }
+      == CommandResult {
+        stdout: both_merged
+          .replace("a.sgf", "standard input #1")
+          .replace("b.sgf", "standard input #2"),
+      }
   })
 }
 
@@ -105,5 +112,26 @@ test "a reader that goes away ends the tool with 141" with scenarios {
     process = start_command("a.sgf")
     process.close_output()
     expect process.wait_for_exit(1m) == 141
+  })
+}
+
+test "brackets in a file's name and in players' names are escaped once" with scenarios {
+  with_tool(() => {
+    write_file("[1].sgf", `(;PB[Ann [2k\]]PW[Bo])`)
+    expect run_command("'[1].sgf'").stdout.contains(`End of [1\].sgf, Ann [2k\] vs Bo])`)
+  })
+}
+
+test "each game's text is converted to UTF-8, or else refused" with scenarios {
+  with_tool(() => {
+    latin = concat(["C[caf", [0xe9], "])"])
+    mixed = concat(["(;", latin, "(;CA[ISO-8859-1]", latin, "(;C[café])(;CA[GB2312]C[café])"])
+    expect run_command("", input: mixed).stdout.count(":\ncafé\n") == 4
+
+    name = each("Shift_JIS", "UTF-8")
+    expect run_command("", input: concat(["(;CA[{name}]", latin])) == refused(1, [
+      "standard input:1: the text has to be valid UTF-8 or Latin-1 (CA is {name})",
+      "nothing was written",
+    ])
   })
 }

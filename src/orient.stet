@@ -6,7 +6,7 @@ import ./board { Turn, all_turns }
 import ./game { Game, Line }
 
 fn turned_line(line: Line, turn: Turn) -> Line {
-  Line { fork: line.fork, steps: line.steps.map(step => step.turned(turn)) }
+  Line { fork: line.fork, steps: line.steps.map(step => step.turned(turn)), notes: line.notes }
 }
 
 fn sort_key(line: Line) -> List<List<List<board.Point>>> { line.steps.map(step => step.sort_key()) }

@@ -4,7 +4,7 @@ import ./game { Game }
 import ./sgf
 import ./steps { Step }
 
-pub fn sample(text: [u8]) -> Game { game.read_game(sgf.parse(text)[0]) }
+pub fn sample(text: [u8]) -> Game { game.read_game(sgf.parse(text)[0], "game") }
 
 fn names(points: [Point], size: BoardSize) -> Text {
   points.map(point => point.name(size)).sorted().join(",")

@@ -1,15 +1,22 @@
 // Writes the merged tree as SGF, with a node on each line.
 import ./board { BoardSize, Point }
 import ./branches { Branch, root }
-import ./merge { Tally, Tree }
+import ./merge { Ending, Remark, Tally, Tree }
+import ./sgf_text { Escaped, escape, join }
 import ./steps { Step }
 
-fn property(name: Str, values: [Text]) -> Text {
-  if values.is_empty() { "" } else { "{name}[{values.join("][")}]" }
+fn property(name: Str, values: [Escaped]) -> Text {
+  if values.is_empty() { return "" }
+  name
+    + values
+      .map(value => {
+        "[{value.bytes.utf8() else panic("a record's text is decoded as it's read")}]"
+      })
+      .join("")
 }
 
 fn point_list(name: Str, points: [Point], size: BoardSize) -> Text {
-  property(name, points.map(point => point.name(size)).sorted())
+  property(name, points.map(point => point.name(size)).sorted().map(each => escape(each)))
 }
 
 fn step_properties(step: Step, size: BoardSize) -> Text {
@@ -36,8 +43,31 @@ fn shows_tally(tally: Tally, previous: Tally, is_choice: Bool) -> Bool {
   is_choice or tally.games() > 1 or tally != previous
 }
 
+fn describe_remark(remark: Remark) -> Escaped {
+  join([remark.title, join(remark.note.comments, "\n")], ":\n")
+}
+
+fn describe_ending(ending: Ending) -> Escaped {
+  start = join([escape("End of"), ending.title], " ")
+  if ending.result is some(result) { join([start, result], ": ") } else { start }
+}
+
+// A node can have only one comment, so everything goes in that, a paragraph at a time.
 fn annotations(tree: Tree, position: Size, has_tally: Bool) -> Text {
-  if has_tally { "C[{describe_tally(tree.tallies[position])}]" } else { "" }
+  var paragraphs = List<Escaped>()
+  if has_tally {
+    paragraphs.push(escape(describe_tally(tree.tallies[position])))
+  }
+
+  if tree.remarks.get(position) is some(remarks) {
+    for remark in remarks { paragraphs.push(describe_remark(remark)) }
+  }
+
+  if tree.endings.get(position) is some(endings) {
+    paragraphs.push(join(endings.map(ending => describe_ending(ending)), "\n"))
+  }
+
+  if paragraphs.is_empty() { "" } else { property("C", [join(paragraphs, "\n\n")]) }
 }
 
 // What's left to write is kept on a stack, since a tree may be too deep for recursion.

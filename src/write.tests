@@ -15,22 +15,26 @@ test "each branch has its count, and the most played comes first" {
     (;FF[4]GM[1]CA[UTF-8]SZ[19]C[3 games: Black won 1, White won 0, drawn 1, no result 1]
     ;B[pd]C[3 games: Black won 1, White won 0, drawn 1, no result 1]
     (;W[pp]C[2 games: Black won 1, White won 0, no result 1]
-    ;B[dd]C[2 games: Black won 1, White won 0, no result 1]
+    ;B[dd]C[2 games: Black won 1, White won 0, no result 1
+
+    End of game]
     (;W[dp]C[1 game: Black won 1, White won 0]
-    ;B[])
+    ;B[]C[End of game: B+R])
     (;W[jj]C[0 games (side variation)]
     ;B[]))
     (;W[dp]C[1 game: Black won 0, White won 0, drawn 1]
-    ;B[pp]))
+    ;B[pp]C[End of game: 0]))
     """
 }
 
 test "the count is shown again after a game ends" {
   expect merged(["(;GM[4]RE[B+];B[hh])", "(;GM[4]RE[W+];B[hh];W[gh];B[fh])"]) == """
     (;FF[4]GM[4]CA[UTF-8]SZ[15]C[2 games: Black won 1, White won 1]
-    ;B[hh]C[2 games: Black won 1, White won 1]
+    ;B[hh]C[2 games: Black won 1, White won 1
+
+    End of game: B+]
     ;W[ih]C[1 game: Black won 0, White won 1]
-    ;B[jh])
+    ;B[jh]C[End of game: W+])
     """
 }
 
@@ -38,6 +42,43 @@ test "a setup gets a node of its own" {
   expect merged(["(;SZ[9]RE[W+R]AB[cg][gc]AW[ee]AE[ia]W[gg])"]) == """
     (;FF[4]GM[1]CA[UTF-8]SZ[9]C[1 game: Black won 0, White won 1]
     ;AB[cg][gc]AW[ee]AE[ia]
-    ;W[gg])
+    ;W[gg]C[End of game: W+R])
     """
+}
+
+test "comments are kept under their games' titles, and a node with no move splits nothing" {
+  expect merged([
+    "(;PB[Ann]PW[Bo]DT[2026-05-01]GC[A final];B[dd]C[one];C[two];W[pp]C[]N[Joseki]TE[1])",
+    "(;PW[Cy];B[pd](;W[dp])(;W[jj]C[bold]))",
+  ]) == """
+    (;FF[4]GM[1]CA[UTF-8]SZ[19]C[2 games: Black won 0, White won 0, no result 2
+
+    game, Ann vs Bo, 2026-05-01:
+    A final]
+    ;B[pd]C[2 games: Black won 0, White won 0, no result 2
+
+    game, Ann vs Bo, 2026-05-01:
+    one
+
+    game, Ann vs Bo, 2026-05-01:
+    two]
+    (;W[dp]C[2 games: Black won 0, White won 0, no result 2
+
+    game, Ann vs Bo, 2026-05-01:
+    Joseki
+    Good move.
+
+    End of game, Ann vs Bo, 2026-05-01
+    End of game, ? vs Cy])
+    (;W[jj]C[0 games (side variation)
+
+    game, ? vs Cy:
+    bold]))
+    """
+}
+
+test "a comment comes out byte for byte" {
+  comment =
+    each(`Ann [2k\]: hi`, `\[a\]\]`, `ends in \\`, `\\\]`, `(;B[aa\]) \: 碁`, " a\\\r\n\tb ")
+  expect merged(["(;B[pd]C[{comment}];W[dp])"]).contains("\n;B[pd]C[game:\n{comment}]\n;W[dp]")
 }

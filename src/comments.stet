@@ -1,0 +1,69 @@
+// What people wrote in a record: its comments, and the details that say whose game it was.
+import ./encoding { Encoding }
+import ./properties { find_property }
+import ./sgf { Problem }
+import ./sgf_text { Escaped, escape, join }
+
+fn is_utf_8(tree: sgf.Tree) -> Bool {
+  tree.lines.all(line => line.nodes.all(node => node.properties.all(property => {
+    property.values.all(value => value.utf8() is not none)
+  })))
+}
+
+// Valid UTF-8 is trusted over the CA property, which is often missing, or left as it was when the
+// file was converted. With no CA, SGF's default is Latin-1.
+pub fn read_encoding(tree: sgf.Tree) -> Encoding {
+  if is_utf_8(tree) { return :utf_8 }
+  declared = find_property(tree, "CA") else return :windows_1252
+  if encoding.is_western(declared.values[0]) { return :windows_1252 }
+  fail Problem {
+    offset: declared.offset,
+    message: "the text has to be valid UTF-8 or Latin-1 (CA is {declared.values[0].utf8_lossy()})",
+  }
+}
+
+// A node can hold only one of these verdicts, and games may disagree, so they're kept as words.
+table verdict(name: Str) -> Str? {
+  "BM" => "Bad move."
+  "DO" => "Doubtful move."
+  "IT" => "Interesting move."
+  "TE" => "Good move."
+  "GB" => "Good for Black."
+  "GW" => "Good for White."
+  "DM" => "Even position."
+  "UC" => "Unclear position."
+  "HO" => "Key position."
+  else => none
+}
+
+// A node's name and the comment on the whole game count as comments too.
+pub fn read_comments(node: sgf.Node, written_in: Encoding) -> List<Escaped> {
+  var comments = List<Escaped>()
+  for property in node.properties {
+    if verdict(property.name) is some(words) { comments.push(escape(words)) }
+    if property.name is not "C" | "GC" | "N" { continue }
+    for value in property.values {
+      if not value.is_empty() { comments.push(written_in.decode(value)) }
+    }
+  }
+
+  comments
+}
+
+pub fn read_detail(tree: sgf.Tree, name: Str, written_in: Encoding) -> Escaped? {
+  value = (try find_property(tree, name)).values[0]
+  if value.is_empty() { none } else { written_in.decode(value) }
+}
+
+// Returns a title such as "club.sgf #2, Ann vs Bo, 2026-05-01", with Black's name first.
+pub fn read_title(tree: sgf.Tree, source: Str, written_in: Encoding) -> Escaped {
+  var parts: List<Escaped> = [escape(source)]
+  black = read_detail(tree, "PB", written_in)
+  white = read_detail(tree, "PW", written_in)
+  if black is not none or white is not none {
+    parts.push(join([black else escape("?"), white else escape("?")], " vs "))
+  }
+
+  if read_detail(tree, "DT", written_in) is some(date) { parts.push(date) }
+  join(parts, ", ")
+}
