@@ -2,6 +2,7 @@
 import ./board { BoardSize }
 import ./comments { read_comments, read_detail, read_encoding, read_title }
 import ./encoding { Encoding }
+import ./marks { Mark, read_marks }
 import ./properties { find_property, off_board, read_points, refusal }
 import ./sgf
 import ./sgf_text { Escaped }
@@ -21,7 +22,7 @@ pub type Outcome = black_won | white_won | drawn | unknown
 pub data Fork { line: Size, step_count: Size }
 
 // What a record says about the position after that many of a line's steps.
-pub data Note { step_count: Size, comments: List<Escaped> }
+pub data Note { step_count: Size, comments: List<Escaped>, marks: List<Mark> }
 
 pub data Line { fork: Fork? = none, steps: List<Step> = [], notes: List<Note> = [] }
 
@@ -103,7 +104,9 @@ fn Line.add_node(edit self, node: sgf.Node, size: BoardSize, encoding: Encoding)
   if read_move(node, size) is some(move) { @steps.push(move) }
 
   comments = read_comments(node, encoding)
-  if not comments.is_empty() { @notes.push(Note { step_count: @steps.size, comments }) }
+  marks = read_marks(node, size, encoding)
+  if comments.is_empty() and marks.is_empty() { return }
+  @notes.push(Note { step_count: @steps.size, comments, marks })
 }
 
 fn read_lines(tree: sgf.Tree, size: BoardSize, encoding: Encoding) -> List<Line> {

@@ -2,17 +2,33 @@
 //
 // Lists are compared from their start, so games that begin alike still do once they're turned,
 // even if it's only a later move that decides which way each has to go.
-import ./board { Turn, all_turns }
-import ./game { Game, Line }
+import ./board { Point, Turn, all_turns }
+import ./game { Game, Line, Note }
 
-fn turned_line(line: Line, turn: Turn) -> Line {
-  Line { fork: line.fork, steps: line.steps.map(step => step.turned(turn)), notes: line.notes }
+fn turned_note(note: Note, turn: Turn) -> Note {
+  Note {
+    ..note,
+    marks: note.marks.map(mark => mark.turned(turn)).sorted_by(mark => mark.sort_key()),
+  }
 }
 
-fn sort_key(line: Line) -> List<List<List<board.Point>>> { line.steps.map(step => step.sort_key()) }
+fn turned_line(line: Line, turn: Turn) -> Line {
+  Line {
+    fork: line.fork,
+    steps: line.steps.map(step => step.turned(turn)),
+    notes: line.notes.map(note => turned_note(note, turn)),
+  }
+}
 
+fn steps_key(line: Line) -> List<List<List<Point>>> { line.steps.map(step => step.sort_key()) }
+
+fn marks_key(line: Line) -> List<(Int, List<Point>, List<u8>)> {
+  line.notes.flat_map(note => note.marks.map(mark => mark.sort_key()))
+}
+
+// The marks only break a tie, which means that the steps are symmetric to the end.
 fn standard_line(line: Line, allowed: [Turn]) -> Line {
-  allowed.map(turn => turned_line(line, turn)).min_by(each => sort_key(each))
+  allowed.map(turn => turned_line(line, turn)).min_by(each => (steps_key(each), marks_key(each)))
     else panic("some turn led to the line's fork")
 }
 

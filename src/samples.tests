@@ -1,8 +1,10 @@
 // Helpers that let tests write games, and what they expect of them, as short texts.
 import ./board { BoardSize, Point }
 import ./game { Game }
+import ./merge { Tree }
 import ./sgf
 import ./steps { Step }
+import ./write
 
 pub fn sample(text: [u8]) -> Game { game.read_game(sgf.parse(text)[0], "game") }
 
@@ -27,4 +29,10 @@ pub fn describe_lines(record: Game) -> Text {
       start + line.steps.map(step => describe_step(step, record.board.size)).join(" ")
     })
     .join(" | ")
+}
+
+pub fn merged(texts: [Str]) -> Text {
+  var tree = Tree.new(sample(texts[0]).board)
+  for text in texts { tree.add(sample(text)) }
+  write.to_sgf(tree).trim_end()
 }

@@ -1,6 +1,7 @@
 // Writes the merged tree as SGF, with a node on each line.
 import ./board { BoardSize, Point }
 import ./branches { Branch, root }
+import ./marks { Mark }
 import ./merge { Ending, Remark, Tally, Tree }
 import ./sgf_text { Escaped, escape, join }
 import ./steps { Step }
@@ -29,6 +30,22 @@ fn step_properties(step: Step, size: BoardSize) -> Text {
   }
 }
 
+fn mark_value(mark: Mark, size: BoardSize) -> Escaped {
+  place = escape(mark.points.map(point => point.name(size)).join(":"))
+  if mark.kind is :label { join([place, mark.text], ":") } else { place }
+}
+
+fn mark_properties(remarks: [Remark], size: BoardSize) -> Text {
+  all = marks.combined(remarks.flat_map(remark => remark.note.marks))
+  all
+    .chunks_by(mark => mark.kind)
+    .map(same_kind => {
+      values = same_kind.map(mark => mark_value(mark, size))
+      property(same_kind[0].kind.property, values.sorted_by(value => value.bytes))
+    })
+    .join("")
+}
+
 fn describe_tally(tally: Tally) -> Text {
   if tally.games() == 0 { return "0 games (side variation)" }
   var text = tally.games().with_noun("game", "games")
@@ -53,14 +70,16 @@ fn describe_ending(ending: Ending) -> Escaped {
 }
 
 // A node can have only one comment, so everything goes in that, a paragraph at a time.
-fn annotations(tree: Tree, position: Size, has_tally: Bool) -> Text {
+fn comment_property(tree: Tree, position: Size, has_tally: Bool) -> Text {
   var paragraphs = List<Escaped>()
   if has_tally {
     paragraphs.push(escape(describe_tally(tree.tallies[position])))
   }
 
   if tree.remarks.get(position) is some(remarks) {
-    for remark in remarks { paragraphs.push(describe_remark(remark)) }
+    for remark in remarks {
+      if not remark.note.comments.is_empty() { paragraphs.push(describe_remark(remark)) }
+    }
   }
 
   if tree.endings.get(position) is some(endings) {
@@ -68,6 +87,12 @@ fn annotations(tree: Tree, position: Size, has_tally: Bool) -> Text {
   }
 
   if paragraphs.is_empty() { "" } else { property("C", [join(paragraphs, "\n\n")]) }
+}
+
+fn annotations(tree: Tree, position: Size, has_tally: Bool) -> Text {
+  comment = comment_property(tree, position, has_tally)
+  remarks = tree.remarks.get(position) else return comment
+  mark_properties(remarks, tree.board.size) + comment
 }
 
 // What's left to write is kept on a stack, since a tree may be too deep for recursion.

@@ -1,10 +1,4 @@
-import ./samples { sample }
-
-fn merged(texts: [Str]) -> Text {
-  var tree = Tree.new(sample(texts[0]).board)
-  for text in texts { tree.add(sample(text)) }
-  to_sgf(tree).trim_end()
-}
+import ./samples { merged }
 
 test "each branch has its count, and the most played comes first" {
   expect merged([

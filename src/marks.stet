@@ -1,0 +1,103 @@
+// The marks that players draw on the board.
+import ./board { BoardSize, Point, Turn }
+import ./encoding { Encoding }
+import ./properties { off_board, read_points, refusal }
+import ./sgf
+import ./sgf_text { Escaped, escape, join }
+
+pub table Kind    | property: Str {
+  circle          | "CR"
+  cross           | "MA"
+  square          | "SQ"
+  triangle        | "TR"
+  selected        | "SL"
+  black_territory | "TB"
+  white_territory | "TW"
+  dimmed          | "DD"
+  label           | "LB"
+  arrow           | "AR"
+  line            | "LN"
+}
+
+// An arrow or a line has two points, and other marks have one. The exception is a dimmed mark with
+// none, which ends an earlier dimming. Only a label has text.
+pub data Mark { kind: Kind, points: List<Point>, text: Escaped = escape("") }
+
+pub fn Mark.turned(self, turn: Turn) -> Mark {
+  var points = @points.map(point => point.turned(turn))
+  if @kind is :line { points.sort() }  // Unlike an arrow, it has no direction.
+  Mark { ..self, points }
+}
+
+pub fn Mark.sort_key(self) -> (Int, List<Point>, List<u8>) { (Int(@kind), @points, @text.bytes) }
+
+fn read_point(property: sgf.Property, value: [u8], name: [u8], size: BoardSize) -> Point {
+  board.parse_point(name.trim(), size) else fail off_board(property, value, size)
+}
+
+// Reads a label, an arrow or a line, whose value is a point, a colon and something else.
+fn read_pair(
+  kind: Kind,
+  property: sgf.Property,
+  value: [u8],
+  size: BoardSize,
+  encoding: Encoding,
+) -> Mark {
+  (first, some(second)) = value.cut(':') else fail refusal(property, value, "needs a colon")
+  point = read_point(property, value, first, size)
+  if kind is :label {
+    return Mark { kind, points: [point], text: encoding.decode(second) }
+  }
+
+  Mark { kind, points: [point, read_point(property, value, second, size)] }
+}
+
+// Before version 4, SGF had M for crosses, and L for points that are lettered in order.
+fn read_old_marks(node: sgf.Node, size: BoardSize) -> List<Mark> {
+  var marks = read_points(node, "M", size).map(point => Mark { kind: :cross, points: [point] })
+  for property in node.properties {
+    if property.name != "L" { continue }
+    for index, value in property.values {
+      letter = u8('a' + index % 26)
+      text = escape(List.filled(index / 26 + 1, letter))
+      marks.push(Mark { kind: :label, points: [read_point(property, value, value, size)], text })
+    }
+  }
+
+  marks
+}
+
+pub fn read_marks(node: sgf.Node, size: BoardSize, encoding: Encoding) -> List<Mark> {
+  var marks = read_old_marks(node, size)
+  for kind in Kind.all {
+    if not node.properties.any(property => property.name == kind.property) { continue }
+    if kind is :label | :arrow | :line {
+      for property in node.properties {
+        if property.name != kind.property { continue }
+        for value in property.values {
+          if not value.is_empty() { marks.push(read_pair(kind, property, value, size, encoding)) }
+        }
+      }
+    } else {
+      points = read_points(node, kind.property, size)
+      if kind is :dimmed and points.is_empty() { marks.push(Mark { kind, points: [] }) }
+      for point in points { marks.push(Mark { kind, points: [point] }) }
+    }
+  }
+
+  marks
+}
+
+// Puts together the marks that several records have at one position, sorted and without repeats.
+// A point can show only one label, so different ones there are joined, as in "A/B".
+pub fn combined(marks: [Mark]) -> List<Mark> {
+  var distinct = marks.sorted_by(mark => mark.sort_key())
+  distinct.dedup()
+  if distinct.any(mark => mark.kind is :dimmed and not mark.points.is_empty()) {
+    distinct.retain(mark => not mark.points.is_empty())  // A new dimming ends the old one anyway.
+  }
+
+  distinct.chunks_by(mark => (mark.kind, mark.points)).map(same_place => {
+    Mark { ..same_place[0], text: join(same_place.map(mark => mark.text), "/") }
+  })
+}
