@@ -6,7 +6,25 @@ pub const root: Size = 0
 
 pub data Branch { step: Step, position: Size }
 
-pub type Branches { next: Map<(Size, Step), Size> = Map() }
+pub type Branches {
+  next: Map<(Size, Step), Size> = Map(),
+  // The steps to each position.
+  pub readonly paths: ProofOnly<List<List<Step>>> = proof_only([[]]),
+  parents: ProofOnly<List<Size>> = proof_only([root]),
+}
+  claim @paths.size == @next.size + 1 and @parents.size == @paths.size
+  claim @paths[root].size == 0
+  // No two positions are reached by the same steps.
+  claim every a in 0..@paths.size {
+    every b in 0..a { @paths[a] != @paths[b] }
+  }
+  // The branches are just those that the paths take.
+  claim every (from, step), position in @next {
+    from < position < @paths.size and @paths[position] == @paths[from] + [step]
+  }
+  claim every position in 1..@paths.size {
+    @paths[position].last() is some(step) and @next.get((@parents[position], step)) == position
+  }
 
 pub fn Branches.new() -> Branches { Branches {} }
 
@@ -14,9 +32,16 @@ pub fn Branches.position_count(self) -> Size { @next.size + 1 }
 
 // Returns the position after a step, which is added if it's new.
 fn Branches.advance(edit self, from: Size, step: Step) -> Size {
+  require from < @position_count()
+
+  claim result < @paths.size and @paths[result] == (old @paths)[from] + [step]
+  claim (old @paths).is_prefix_of(@paths)
+
   if @next.get((from, step)) is some(known) { return known }
   position = @position_count()
   @next[(from, step)] = position
+  @paths = proof_only(@paths + [@paths[from] + [step]])
+  @parents = proof_only(@parents + [from])
   position
 }
 
@@ -24,8 +49,24 @@ fn Branches.advance(edit self, from: Size, step: Step) -> Size {
 pub fn Branches.follow(edit self, start: Size, steps: [Step]) -> List<Size> {
   require start < @position_count()
 
+  claim result.size == steps.size + 1
+  claim every count in 0..result.size {
+    result[count] < @paths.size and @paths[result[count]] == (old @paths)[start] + steps[..count]
+  }
+
+  claim (old @paths).is_prefix_of(@paths)
+
   var visited: List<Size> = [start]
-  for index, step in steps { visited.push(@advance(visited[index], step)) }
+  for index, step in steps {
+    invariant visited.size == index + 1 and (old @paths).is_prefix_of(@paths)
+    invariant every count in 0..visited.size {
+      visited[count] < @paths.size
+        and @paths[visited[count]] == (old @paths)[start] + steps[..count]
+    }
+
+    visited.push(@advance(visited[index], step))
+  }
+
   visited
 }
 
