@@ -85,4 +85,43 @@ pub proof fn turning_keeps_the_shape(a: Point, b: Point, turn: Turn, size: Board
   claim squared_distance(a.turned(turn), b.turned(turn)) == squared_distance(a, b)
 }
 
+// The one turn that does the same as this one followed by `second`.
+pub spec fn Turn.then(self, second: Turn) -> Turn {
+  (across, down) = if second.flips_diagonally {
+    (@flips_down, @flips_across)
+  } else {
+    (@flips_across, @flips_down)
+  }
+
+  Turn {
+    flips_diagonally: @flips_diagonally != second.flips_diagonally,
+    flips_across: across != second.flips_across,
+    flips_down: down != second.flips_down,
+  }
+}
+
+// The turn that, after this one, leaves the board as `goal` alone would.
+pub spec fn Turn.onward_to(self, goal: Turn) -> Turn {
+  claim @then(result) == goal
+
+  flips_diagonally = @flips_diagonally != goal.flips_diagonally
+  (across, down) = if flips_diagonally {
+    (@flips_down, @flips_across)
+  } else {
+    (@flips_across, @flips_down)
+  }
+
+  Turn {
+    flips_diagonally,
+    flips_across: across != goal.flips_across,
+    flips_down: down != goal.flips_down,
+  }
+}
+
+pub proof fn two_turns_make_one(first: Turn, second: Turn) {
+  claim every point: Point {
+    point.turned(first).turned(second) == point.turned(first.then(second))
+  }
+}
+
 pub proof fn no_turn_is_missing(turn: Turn) { claim all_turns.has(turn) }

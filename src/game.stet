@@ -32,7 +32,7 @@ pub data Game {
   board: Board,
   result: Escaped?,  // As it was written, such as B+2.5.
   lines: List<Line>,
-} where lines.size > 0
+} where lines.size > 0 and lines[0].fork is none
 
 fn read_kind(tree: sgf.Tree) -> Kind {
   property = find_property(tree, "GM") else return :go

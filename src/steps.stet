@@ -37,3 +37,30 @@ pub fn Step.sort_key(self) -> List<List<Point>> {
     :set_up(setup) => [setup.black, setup.white, setup.cleared]
   }
 }
+
+proof fn points_turn_twice(points: [Point], first: Turn, second: Turn) {
+  claim turned_points(turned_points(points, first), second)
+    == turned_points(points, first.then(second))
+
+  board.two_turns_make_one(first, second)
+  once = points.map(point => point.turned(first))
+  permutation_map(once.sorted(), once, point => point.turned(second))
+  prove once.map(point => point.turned(second))
+    == points.map(point => point.turned(first.then(second)))
+}
+
+pub proof fn step_turns_twice(step: Step, first: Turn, second: Turn) {
+  claim step.turned(first).turned(second) == step.turned(first.then(second))
+
+  board.two_turns_make_one(first, second)
+  if step is :set_up(setup) {
+    points_turn_twice(setup.black, first, second)
+    points_turn_twice(setup.white, first, second)
+    points_turn_twice(setup.cleared, first, second)
+  }
+}
+
+pub proof fn key_tells_copies_apart(step: Step, a: Turn, b: Turn) {
+  claim (step.turned(a).sort_key() == step.turned(b).sort_key())
+    == (step.turned(a) == step.turned(b))
+}

@@ -1,0 +1,141 @@
+// Why the standard orientation merges all the openings that it should, and no others.
+part of orient
+
+// Two games share their first `count` steps in the tree exactly when turning makes those the same.
+pub proof fn openings_match(
+  a: [Step],
+  b: [Step],
+  standard_a: [Step],
+  standard_b: [Step],
+  count: Int,
+) {
+  require is_standard_copy(standard_a, a), is_standard_copy(standard_b, b)
+  require 0 <= count <= a.size, count <= b.size
+
+  claim (standard_a[..count] == standard_b[..count]) == any turn_a: Turn {
+    any turn_b: Turn {
+      turned_steps(a[..count], turn_a) == turned_steps(b[..count], turn_b)
+    }
+  }
+
+  opening_is_standard(a, standard_a, count)
+  opening_is_standard(b, standard_b, count)
+  prove every turn_a: Turn {
+    every turn_b: Turn {
+      if turned_steps(a[..count], turn_a) == turned_steps(b[..count], turn_b) {
+        standard_a[..count] == standard_b[..count]
+      }
+    }
+  } by {
+    if turned_steps(a[..count], turn_a) == turned_steps(b[..count], turn_b) {
+      copies_have_one_standard(
+        a[..count],
+        b[..count],
+        turn_a,
+        turn_b,
+        standard_a[..count],
+        standard_b[..count],
+      )
+    }
+  }
+}
+
+proof fn opening_is_standard(played: [Step], standard: [Step], count: Int) {
+  require is_standard_copy(standard, played), 0 <= count <= played.size
+
+  claim standard.size == played.size
+  claim is_standard_copy(standard[..count], played[..count])
+
+  prove every turn: Turn {
+    turned_steps(played[..count], turn) == turned_steps(played, turn)[..count]
+  }
+
+  prove every turn: Turn {
+    not keys(turned_steps(played[..count], turn)) < keys(standard[..count])
+  } by {
+    start_decides_order(turned_steps(played, turn), standard, count)
+  }
+}
+
+proof fn start_decides_order(a: [Step], b: [Step], count: Int) {
+  require 0 <= count <= a.size, count <= b.size
+
+  claim if keys(a[..count]) < keys(b[..count]) { keys(a) < keys(b) }
+
+  prove keys(a[..count]) == keys(a)[..count] and keys(b[..count]) == keys(b)[..count]
+}
+
+proof fn copies_have_one_standard(
+  a: [Step],
+  b: [Step],
+  turn_a: Turn,
+  turn_b: Turn,
+  standard_a: [Step],
+  standard_b: [Step],
+) {
+  require turned_steps(a, turn_a) == turned_steps(b, turn_b)
+  require is_standard_copy(standard_a, a), is_standard_copy(standard_b, b)
+
+  claim standard_a == standard_b
+
+  prove every goal: Turn {
+    any turn: Turn { turned_steps(a, goal) == turned_steps(b, turn) }
+  } by {
+    has_same_copy(a, b, turn_a, turn_b, goal)
+  }
+
+  prove every goal: Turn {
+    any turn: Turn { turned_steps(b, goal) == turned_steps(a, turn) }
+  } by {
+    has_same_copy(b, a, turn_b, turn_a, goal)
+  }
+
+  prove not keys(standard_a) < keys(standard_b)
+  prove not keys(standard_b) < keys(standard_a)
+
+  keys_have_an_order(standard_a, standard_b, standard_a)
+  prove every first: Turn {
+    every second: Turn {
+      if keys(turned_steps(a, first)) == keys(turned_steps(a, second)) {
+        turned_steps(a, first) == turned_steps(a, second)
+      }
+    }
+  } by {
+    keys_tell_copies_apart(a, first, second)
+  }
+}
+
+proof fn has_same_copy(a: [Step], b: [Step], turn_a: Turn, turn_b: Turn, goal: Turn) {
+  require turned_steps(a, turn_a) == turned_steps(b, turn_b)
+
+  claim turned_steps(a, goal) == turned_steps(b, turn_b.then(turn_a.onward_to(goal)))
+
+  onward = turn_a.onward_to(goal)
+  prove every index in 0..a.size {
+    a[index].turned(goal) == b[index].turned(turn_b.then(onward))
+  } by {
+    prove turned_steps(a, turn_a)[index] == turned_steps(b, turn_b)[index]
+    steps.step_turns_twice(a[index], turn_a, onward)
+    steps.step_turns_twice(b[index], turn_b, onward)
+  }
+}
+
+proof fn keys_tell_copies_apart(played: [Step], a: Turn, b: Turn) {
+  claim if keys(turned_steps(played, a)) == keys(turned_steps(played, b)) {
+    turned_steps(played, a) == turned_steps(played, b)
+  }
+
+  prove every index in 0..played.size {
+    if keys(turned_steps(played, a))[index] == keys(turned_steps(played, b))[index] {
+      played[index].turned(a) == played[index].turned(b)
+    }
+  } by {
+    steps.key_tells_copies_apart(played[index], a, b)
+  }
+}
+
+proof fn keys_have_an_order(a: [Step], b: [Step], c: [Step]) {
+  claim keys(a) < keys(b) or keys(b) < keys(a) or keys(a) == keys(b)
+  claim not (keys(a) < keys(b) and keys(b) < keys(a))
+  claim if keys(a) < keys(b) and not keys(c) < keys(b) { keys(a) < keys(c) }
+}
