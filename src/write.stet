@@ -48,7 +48,7 @@ fn mark_properties(remarks: [Remark], size: BoardSize) -> Text {
 
 fn describe_tally(tally: Tally) -> Text {
   if tally.games() == 0 { return "0 games (side variation)" }
-  var text = tally.games().with_noun("game", "games")
+  var text = if tally.games() == 1 { "1 game" } else { "{tally.games()} games" }
   text.add(": Black won {tally.black_won}, White won {tally.white_won}")
   if tally.drawn > 0 { text.add(", drawn {tally.drawn}") }
   if tally.unknown > 0 { text.add(", no result {tally.unknown}") }

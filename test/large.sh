@@ -1,0 +1,44 @@
+#!/bin/sh
+# Merges a large collection, and a very deep record, with the built program.
+set -eu
+
+# Writes 125 games of 250 moves, with comments and marks, in each of the eight orientations.
+awk '
+  function point(spot, turn,    x, y, old) {
+    x = spot % 19; y = int(spot / 19)
+    if (turn % 2) x = 18 - x
+    if (int(turn / 2) % 2) y = 18 - y
+    if (turn >= 4) { old = x; x = y; y = old }
+    return sprintf("%c%c", 97 + x, 97 + y)
+  }
+  BEGIN {
+    for (game = 0; game < 125; game++) for (turn = 0; turn < 8; turn++) {
+      file = "game-" game "-" turn ".sgf"
+      printf "(;SZ[19]RE[%s+R];B[%s]", (game < 75 ? "B" : "W"), point(73, turn) > file
+      for (move = 1; move < 250; move++) {
+        spot = point((100 + game + move * 7) % 361, turn)
+        printf ";%s[%s]", (move % 2 ? "W" : "B"), spot > file
+        if (move % 10 == 0) printf "TR[%s]C[Ann [2k\\]: hm]", spot > file
+      }
+      print ")" > file
+      close(file)
+    }
+  }'
+
+"$PROGRAM" game-*.sgf -o tree.out
+[ "$(grep -c 'C\[1000 games: Black won 600, White won 400\]' tree.out)" = 2 ]
+[ "$(grep -c '^(;W\[..\]C\[8 games' tree.out)" = 125 ]
+[ "$(grep -cE '^\(?;[BW]\[' tree.out)" = $((1 + 125 * 249)) ]
+[ "$(grep -cF 'Ann [2k\]: hm' tree.out)" = 24000 ]
+[ "$(grep -c '^;B\[\(..\)\]TR\[\1\]C' tree.out)" = 3000 ]
+
+# Each of these moves has a side variation, so the output nests as deeply as the input.
+awk 'BEGIN {
+  for (move = 0; move < 100000; move++) printf "(;B[qd]"
+  for (move = 1; move < 100000; move++) printf ")(;W[aa])"
+  print ")"
+}' > deep.sgf
+
+"$PROGRAM" deep.sgf -o deep.out
+[ "$(grep -c 'side variation' deep.out)" = 99999 ]
+"$PROGRAM" deep.out | grep -cF 'B[qd]' | grep -qx 100000
