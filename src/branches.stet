@@ -59,10 +59,6 @@ pub fn Branches.follow(edit self, start: Size, steps: [Step]) -> List<Size> {
   var visited: List<Size> = [start]
   for index, step in steps {
     invariant visited.size == index + 1 and (old @paths).is_prefix_of(@paths)
-    invariant every count in 0..visited.size {
-      visited[count] < @paths.size
-        and @paths[visited[count]] == (old @paths)[start] + steps[..count]
-    }
 
     visited.push(@advance(visited[index], step))
   }

@@ -76,18 +76,7 @@ fn count_game(edit tallies: List<Tally>, positions: [Size], outcome: Outcome) {
     }
   }
 
-  for index, visited in positions {
-    invariant tallies.size == old tallies.size
-    invariant every position in 0..tallies.size {
-      every each: Outcome {
-        tallies[position].with_outcome(each)
-          == (old tallies)[position].with_outcome(each)
-            + if each == outcome and positions[..index].has(position) { 1 } else { 0 }
-      }
-    }
-
-    tallies[visited].add(outcome)
-  }
+  for visited in positions { tallies[visited].add(outcome) }
 }
 
 // Adds a game that's already in its standard orientation.

@@ -60,6 +60,7 @@ fn standard_line(line: Line, allowed: [Turn]) -> Line {
 
   var least = turned_line(line, allowed[0])
   for index in 1..allowed.size {
+    // `least` is a copy of the line, and none of the copies so far sorts before it.
     invariant any turn in allowed { least.steps == turned_steps(line.steps, turn) }
     invariant every turn in allowed[..index] {
       not keys(turned_steps(line.steps, turn)) < keys(least.steps)

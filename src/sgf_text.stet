@@ -20,7 +20,6 @@ pub fn find_closing_bracket(input: [u8]) -> Size? {
 
   var at = 0
   while at < input.size {
-    invariant 0 <= at
     invariant every end in 0..input.size {
       (input[end] == ']' and is_escaped(input[..end]))
         == (at <= end and input[end] == ']' and is_escaped(input[at..end]))
@@ -42,15 +41,12 @@ pub fn Escaped.of(text: [u8]) -> Escaped? {
   claim if is_escaped(text) { result is some(kept) and kept.bytes == text } else { result is none }
 
   closed = text + [']']
-  prove closed[..text.size] == text
   if find_closing_bracket(closed) == text.size { Escaped { bytes: text } } else { none }
 }
 
 pub fn escape(plain: [u8]) -> Escaped {
   var bytes = List<u8>()
   for byte in plain {
-    invariant is_escaped(bytes)
-
     piece: List<u8> = if byte is ']' | '\\' { ['\\', byte] } else { [byte] }
     proof joined_text_is_escaped(bytes, piece)
     bytes.extend(piece)

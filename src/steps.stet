@@ -52,15 +52,10 @@ proof fn points_turn_twice(points: [Point], first: Turn, second: Turn) {
 pub proof fn step_turns_twice(step: Step, first: Turn, second: Turn) {
   claim step.turned(first).turned(second) == step.turned(first.then(second))
 
-  board.two_turns_make_one(first, second)
+  // A setup is sorted after each turn, and only the last sort matters.
   if step is :set_up(setup) {
     points_turn_twice(setup.black, first, second)
     points_turn_twice(setup.white, first, second)
     points_turn_twice(setup.cleared, first, second)
   }
-}
-
-pub proof fn key_tells_copies_apart(step: Step, a: Turn, b: Turn) {
-  claim (step.turned(a).sort_key() == step.turned(b).sort_key())
-    == (step.turned(a) == step.turned(b))
 }

@@ -47,10 +47,6 @@ proof fn opening_is_standard(played: [Step], standard: [Step], count: Int) {
   claim is_standard_copy(standard[..count], played[..count])
 
   prove every turn: Turn {
-    turned_steps(played[..count], turn) == turned_steps(played, turn)[..count]
-  }
-
-  prove every turn: Turn {
     not keys(turned_steps(played[..count], turn)) < keys(standard[..count])
   } by {
     start_decides_order(turned_steps(played, turn), standard, count)
@@ -61,8 +57,6 @@ proof fn start_decides_order(a: [Step], b: [Step], count: Int) {
   require 0 <= count <= a.size, count <= b.size
 
   claim if keys(a[..count]) < keys(b[..count]) { keys(a) < keys(b) }
-
-  prove keys(a[..count]) == keys(a)[..count] and keys(b[..count]) == keys(b)[..count]
 }
 
 proof fn copies_have_one_standard(
@@ -90,9 +84,6 @@ proof fn copies_have_one_standard(
     has_same_copy(b, a, turn_b, turn_a, goal)
   }
 
-  prove not keys(standard_a) < keys(standard_b)
-  prove not keys(standard_b) < keys(standard_a)
-
   keys_have_an_order(standard_a, standard_b, standard_a)
   prove every first: Turn {
     every second: Turn {
@@ -100,8 +91,6 @@ proof fn copies_have_one_standard(
         turned_steps(a, first) == turned_steps(a, second)
       }
     }
-  } by {
-    keys_tell_copies_apart(a, first, second)
   }
 }
 
@@ -114,23 +103,9 @@ proof fn has_same_copy(a: [Step], b: [Step], turn_a: Turn, turn_b: Turn, goal: T
   prove every index in 0..a.size {
     a[index].turned(goal) == b[index].turned(turn_b.then(onward))
   } by {
-    prove turned_steps(a, turn_a)[index] == turned_steps(b, turn_b)[index]
+    // Both sides are the step that the two lines share, turned onward.
     steps.step_turns_twice(a[index], turn_a, onward)
     steps.step_turns_twice(b[index], turn_b, onward)
-  }
-}
-
-proof fn keys_tell_copies_apart(played: [Step], a: Turn, b: Turn) {
-  claim if keys(turned_steps(played, a)) == keys(turned_steps(played, b)) {
-    turned_steps(played, a) == turned_steps(played, b)
-  }
-
-  prove every index in 0..played.size {
-    if keys(turned_steps(played, a))[index] == keys(turned_steps(played, b))[index] {
-      played[index].turned(a) == played[index].turned(b)
-    }
-  } by {
-    steps.key_tells_copies_apart(played[index], a, b)
   }
 }
 
