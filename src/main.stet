@@ -40,6 +40,7 @@ fn read_games(options: Options) -> Collection {
 
 fn overwrites_an_input(options: Options) -> Bool {
   out = options.out else return false
+  if options.files.is_empty() { return io.is_same_file("/dev/stdin", out.path()) }
   options.files.any(file => io.is_same_file(file.path(), out.path()))
 }
 

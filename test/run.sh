@@ -23,8 +23,15 @@ grep -qF ';W[dd]C[2 games: Black won 1, White won 1' tree.sgf
 cat a.sgf b.sgf | expect_exit 0
 grep -qF ';W[dd]C[2 games: Black won 1, White won 1' out
 
+expect_exit 0 -o tree.sgf < a.sgf
+grep -qF 'C[1 game: Black won 1, White won 0]' tree.sgf
+
+cat b.sgf | expect_exit 0 -o tree.sgf
+grep -qF 'C[1 game: Black won 0, White won 1]' tree.sgf
+
 ln -s a.sgf link.sgf
 expect_exit 2 a.sgf b.sgf -o link.sgf
+expect_exit 2 -o a.sgf < a.sgf
 grep -qxF '(;RE[B+R];B[qd];W[dd])' a.sgf
 
 expect_exit 1 missing.sgf
