@@ -18,3 +18,29 @@
 4. No comment or mark is lost, and each stays at the position that it was written for.
 5. A comment comes out as it went in, escaped brackets included, and can't break the tree around it.
 6. A record that can't be read is never left out quietly, and no input is ever overwritten.
+
+## Other rules
+- The standard orientation puts the first move as far right as it can go, and then as high. If that
+  leaves a choice, later moves decide, and at last the marks.
+- A side variation that forks while the play is still symmetric is turned by its own moves, to join
+  the games that played it. A mark from before the fork turns with the line that it was written on,
+  so it may be on the mirror image of the variation's move.
+- Handicap and other setup stones get a node of their own, and are part of the opening. A node with
+  no move or setup is folded into the position before it.
+- Moves aren't checked for legality. A game that's given twice counts twice.
+- Branches with equal counts are in the order that they were read.
+- A count is shown at the root, at the start of each branch, at each position that several games
+  reach, and wherever it changes. A node without one has the count before it.
+- A result that isn't a win or a draw, such as `Void`, or one that's missing, counts as "no result".
+- Each comment is headed by its file, players (Black first) and date. Those and the result are also
+  given where the game ends. Node names and game comments become comments, and so do verdicts such
+  as `BM` (bad move), in words.
+- Properties that aren't moves, setups, comments or marks are dropped. Those include komi, ranks,
+  clocks, scores (`V`), the side to play (`PL`), the visible area (`VW`) and programs' own.
+- Marks at one position are pooled. Different labels on a point are joined, as in `A/B`. Different
+  shapes on a point are all written, though a viewer may show only one.
+- The output is UTF-8. A game that's valid UTF-8 is read as that, whatever its `CA` says. Otherwise
+  it's read as Windows-1252 if `CA` is missing or names that or Latin-1, and else refused. So records
+  in Shift JIS or GB2312 have to be converted first, as by `iconv`.
+- Go and Gomoku can't be mixed, and other games are refused. With no `SZ`, their boards have 19 and
+  15 lines. An empty file is refused, and so is text before, between or after a file's games.
