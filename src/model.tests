@@ -1,7 +1,7 @@
 // Checks the written tree against the spec's rules, on generated games. The model has no standard
 // orientation. It tries all eight copies of each game, which it makes by quarter turns of its own.
+import ./plain_sgf
 import ./samples { merged }
-import ./sgf
 
 // Boards are tiny, so that games often overlap and are often symmetric.
 type Side = Int where 3 <= it <= 4
@@ -80,34 +80,31 @@ fn merge_records(records: [Record], side: Side, symmetries: [Symmetry]) -> Text 
 
 data Written { path: List<Text>, comment: Text, triangles: List<Text> }
 
-fn values(node: sgf.Node, name: Str) -> List<Text> {
-  node.properties
-    .filter(property => property.name == name)
-    .flat_map(property => { property.values.map(value => value.utf8_lossy()) })
+fn values(node: plain_sgf.Node, name: Str) -> List<Text> {
+  node.values(name).map(value => value.utf8() else panic("the output is UTF-8"))
 }
 
 fn read_back(output: Str) -> List<Written> {
-  [tree] = sgf.parse(output) else panic("the output is one tree")
-  var lines = List<List<Written>>()
-  for line in tree.lines {
-    var path = List<Text>(), nodes = List<Written>()
-    if line.fork is some(fork) { path = lines[fork.line][fork.node_count - 1].path }
-    for node in line.nodes {
-      for name in ["B", "W", "AB"] {
-        if values(node, name) is [_, ..] { path.push("{name}[{values(node, name).join("][")}]") }
-      }
+  [tree] = plain_sgf.read_trees(output) else panic("the output is one tree")
+  var written = List<Written>()
+  for node in tree.nodes {
+    // SGF allows each property once in a node.
+    expect Set.of(node.properties.map(property => property.name)).size == node.properties.size
 
-      nodes.push(Written {
-        path,
-        comment: values(node, "C").join(""),
-        triangles: values(node, "TR"),
-      })
+    var path = List<Text>()
+    if node.parent is some(parent) { path = written[parent].path }
+    for name in ["B", "W", "AB"] {
+      if values(node, name) is [_, ..] { path.push("{name}[{values(node, name).join("][")}]") }
     }
 
-    lines.push(nodes)
+    written.push(Written {
+      path,
+      comment: values(node, "C").join(""),
+      triangles: values(node, "TR"),
+    })
   }
 
-  lines.flat_map(nodes => nodes)
+  written
 }
 
 fn begins_with(plays: [Play], path: [Text], side: Side) -> Bool {
