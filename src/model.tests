@@ -1,15 +1,35 @@
 // Checks the written tree against the spec's rules, on generated games. The model has no standard
 // orientation. It tries all eight copies of each game.
 import ./plain_sgf
-import ./records { Line, Result, Study, Symmetry, comment, property }
+import ./records { Line, Result, Study, Symmetry, View, comment, property }
 import ./samples { merged }
 
 fn merge_study(study: Study) -> Text { merged(study.texts().map(text => text[..])) }
 
-data Written { path: List<Text>, comment: Text, triangles: List<Text> }
+data Written { path: List<Text>, comment: Text, marks: List<Text> }
 
 fn values(node: plain_sgf.Node, name: Str) -> List<Text> {
   node.values(name).map(value => value.utf8() else panic("the output is UTF-8"))
+}
+
+const step_names: List<Text> = ["B", "W", "AB", "AW", "AE"]
+
+// Takes all that isn't a step, a comment or the root's header as a mark. Joined labels are parted.
+fn read_marks(node: plain_sgf.Node) -> List<Text> {
+  var marks = List<Text>()
+  for name in node.properties.map(each => each.name) {
+    is_header = node.parent is none and name is "FF" | "GM" | "CA" | "SZ"
+    if step_names.has(name) or name == "C" or is_header { continue }
+    for value in values(node, name) {
+      marks.append(match name {
+        "LB" => value[3..].split('/').map(label => "LB {value[..3]}{label}")
+        "LN" => ["LN {value.split(':').list().sorted().join(":")}"]
+        else => ["{name} {value}"]
+      })
+    }
+  }
+
+  marks
 }
 
 fn read_back(output: Str) -> List<Written> {
@@ -19,17 +39,16 @@ fn read_back(output: Str) -> List<Written> {
     // SGF allows each property once in a node.
     expect Set.of(node.properties.map(each => each.name)).size == node.properties.size
 
+    // It also allows one label on a point.
+    expect Set.of(values(node, "LB").map(label => copy label[..2])).size == values(node, "LB").size
+
     var path = List<Text>()
     if node.parent is some(parent) {
-      step = ["B", "W", "AB", "AW", "AE"].map(name => property(name, values(node, name))).join("")
+      step = step_names.map(name => property(name, values(node, name))).join("")
       path = written[parent].path + [step]
     }
 
-    written.push(Written {
-      path,
-      comment: values(node, "C").join(""),
-      triangles: values(node, "TR"),
-    })
+    written.push(Written { path, comment: values(node, "C").join(""), marks: read_marks(node) })
   }
 
   written
@@ -78,33 +97,53 @@ test "each opening has one node, with the right count" (study: Study) {
   }
 }
 
-// Checks the notes on a line's own nodes. One turn has to suit all of its stones and marks.
-fn has_notes(written: [Written], study: Study, number: Size, line_number: Size) -> Bool {
-  line = study.records[number].lines()[line_number]
-  study.views().any(view => {
-    path = view.path(line.nodes)
-    if not written.any(node => node.path == path) { return false }
-    for depth in line.shared_count..line.nodes.size {
-      spot = line.nodes[depth].mark else continue
-      tag = comment(number, line_number, depth)
-      [node] = written.filter(each => each.comment.contains(tag)) else return false
-      if node.path != view.path(line.nodes[..depth + 1]) { return false }
-      if not node.triangles.has(view.name(spot)) { return false }
-    }
-
-    true
-  })
+// A new dimming stands for the end of an old one too.
+fn Written.shows(self, mark: Str) -> Bool {
+  @marks.any(each => each == mark or (mark == "DD " and each.starts_with(mark)))
 }
 
-test "comments and marks stay with their stones" (study: Study) {
+// Whether this one view suits all of a line's stones, and the notes on its own nodes.
+fn has_notes(written: [Written], view: View, line: Line, number: Size, line_number: Size) -> Bool {
+  path = view.path(line.nodes)
+  if not written.any(node => node.path == path) { return false }
+  for depth in line.shared_count..line.nodes.size {
+    marks = line.nodes[depth].marks.flat_map(mark => view.drawn(mark))
+    if marks.is_empty() { continue }
+    tag = comment(number, line_number, depth)
+    [node] = written.filter(each => each.comment.contains(tag)) else return false
+    if node.path != view.path(line.nodes[..depth + 1]) { return false }
+    if not marks.all(mark => node.shows(mark)) { return false }
+  }
+
+  true
+}
+
+// The marks of one of a record's nodes, in each view that may have been taken of its line.
+data Source { path: List<Text>, choices: List<List<Text>> }
+
+test "comments and marks stay with their stones, and no mark is made up" (study: Study) {
   written = read_back(merge_study(study))
+  var sources = List<Source>()
   for number, record in study.records {
-    for line_number in 0..=record.variations.size {
-      expect has_notes(written, study, number, line_number)
+    for line_number, line in record.lines() {
+      views = study.views().filter(view => has_notes(written, view, line, number, line_number))
+      expect not views.is_empty()
+      for depth in line.shared_count..line.nodes.size {
+        sources.push(Source {
+          path: views[0].path(line.nodes[..depth + 1]),
+          choices: views.map(view => line.nodes[depth].marks.flat_map(mark => view.drawn(mark))),
+        })
+      }
     }
   }
 
-  expect written.all(node => node.triangles.size <= node.comment.count("<"))
+  for node in written {
+    here = sources.filter(source => source.path == node.path)
+    possible = here.flat_map(source => source.choices.flat_map(marks => marks))
+    expect node.marks.all(mark => possible.has(mark))
+    expect Set.of(node.marks).size == node.marks.size
+    expect node.marks.size <= here.sum(source => source.choices[0].size)
+  }
 }
 
 test "turning the records doesn't change the output at all" (

@@ -36,7 +36,37 @@ pub type Action = move(Move) | set_up(Setup, Move?) | nothing
 pub type Usual = Int where 0 <= it <= 2
 pub type Choice = usual(Usual) | other(Action)
 
-pub data Node { choice: Choice, mark: Spot? }
+pub table Shape   | property: Str {
+  triangle        | "TR"
+  circle          | "CR"
+  cross           | "MA"
+  square          | "SQ"
+  selected        | "SL"
+  black_territory | "TB"
+  white_territory | "TW"
+  dimmed          | "DD"
+}
+
+pub table Label | text: Str {
+  letter        | "A"
+  number        | "12"
+  bracketed     | `[x\]`
+  like_a_point  | `aa:\:\\`
+  wide          | "碁"
+}
+
+pub type Mark =
+  | shape(Shape, Area)
+  | label(Spot, Label)
+  | arrow(Spot, Spot)
+  | line(Spot, Spot)
+  | old_cross(Spot)
+  | old_letters(Spot, Spot)
+  | end_of_dimming
+
+pub type Marks = List<Mark> where it.size <= 3
+
+pub data Node { choice: Choice, marks: Marks }
 pub type Nodes = List<Node> where 1 <= it.size <= 6
 
 // It goes back some nodes from the end of the line before it, and plays others. Any tree can be
@@ -106,10 +136,10 @@ fn View.name_at(self, first_column: Int, first_row: Int) -> Text {
   "{letter(column)}{letter(row)}"
 }
 
-pub fn View.name(self, spot: Spot) -> Text { @name_at(@index(spot.column), @index(spot.row)) }
+fn View.name(self, spot: Spot) -> Text { @name_at(@index(spot.column), @index(spot.row)) }
 
 // Names the area's points, from one corner to the opposite one.
-pub fn View.names(self, area: Area) -> List<Text> {
+fn View.names(self, area: Area) -> List<Text> {
   left = @index(area.corner.column)
   top = @index(area.corner.row)
   var names = List<Text>()
@@ -170,6 +200,44 @@ pub fn View.path(self, nodes: [Node]) -> List<Text> {
   path
 }
 
+// Returns the name of a mark's property, and its values.
+fn View.mark_property(self, mark: Mark) -> (Text, List<Text>) {
+  match mark {
+    :shape(shape, area) => (shape.property, [@area_value(area)])
+    :label(spot, label) => ("LB", ["{@name(spot)}:{label.text}"])
+    :arrow(from, to) => ("AR", ["{@name(from)}:{@name(to)}"])
+    :line(from, to) => ("LN", ["{@name(from)}:{@name(to)}"])
+    :old_cross(spot) => ("M", [@name(spot)])
+    :old_letters(a, b) => ("L", [@name(a), @name(b)])
+    :end_of_dimming => ("DD", [""])
+  }
+}
+
+// Marks of one kind share a property if they're side by side, except that each L starts at "a".
+fn View.mark_properties(self, marks: [Mark]) -> Text {
+  var text = "", last_name = ""
+  for mark in marks {
+    (name, values) = @mark_property(mark)
+    text.add(property(if name == last_name and name != "L" { "" } else { name }, values))
+    last_name = name
+  }
+
+  text
+}
+
+// The marks that the merged tree should have for one, each as a property's name and one value.
+pub fn View.drawn(self, mark: Mark) -> List<Text> {
+  match mark {
+    :shape(shape, area) => @names(area).map(name => "{shape.property} {name}")
+    :label(spot, label) => ["LB {@name(spot)}:{label.text}"]
+    :arrow(from, to) => ["AR {@name(from)}:{@name(to)}"]
+    :line(from, to) => ["LN {[@name(from), @name(to)].sorted().join(":")}"]
+    :old_cross(spot) => ["MA {@name(spot)}"]
+    :old_letters(a, b) => ["LB {@name(a)}:a", "LB {@name(b)}:b"]
+    :end_of_dimming => ["DD "]
+  }
+}
+
 // A marked node also has a comment, which says where in which record it was.
 pub fn comment(number: Int, line: Int, depth: Int) -> Text { "<{number} [{line}\\] {depth}>" }
 
@@ -189,11 +257,8 @@ fn View.action_properties(self, node: Node) -> Text {
 fn View.subtree(self, record: Record, number: Int, first: Size, end: Size, depth: Size) -> Text {
   lines = record.lines()
   node = lines[first].nodes[depth]
-  var text = @action_properties(node)
-  if node.mark is some(spot) {
-    text.add("TR[{@name(spot)}]C[{comment(number, first, depth)}]")
-  }
-
+  var text = @action_properties(node) + @mark_properties(node.marks)
+  if not node.marks.is_empty() { text.add("C[{comment(number, first, depth)}]") }
   if depth + 1 == lines[first].nodes.size { return text }
 
   var starts: List<Size> = [first]
