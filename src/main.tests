@@ -1,7 +1,10 @@
 // These tests run the real main on a simulated machine.
 import server/scenarios {
-  CommandResult, check_all_or_nothing, read_file, run_command, start_command, write_file,
+  CommandResult, check_all_or_nothing, read_file, read_file_bytes, run_command, start_command,
+  write_file,
 }
+import ./plain_sgf
+import ./words { Pieces, spelled }
 
 fn with_tool(scene: fn()) {
   scenarios.run(
@@ -133,5 +136,34 @@ test "each game's text is converted to UTF-8, or else refused" with scenarios {
       "standard input:1: the text has to be valid UTF-8 or Latin-1 (CA is {name})",
       "nothing was written",
     ])
+  })
+}
+
+// Returns the values that the saved tree's second node has for a property.
+fn saved_values(name: Str) -> List<Text> {
+  [tree] = plain_sgf.read_trees(read_file_bytes("old.sgf") else []) else panic("it's one tree")
+  expect tree.nodes.size == 3 and tree.nodes[2].values("W") == [copy "dd".bytes]
+  tree.nodes[1].values(name).map(value => value.utf8() else panic("the output is UTF-8"))
+}
+
+test "any text goes from a file to the saved tree unchanged" (pieces: Pieces) with scenarios {
+  text = spelled(pieces)
+  with_tool(() => {
+    write_file("a.sgf", "(;PB[a{text}]PW[b{text}]DT[c{text}];B[dc]LB[aa:{text}]C[d{text}];W[dp])")
+    expect run_command("a.sgf -o old.sgf") == CommandResult {}
+    expect saved_values("C") == ["a.sgf, a{text} vs b{text}, c{text}:\nd{text}"]
+    expect saved_values("LB") == ["sa:{text}"]
+  })
+}
+
+test "a comment in Latin-1 keeps its characters and escapes" (codes: List<u8>) with scenarios {
+  // The rest of Windows-1252 isn't Latin-1. The first letter keeps this from being valid UTF-8.
+  latin = codes.filter(code => code is not 0x80..=0x9f).map(code => Char(code))
+  text =
+    "ÿ" + spelled(latin.map(char => if Int(char) % 3 == 0 { :escaped(char) } else { :plain(char) }))
+  with_tool(() => {
+    write_file("a.sgf", "(;;B[qd]C[{text}];W[dd])".char_list().map(char => u8(Int(char))))
+    expect run_command("a.sgf -o old.sgf") == CommandResult {}
+    expect saved_values("C") == ["a.sgf:\n{text}"]
   })
 }

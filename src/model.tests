@@ -1,8 +1,9 @@
 // Checks the written tree against the spec's rules, on generated games. The model has no standard
 // orientation. It tries all eight copies of each game.
 import ./plain_sgf
-import ./records { Line, Result, Study, Symmetry, View, comment, property }
+import ./records { Line, Node, Result, Study, Symmetry, View, property }
 import ./samples { merged }
+import ./words { spelled }
 
 fn merge_study(study: Study) -> Text { merged(study.texts().map(text => text[..])) }
 
@@ -57,8 +58,8 @@ fn read_back(output: Str) -> List<Written> {
 // The eight copies of a line.
 data Copies { paths: List<List<Text>> }
 
-fn copies_of(study: Study, line: Line) -> Copies {
-  Copies { paths: study.views().map(view => view.path(line.nodes)) }
+fn copies_of(study: Study, nodes: [Node]) -> Copies {
+  Copies { paths: study.views().map(view => view.path(nodes)) }
 }
 
 fn Copies.begin_with(self, path: [Text]) -> Bool {
@@ -74,26 +75,51 @@ fn expected_count(results: [Result]) -> Text {
     + (if counts[3] > 0 { ", no result {counts[3]}" } else { "" })
 }
 
+fn Written.own_count(self) -> Text? {
+  if @comment.get(0) is some('0'..='9') { @comment.cut('\n').0 } else { none }
+}
+
 // A node that shows no count has the one before it.
 fn shown_count(written: [Written], path: [Text]) -> Text {
   node = written.first_where(each => each.path == path) else panic("a node's parent is written")
-  if node.comment.get(0) is some('0'..='9') { return node.comment.cut('\n').0 }
-  shown_count(written, path[..path.size - 1])
+  node.own_count() else shown_count(written, path[..path.size - 1])
 }
 
 test "each opening has one node, with the right count" (study: Study) {
   written = read_back(merge_study(study))
-  lines = study.records.flat_map(record => record.lines()).map(line => copies_of(study, line))
+  lines = study.records.flat_map(record => record.lines()).map(line => copies_of(study, line.nodes))
   for line in lines {
     depths = written.filter(node => line.begin_with(node.path)).map(node => node.path.size)
     expect depths == List.filled_by(line.paths[0].size + 1, depth => depth)
   }
 
-  games = study.records.map(record => (copies_of(study, record.lines()[0]), record.result))
+  games = study.records.map(record => (copies_of(study, record.lines()[0].nodes), record.result))
   for node in written {
     expect lines.any(line => line.begin_with(node.path))
     results = games.filter(game => game.0.begin_with(node.path)).map(game => game.1)
     expect shown_count(written, node.path) == expected_count(results)
+  }
+}
+
+test "branches are in order of their counts, and then as they were read" (study: Study) {
+  written = read_back(merge_study(study))
+  lines = study.records.flat_map(record => record.lines()).map(line => copies_of(study, line.nodes))
+  games = study.records.map(record => copies_of(study, record.lines()[0].nodes))
+  for node in written {
+    branches = written.filter(
+      each => each.path.size == node.path.size + 1 and each.path[..node.path.size] == node.path
+    )
+    ranks = branches.map(branch => {
+      first_read = lines.find_where(line => line.begin_with(branch.path)) else panic("it was read")
+      (-games.count(game => game.begin_with(branch.path)), first_read)
+    })
+
+    expect ranks.is_sorted()
+    if branches.size > 1 {
+      expect branches.all(branch => branch.own_count() is not none)
+    }
+
+    if games.count(game => game.begin_with(node.path)) > 1 { expect node.own_count() is not none }
   }
 }
 
@@ -102,16 +128,12 @@ fn Written.shows(self, mark: Str) -> Bool {
   @marks.any(each => each == mark or (mark == "DD " and each.starts_with(mark)))
 }
 
-// Whether this one view suits all of a line's stones, and the notes on its own nodes.
-fn has_notes(written: [Written], view: View, line: Line, number: Size, line_number: Size) -> Bool {
-  path = view.path(line.nodes)
-  if not written.any(node => node.path == path) { return false }
+// Whether this one view suits all of a line's stones, and the marks on its own nodes.
+fn has_marks(written: [Written], view: View, line: Line) -> Bool {
   for depth in line.shared_count..line.nodes.size {
+    path = view.path(line.nodes[..depth + 1])
+    node = written.first_where(each => each.path == path) else return false
     marks = line.nodes[depth].marks.flat_map(mark => view.drawn(mark))
-    if marks.is_empty() { continue }
-    tag = comment(number, line_number, depth)
-    [node] = written.filter(each => each.comment.contains(tag)) else return false
-    if node.path != view.path(line.nodes[..depth + 1]) { return false }
     if not marks.all(mark => node.shows(mark)) { return false }
   }
 
@@ -121,12 +143,12 @@ fn has_notes(written: [Written], view: View, line: Line, number: Size, line_numb
 // The marks of one of a record's nodes, in each view that may have been taken of its line.
 data Source { path: List<Text>, choices: List<List<Text>> }
 
-test "comments and marks stay with their stones, and no mark is made up" (study: Study) {
+test "marks stay with their stones, and none is made up" (study: Study) {
   written = read_back(merge_study(study))
   var sources = List<Source>()
-  for number, record in study.records {
-    for line_number, line in record.lines() {
-      views = study.views().filter(view => has_notes(written, view, line, number, line_number))
+  for record in study.records {
+    for line in record.lines() {
+      views = study.views().filter(view => has_marks(written, view, line))
       expect not views.is_empty()
       for depth in line.shared_count..line.nodes.size {
         sources.push(Source {
@@ -143,6 +165,39 @@ test "comments and marks stay with their stones, and no mark is made up" (study:
     expect node.marks.all(mark => possible.has(mark))
     expect Set.of(node.marks).size == node.marks.size
     expect node.marks.size <= here.sum(source => source.choices[0].size)
+  }
+}
+
+data Placed { position: Copies, text: Text }
+
+fn texts_at(placed: [Placed], path: [Text]) -> List<Text> {
+  placed.filter(each => each.position.paths.any(whole => whole == path)).map(each => each.text)
+}
+
+test "each node has just the comments that were written for it, byte for byte" (study: Study) {
+  var remarks = List<Placed>(), endings = List<Placed>()
+  for number, record in study.records {
+    title = "game, {number} vs ?"
+    for line in record.lines() {
+      for depth in line.shared_count..line.nodes.size {
+        said =
+          line.nodes[depth].comments.map(each => spelled(each.pieces)).filter(each => each != "")
+        if said.is_empty() { continue }
+        position = copies_of(study, line.nodes[..depth + 1])
+        remarks.push(Placed { position, text: "{title}:\n{said.join("\n")}" })
+      }
+    }
+
+    result = if record.result is :unknown { "" } else { ": {record.result.text}" }
+    position = copies_of(study, record.lines()[0].nodes)
+    endings.push(Placed { position, text: "End of {title}{result}" })
+  }
+
+  for node in read_back(merge_study(study)) {
+    paragraphs = [node.own_count() else ""]
+      + texts_at(remarks, node.path)
+      + [texts_at(endings, node.path).join("\n")]
+    expect node.comment == paragraphs.filter(each => each != "").join("\n\n")
   }
 }
 

@@ -1,5 +1,6 @@
 // Generated game records, and their SGF. Nothing here comes from the program: a board is turned by
 // quarter turns, and its points are columns and rows.
+import ./words { Pieces, spelled }
 
 // On the tiny boards, games often overlap and are often symmetric. Above 19 lines "tt" is a point,
 // and above 26 the capitals are used.
@@ -66,7 +67,16 @@ pub type Mark =
 
 pub type Marks = List<Mark> where it.size <= 3
 
-pub data Node { choice: Choice, marks: Marks }
+pub table Heading | property: Str {
+  comment         | "C"
+  node_name       | "N"
+  game_comment    | "GC"
+}
+
+pub data Comment { heading: Heading, pieces: Pieces }
+pub type Comments = List<Comment> where it.size <= 2
+
+pub data Node { choice: Choice, marks: Marks, comments: Comments }
 pub type Nodes = List<Node> where 1 <= it.size <= 6
 
 // It goes back some nodes from the end of the line before it, and plays others. Any tree can be
@@ -238,9 +248,6 @@ pub fn View.drawn(self, mark: Mark) -> List<Text> {
   }
 }
 
-// A marked node also has a comment, which says where in which record it was.
-pub fn comment(number: Int, line: Int, depth: Int) -> Text { "<{number} [{line}\\] {depth}>" }
-
 // The move is written first, though the setup comes before it.
 fn View.action_properties(self, node: Node) -> Text {
   (setup, move) = @parts(node)
@@ -254,11 +261,14 @@ fn View.action_properties(self, node: Node) -> Text {
 }
 
 // Writes the node at `depth` of the lines from `first` up to `end`, and all that's below it.
-fn View.subtree(self, record: Record, number: Int, first: Size, end: Size, depth: Size) -> Text {
+fn View.subtree(self, record: Record, first: Size, end: Size, depth: Size) -> Text {
   lines = record.lines()
   node = lines[first].nodes[depth]
   var text = @action_properties(node) + @mark_properties(node.marks)
-  if not node.marks.is_empty() { text.add("C[{comment(number, first, depth)}]") }
+  for comment in node.comments {
+    text.add("{comment.heading.property}[{spelled(comment.pieces)}]")
+  }
+
   if depth + 1 == lines[first].nodes.size { return text }
 
   var starts: List<Size> = [first]
@@ -267,18 +277,18 @@ fn View.subtree(self, record: Record, number: Int, first: Size, end: Size, depth
   }
 
   for index, start in starts {
-    child = @subtree(record, number, start, starts.get(index + 1) else end, depth + 1)
+    child = @subtree(record, start, starts.get(index + 1) else end, depth + 1)
     text.add(if starts.size > 1 or record.wraps_each_node { "(;{child})" } else { ";{child}" })
   }
 
   text
 }
 
-// Writes each record as its own symmetry shows it.
+// Writes each record as its own symmetry shows it, with its number as Black's name.
 pub fn Study.texts(self) -> List<Text> {
   List.filled_by(@records.size, number => {
     record = @records[number]
-    nodes = @views()[record.symmetry].subtree(record, number, 0, record.variations.size + 1, 0)
-    "(;SZ[{@board.side}]RE[{record.result.text}]{nodes})"
+    nodes = @views()[record.symmetry].subtree(record, 0, record.variations.size + 1, 0)
+    "(;SZ[{@board.side}]PB[{number}]RE[{record.result.text}]{nodes})"
   })
 }

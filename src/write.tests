@@ -76,3 +76,10 @@ test "a comment comes out byte for byte" {
     each(`Ann [2k\]: hi`, `\[a\]\]`, `ends in \\`, `\\\]`, `(;B[aa\]) \: 碁`, " a\\\r\n\tb ")
   expect merged(["(;B[pd]C[{comment}];W[dp])"]).contains("\n;B[pd]C[game:\n{comment}]\n;W[dp]")
 }
+
+test "each verdict becomes words" {
+  expect merged(["(;PB[Ann]PW[];B[pd]BM[1]DO[]IT[]TE[2]GB[1]GW[1]DM[1]UC[1]HO[1];W[dp])"]).contains(
+    "C[game, Ann vs ?:\nBad move.\nDoubtful move.\nInteresting move.\nGood move.\n"
+      + "Good for Black.\nGood for White.\nEven position.\nUnclear position.\nKey position.]"
+  )
+}
