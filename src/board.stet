@@ -36,6 +36,11 @@ pub fn Point.turned(self, turn: Turn) -> Point {
   }
 }
 
+// Whether `moved` has the turned image of each of the points, and nothing else, in any order.
+pub spec fn are_turned(moved: [Point], points: [Point], turn: Turn) -> Bool {
+  is_permutation(moved, points.map(point => point.turned(turn)))
+}
+
 pub fn Point.is_on(self, size: BoardSize) -> Bool {
   [@left, @down].all(offset => offset.abs() < size and (size - 1 + offset) % 2 == 0)
 }
@@ -83,6 +88,17 @@ pub proof fn turning_keeps_the_shape(a: Point, b: Point, turn: Turn, size: Board
   claim a.turned(turn).is_on(size) == a.is_on(size)
   claim (a.turned(turn) == b.turned(turn)) == (a == b)
   claim squared_distance(a.turned(turn), b.turned(turn)) == squared_distance(a, b)
+}
+
+// A square has eight symmetries: its axes may be swapped, and each may be reversed. All are turns.
+pub proof fn every_symmetry_is_a_turn(swaps: Bool, reverses_left: Bool, reverses_down: Bool) {
+  claim any turn in all_turns {
+    every point: Point {
+      (left, down) = if swaps { (point.down, point.left) } else { (point.left, point.down) }
+      point.turned(turn).left == (if reverses_left { -left } else { left })
+        and point.turned(turn).down == (if reverses_down { -down } else { down })
+    }
+  }
 }
 
 // The one turn that does the same as this one followed by `second`.

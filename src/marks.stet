@@ -1,5 +1,5 @@
 // The marks that players draw on the board.
-import ./board { BoardSize, Point, Turn }
+import ./board { BoardSize, Point, Turn, are_turned }
 import ./encoding { Encoding }
 import ./properties { off_board, read_points, refusal }
 import ./sgf
@@ -24,6 +24,12 @@ pub table Kind    | property: Str {
 pub data Mark { kind: Kind, points: List<Point>, text: Escaped = escape("") }
 
 pub fn Mark.turned(self, turn: Turn) -> Mark {
+  // A mark keeps its kind and its text, and its points turn as stones do. Only a line may swap
+  // ends.
+  claim result.kind == @kind and result.text == @text
+  claim are_turned(result.points, @points, turn)
+  claim @kind is :line or result.points == @points.map(point => point.turned(turn))
+
   var points = @points.map(point => point.turned(turn))
   if @kind is :line { points.sort() }  // Unlike an arrow, it has no direction.
   Mark { ..self, points }

@@ -1,6 +1,6 @@
 // The changes to the board that a line of play is made of. Lines share a branch for as long as
 // their steps are equal.
-import ./board { Point, Turn }
+import ./board { Point, Turn, are_turned }
 
 pub table Color | letter: Str {
   black         | "B"
@@ -18,6 +18,16 @@ fn turned_points(points: [Point], turn: Turn) -> List<Point> {
 }
 
 pub fn Step.turned(self, turn: Turn) -> Step {
+  // Each stone keeps its color and goes to its turned point. None is added or lost.
+  claim if self is :play(color, point) { result == :play(color, point.turned(turn)) }
+  claim if self is :pass(_) { result == self }
+  claim if self is :set_up(setup) {
+    result is :set_up(moved)
+      and are_turned(moved.black, setup.black, turn)
+      and are_turned(moved.white, setup.white, turn)
+      and are_turned(moved.cleared, setup.cleared, turn)
+  }
+
   match self {
     :play(color, point) => :play(color, point.turned(turn))
     :pass(color) => :pass(color)
