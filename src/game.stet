@@ -34,6 +34,17 @@ pub data Game {
   lines: List<Line>,
 } where lines.size > 0 and lines[0].fork is none
 
+// The steps from the empty board to where a line begins.
+pub spec fn lead_in(lines: [Line], index: Int) -> [Step] {
+  decreases max(index, 0)
+
+  if lines.get(index) is some(line) and line.fork is some(fork) and fork.line < index {
+    lead_in(lines, fork.line) + lines[fork.line].steps.first_items(fork.step_count)
+  } else {
+    []
+  }
+}
+
 fn read_kind(tree: sgf.Tree) -> Kind {
   property = find_property(tree, "GM") else return :go
   value = property.values[0]
@@ -140,4 +151,10 @@ pub fn read_game(tree: sgf.Tree, source: Str) -> Game {
     result: read_detail(tree, "RE", encoding),
     lines: read_lines(tree, played_on.size, encoding),
   }
+}
+
+pub proof fn lead_in_ignores_later_lines(lines: [Line], later: Line, index: Int) {
+  require 0 <= index < lines.size
+
+  claim lead_in(lines + [later], index) == lead_in(lines, index)
 }

@@ -3,10 +3,10 @@
 // Lists are compared from their start, so games that begin alike still do once they're turned,
 // even if it's only a later move that decides which way each has to go.
 import ./board { Point, Turn, all_turns }
-import ./game { Game, Line, Note }
+import ./game { Game, Line, Note, lead_in }
 import ./steps { Step }
 
-part proofs/orient
+part proofs/orient, proofs/variations
 
 pub spec fn turned_steps(played: [Step], turn: Turn) -> [Step] {
   played.map(step => step.turned(turn))
@@ -20,7 +20,38 @@ pub spec fn is_standard_copy(standard: [Step], played: [Step]) -> Bool {
     and every turn: Turn { not keys(turned_steps(played, turn)) < keys(standard) }
 }
 
+// The note is at the same step and has the same comments, and all its marks are turned.
+pub spec fn is_turned_note(moved: Note, note: Note, turn: Turn) -> Bool {
+  moved.step_count == note.step_count
+    and moved.comments == note.comments
+    and is_permutation(moved.marks, note.marks.map(mark => mark.turned(turn)))
+}
+
+pub spec fn is_turned_line(moved: Line, line: Line, turn: Turn) -> Bool {
+  moved.fork == line.fork
+    and moved.steps == turned_steps(line.steps, turn)
+    and moved.notes.size == line.notes.size
+    and every index, note in line.notes { is_turned_note(moved.notes[index], note, turn) }
+}
+
+// Whether a line of `standard` is that of `played`, turned to its standard orientation. One turn
+// moves its stones, its marks and the stones that lead to it.
+pub spec fn is_standard_line(standard: [Line], played: [Line], index: Int) -> Bool {
+  0 <= index < standard.size
+    and index < played.size
+    and (any turn: Turn {
+      is_turned_line(standard[index], played[index], turn)
+        and lead_in(standard, index) == turned_steps(lead_in(played, index), turn)
+    })
+    and is_standard_copy(
+      lead_in(standard, index) + standard[index].steps,
+      lead_in(played, index) + played[index].steps,
+    )
+}
+
 fn turned_note(note: Note, turn: Turn) -> Note {
+  claim is_turned_note(result, note, turn)
+
   Note {
     ..note,
     marks: note.marks.map(mark => mark.turned(turn)).sorted_by(mark => mark.sort_key()),
@@ -28,7 +59,7 @@ fn turned_note(note: Note, turn: Turn) -> Note {
 }
 
 fn turned_line(line: Line, turn: Turn) -> Line {
-  claim result.steps == turned_steps(line.steps, turn)
+  claim is_turned_line(result, line, turn)
 
   Line {
     fork: line.fork,
@@ -53,7 +84,7 @@ fn sorts_before(a: Line, b: Line) -> Bool {
 fn standard_line(line: Line, allowed: [Turn]) -> Line {
   require allowed.size > 0
 
-  claim any turn in allowed { result.steps == turned_steps(line.steps, turn) }
+  claim any turn in allowed { is_turned_line(result, line, turn) }
   claim every turn in allowed {
     not keys(turned_steps(line.steps, turn)) < keys(result.steps)
   }
@@ -61,7 +92,7 @@ fn standard_line(line: Line, allowed: [Turn]) -> Line {
   var least = turned_line(line, allowed[0])
   for index in 1..allowed.size {
     // `least` is a copy of the line, and none of the copies so far sorts before it.
-    invariant any turn in allowed { least.steps == turned_steps(line.steps, turn) }
+    invariant any turn in allowed { is_turned_line(least, line, turn) }
     invariant every turn in allowed[..index] {
       not keys(turned_steps(line.steps, turn)) < keys(least.steps)
     }
@@ -86,9 +117,22 @@ fn standard_line(line: Line, allowed: [Turn]) -> Line {
 // For each number of steps, from none to all, lists the turns that take that many of the line's
 // steps to those of `standard`. There are several for as long as the play is symmetric.
 fn matching_turns(line: Line, standard: Line, allowed: [Turn]) -> List<List<Turn>> {
+  proved require standard.steps.size == line.steps.size
+
+  claim result.size == line.steps.size + 1
+  claim every count, turns in result {
+    narrows(turns, allowed, line.steps[..count], standard.steps[..count])
+  }
+
   var matching: List<List<Turn>> = [copy allowed]
   for index, step in line.steps {
+    invariant matching.size == index + 1
+    invariant every count, turns in matching {
+      narrows(turns, allowed, line.steps[..count], standard.steps[..count])
+    }
+
     matching.push(matching[index].filter(turn => step.turned(turn) == standard.steps[index]))
+    proof one_more_step_matches(line.steps, standard.steps, index)
   }
 
   matching
@@ -98,17 +142,22 @@ fn matching_turns(line: Line, standard: Line, allowed: [Turn]) -> List<List<Turn
 // main line, so that it lands on the same branch as a game that played it.
 pub fn standard_game(record: Game) -> Game {
   claim is_standard_copy(result.lines[0].steps, record.lines[0].steps)
+  claim result.title == record.title and result.board == record.board
+  claim result.result == record.result and result.lines.size == record.lines.size
+  claim every index in 0..record.lines.size { is_standard_line(result.lines, record.lines, index) }
 
   var lines = List<Line>(), matching = List<List<List<Turn>>>()
   for index, line in record.lines {
-    invariant lines.size == index
-    invariant index == 0 or is_standard_copy(lines[0].steps, record.lines[0].steps)
+    invariant lines.size == index and are_turned_so_far(lines, matching, record.lines)
 
     allowed = if line.fork is some(fork) { matching[fork.line][fork.step_count] } else { all_turns }
     standard = standard_line(line, allowed)
-    matching.push(matching_turns(line, standard, allowed))
+    turns = matching_turns(line, standard, allowed)
+    proof one_more_line(lines, matching, record.lines, allowed, standard, turns)
+    matching.push(turns)
     lines.push(standard)
   }
 
+  proof all_are_turned(lines, matching, record.lines)
   Game { ..record, lines }
 }

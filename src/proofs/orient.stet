@@ -85,10 +85,14 @@ proof fn copies_have_one_standard(
   }
 
   keys_have_an_order(standard_a, standard_b, standard_a)
-  prove every first: Turn {
+  keys_tell_copies_apart(a)
+}
+
+proof fn keys_tell_copies_apart(played: [Step]) {
+  claim every first: Turn {
     every second: Turn {
-      if keys(turned_steps(a, first)) == keys(turned_steps(a, second)) {
-        turned_steps(a, first) == turned_steps(a, second)
+      if keys(turned_steps(played, first)) == keys(turned_steps(played, second)) {
+        turned_steps(played, first) == turned_steps(played, second)
       }
     }
   }
