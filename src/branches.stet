@@ -36,6 +36,7 @@ fn Branches.advance(edit self, from: Size, step: Step) -> Size {
 
   claim result < @paths.size and @paths[result] == (old @paths)[from] + [step]
   claim (old @paths).is_prefix_of(@paths)
+  claim every position in (old @paths).size..@paths.size { position == result }
 
   if @next.get((from, step)) is some(known) { return known }
   position = @position_count()
@@ -55,10 +56,16 @@ pub fn Branches.follow(edit self, start: Size, steps: [Step]) -> List<Size> {
   }
 
   claim (old @paths).is_prefix_of(@paths)
+  claim every position in (old @paths).size..@paths.size {
+    @paths[position].is_prefix_of((old @paths)[start] + steps)
+  }
 
   var visited: List<Size> = [start]
   for index, step in steps {
     invariant visited.size == index + 1 and (old @paths).is_prefix_of(@paths)
+    invariant every position in (old @paths).size..@paths.size {
+      @paths[position].is_prefix_of((old @paths)[start] + steps)
+    }
 
     visited.push(@advance(visited[index], step))
   }

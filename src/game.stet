@@ -45,6 +45,11 @@ pub spec fn lead_in(lines: [Line], index: Int) -> [Step] {
   }
 }
 
+// The steps from the empty board to where a line ends.
+pub spec fn whole_line(lines: [Line], index: Int) -> [Step] {
+  lead_in(lines, index) + if lines.get(index) is some(line) { line.steps } else { [] }
+}
+
 fn read_kind(tree: sgf.Tree) -> Kind {
   property = find_property(tree, "GM") else return :go
   value = property.values[0]

@@ -1,9 +1,12 @@
 // The merged tree, which counts the games that reach each position.
+import ./board { Turn }
 import ./branches { Branches, root }
-import ./game { Board, Game, Line, Note, Outcome }
-import ./orient
+import ./game { Board, Game, Line, Note, Outcome, lead_in, whole_line }
+import ./orient { is_standard, is_standard_copy, opens_with, turned_steps }
 import ./sgf_text { Escaped }
 import ./steps { Step }
+
+part proofs/merge
 
 pub data Tally { black_won: Size = 0, white_won: Size = 0, drawn: Size = 0, unknown: Size = 0 }
 
@@ -41,8 +44,12 @@ pub type Tree {
   pub readonly endings: Map<Size, List<Ending>> = Map(),
 }
   claim @tallies.size == @branches.paths.size
+  claim every path in @branches.paths { is_standard(path) }
 
 pub fn Tree.new(board: Board) -> Tree {
+  claim result.board == board and result.tallies == [Tally {}]
+
+  proof orient.empty_board_is_standard()
   Tree { board, branches: Branches.new(), tallies: [Tally {}] }
 }
 
@@ -51,9 +58,44 @@ pub spec fn Tree.games_at(self, position: Size, outcome: Outcome) -> Int {
   if position < @tallies.size { @tallies[position].with_outcome(outcome) } else { 0 }
 }
 
+// Whether this has the counts of `before`, and one more game wherever `played` goes, however it has
+// to be turned to get there.
+pub spec fn Tree.counts_one_more(self, before: Tree, played: [Step], outcome: Outcome) -> Bool {
+  before.branches.paths.is_prefix_of(@branches.paths) and every position, path in @branches.paths {
+    every each: Outcome {
+      @games_at(position, each)
+        == before.games_at(position, each)
+          + if each == outcome and opens_with(played, path) { 1 } else { 0 }
+    }
+  }
+}
+
+// Whether a position is reached by the first `count` steps of `played`, turned some way.
+pub spec fn Tree.has_opening(self, played: [Step], count: Int) -> Bool {
+  any path in @branches.paths { path.size == count and opens_with(played, path) }
+}
+
 // Adds a line's positions and notes, and returns the positions, beginning with `start`.
 fn Tree.add_line(edit self, start: Size, line: Line, title: Escaped) -> List<Size> {
+  require start < @tallies.size
+  proved require is_standard(@branches.paths[start] + line.steps)
+
+  claim @board == old @board and (old @branches).paths.is_prefix_of(@branches.paths)
+  claim are_along(@branches.paths, result, (old @branches).paths[start], line.steps)
+  claim every position in 0..@tallies.size {
+    every each: Outcome {
+      @games_at(position, each) == (old self).games_at(position, each)
+    }
+  }
+
+  spec whole = @branches.paths[start] + line.steps
   positions = @branches.follow(start, line.steps)
+  prove every path in @branches.paths {
+    if path.is_prefix_of(whole) { is_standard(path) }
+  } by {
+    orient.start_is_standard(whole, whole, path)
+  }
+
   @tallies.grow_to(@branches.position_count(), Tally {})
   for note in line.notes {
     @remarks.get_or_insert(positions[note.step_count], []).push(Remark { title, note })
@@ -81,6 +123,12 @@ fn count_game(edit tallies: List<Tally>, positions: [Size], outcome: Outcome) {
 
 // Adds a game that's already in its standard orientation.
 fn Tree.add_standard(edit self, record: Game, outcome: Outcome) {
+  proved require every index in 0..record.lines.size {
+    is_standard(whole_line(record.lines, index))
+  }
+
+  claim @board == old @board
+  claim every index in 0..record.lines.size { @branches.paths.has(whole_line(record.lines, index)) }
   claim (old @branches).paths.is_prefix_of(@branches.paths)
   claim every count in 0..=record.lines[0].steps.size {
     @branches.paths.has(record.lines[0].steps[..count])
@@ -98,10 +146,12 @@ fn Tree.add_standard(edit self, record: Game, outcome: Outcome) {
     }
   }
 
+  prove @branches.paths[root] + record.lines[0].steps == whole_line(record.lines, 0)
   main_line = @add_line(root, record.lines[0], record.title)
   var visited: List<List<Size>> = [main_line]  // The positions along each line.
-  for line in record.lines[1..] {
-    invariant (old @branches).paths.is_prefix_of(@branches.paths)
+  for index in 1..record.lines.size {
+    invariant visited.size == index and are_visited(@branches.paths, visited, record.lines)
+    invariant @board == old @board and (old @branches).paths.is_prefix_of(@branches.paths)
     invariant every count in 0..main_line.size {
       main_line[count] < @tallies.size
         and @branches.paths[main_line[count]] == record.lines[0].steps[..count]
@@ -113,10 +163,17 @@ fn Tree.add_standard(edit self, record: Game, outcome: Outcome) {
       }
     }
 
+    line = record.lines[index]
     fork = line.fork else panic("only the main line has no fork")
-    visited.push(@add_line(visited[fork.line][fork.step_count], line, record.title))
+    start = visited[fork.line][fork.step_count]
+    spec paths_before = @branches.paths
+    proof fork_is_visited(paths_before, visited, record.lines, fork)
+    positions = @add_line(start, line, record.title)
+    proof one_more_visit(paths_before, @branches.paths, visited, record.lines, positions)
+    visited.push(positions)
   }
 
+  proof ends_are_visited(@branches.paths, visited, record.lines)
   proof visits_each_prefix_once(@branches, main_line, record.lines[0].steps)
   count_game(edit @tallies, main_line, outcome)
   ending = Ending { title: record.title, result: record.result }
@@ -126,24 +183,42 @@ fn Tree.add_standard(edit self, record: Game, outcome: Outcome) {
 pub fn Tree.add(edit self, record: Game) {
   require record.board == @board
 
-  @add_standard(orient.standard_game(record), record.outcome())
+  // The game counts once, with its result, at each position of its main line, and nowhere else.
+  claim @counts_one_more(old self, record.lines[0].steps, record.outcome())
+  claim every count in 0..=record.lines[0].steps.size { @has_opening(record.lines[0].steps, count) }
+  claim @board == old @board
+
+  standard = orient.standard_game(record)
+  prove every index in 0..standard.lines.size {
+    is_standard(whole_line(standard.lines, index))
+  } by {
+    prove orient.is_standard_line(standard.lines, record.lines, index)
+    orient.start_is_standard(
+      whole_line(record.lines, index),
+      whole_line(standard.lines, index),
+      whole_line(standard.lines, index),
+    )
+  }
+
+  @add_standard(standard, record.outcome())
+  prove every path in @branches.paths {
+    path.is_prefix_of(standard.lines[0].steps) == opens_with(record.lines[0].steps, path)
+  } by {
+    orient.standard_opening_matches(record.lines[0].steps, standard.lines[0].steps, path)
+  }
 }
 
-proof fn visits_each_prefix_once(known: Branches, visited: [Size], steps: [Step]) {
-  require visited.size == steps.size + 1
-  require every count in 0..visited.size {
-    visited[count] < known.paths.size and known.paths[visited[count]] == steps[..count]
-  }
+// No position in a tree is a turned or mirrored copy of another.
+pub proof fn no_opening_is_there_twice(tree: Tree, a: Size, b: Size, turn: Turn) {
+  require a < tree.tallies.size, b < tree.tallies.size
+  require tree.branches.paths[a] == turned_steps(tree.branches.paths[b], turn)
 
-  claim every b in 0..visited.size {
-    every a in 0..b { visited[a] != visited[b] }
-  }
+  claim a == b
 
-  claim every position in 0..known.paths.size {
-    visited.has(position) == known.paths[position].is_prefix_of(steps)
-  }
-
-  prove every position in 0..known.paths.size {
-    if known.paths[position].is_prefix_of(steps) { visited[known.paths[position].size] == position }
-  }
+  orient.standard_opening_matches(
+    tree.branches.paths[b],
+    tree.branches.paths[b],
+    tree.branches.paths[a],
+  )
+  prove tree.branches.paths[a] == tree.branches.paths[b]
 }

@@ -3,7 +3,7 @@
 // Lists are compared from their start, so games that begin alike still do once they're turned,
 // even if it's only a later move that decides which way each has to go.
 import ./board { Point, Turn, all_turns }
-import ./game { Game, Line, Note, lead_in }
+import ./game { Game, Line, Note, lead_in, whole_line }
 import ./steps { Step }
 
 part proofs/orient, proofs/variations
@@ -18,6 +18,13 @@ pub spec fn keys(played: [Step]) -> [List<List<Point>>] { played.map(step => ste
 pub spec fn is_standard_copy(standard: [Step], played: [Step]) -> Bool {
   (any turn: Turn { standard == turned_steps(played, turn) })
     and every turn: Turn { not keys(turned_steps(played, turn)) < keys(standard) }
+}
+
+pub spec fn is_standard(played: [Step]) -> Bool { is_standard_copy(played, played) }
+
+// Whether some turning or mirroring of `played` begins with `opening`.
+pub spec fn opens_with(played: [Step], opening: [Step]) -> Bool {
+  any turn: Turn { opening.is_prefix_of(turned_steps(played, turn)) }
 }
 
 // The note is at the same step and has the same comments, and all its marks are turned.
@@ -43,10 +50,7 @@ pub spec fn is_standard_line(standard: [Line], played: [Line], index: Int) -> Bo
       is_turned_line(standard[index], played[index], turn)
         and lead_in(standard, index) == turned_steps(lead_in(played, index), turn)
     })
-    and is_standard_copy(
-      lead_in(standard, index) + standard[index].steps,
-      lead_in(played, index) + played[index].steps,
-    )
+    and is_standard_copy(whole_line(standard, index), whole_line(played, index))
 }
 
 fn turned_note(note: Note, turn: Turn) -> Note {

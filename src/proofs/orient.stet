@@ -40,6 +40,67 @@ pub proof fn openings_match(
   }
 }
 
+pub proof fn start_is_standard(played: [Step], standard: [Step], opening: [Step]) {
+  require is_standard_copy(standard, played), opening.is_prefix_of(standard)
+
+  claim is_standard(opening)
+
+  count = opening.size
+  opening_is_standard(played, standard, count)
+  prove opening == standard[..count]
+  copy_is_standard(played[..count], opening)
+}
+
+proof fn copy_is_standard(played: [Step], standard: [Step]) {
+  require is_standard_copy(standard, played)
+
+  claim is_standard(standard)
+
+  prove every first: Turn {
+    if standard == turned_steps(played, first) { is_standard(standard) }
+  } by {
+    prove every second: Turn {
+      turned_steps(standard, second) == turned_steps(played, first.then(second))
+    } by {
+      steps_turn_twice(played, first, second)
+    }
+
+    prove standard == turned_steps(standard, first.onward_to(first))
+  }
+}
+
+proof fn steps_turn_twice(played: [Step], first: Turn, second: Turn) {
+  claim turned_steps(turned_steps(played, first), second)
+    == turned_steps(played, first.then(second))
+
+  prove every step in played {
+    step.turned(first).turned(second) == step.turned(first.then(second))
+  } by {
+    steps.step_turns_twice(step, first, second)
+  }
+}
+
+// Of all the copies of a game's opening, the only standard one is that of its standard copy.
+pub proof fn standard_opening_matches(played: [Step], standard: [Step], opening: [Step]) {
+  require is_standard_copy(standard, played), is_standard(opening)
+
+  claim opening.is_prefix_of(standard) == opens_with(played, opening)
+
+  count = opening.size
+  prove every turn: Turn {
+    if opening.is_prefix_of(turned_steps(played, turn)) { opening.is_prefix_of(standard) }
+  } by {
+    prove opening == turned_steps(played[..count], turn)
+    prove any same: Turn {
+      turned_steps(played[..count], turn) == turned_steps(opening, same)
+    }
+
+    openings_match(played, opening, standard, opening, count)
+    prove opening[..count] == opening
+    prove standard[..count] == opening
+  }
+}
+
 proof fn opening_is_standard(played: [Step], standard: [Step], count: Int) {
   require is_standard_copy(standard, played), 0 <= count <= played.size
 
@@ -117,4 +178,14 @@ proof fn keys_have_an_order(a: [Step], b: [Step], c: [Step]) {
   claim keys(a) < keys(b) or keys(b) < keys(a) or keys(a) == keys(b)
   claim not (keys(a) < keys(b) and keys(b) < keys(a))
   claim if keys(a) < keys(b) and not keys(c) < keys(b) { keys(a) < keys(c) }
+}
+
+pub proof fn empty_board_is_standard() {
+  claim every played: List<Step> {
+    if played.is_empty() { is_standard(played) }
+  }
+
+  prove every played: List<Step> {
+    if played.is_empty() { played == turned_steps(played, all_turns[0]) }
+  }
 }
