@@ -72,6 +72,19 @@ pub fn read_board(tree: sgf.Tree) -> Board {
 }
 
 pub fn Game.outcome(self) -> Outcome {
+  // The results that SGF defines are read as it says.
+  claim if @result is some(text) and text.bytes.starts_with("B+") { result == :black_won }
+  claim if @result is some(text) and text.bytes.starts_with("W+") { result == :white_won }
+  claim if @result is some(text) and (text.bytes == "0".bytes or text.bytes == "Draw".bytes) {
+    result == :drawn
+  }
+
+  claim if @result is some(text) and (text.bytes == "?".bytes or text.bytes == "Void".bytes) {
+    result == :unknown
+  }
+
+  claim if @result is none { result == :unknown }
+
   written = @result else return :unknown
   (winner, _) = written.bytes.cut('+')
   match winner.trim().utf8_lossy().lower_ascii() {
