@@ -2,7 +2,7 @@
 import ./board { Turn }
 import ./branches { Branches, root }
 import ./game { Board, Game, Line, Note, Outcome, lead_in, whole_line }
-import ./orient { is_standard, is_standard_copy, opens_with, turned_steps }
+import ./orient { is_standard, is_turned_note, opens_with, turned_steps }
 import ./sgf_text { Escaped }
 import ./steps { Step }
 
@@ -75,6 +75,32 @@ pub spec fn Tree.has_opening(self, played: [Step], count: Int) -> Bool {
   any path in @branches.paths { path.size == count and opens_with(played, path) }
 }
 
+pub spec fn Tree.remarks_at(self, position: Size) -> [Remark] { @remarks.get(position) else [] }
+
+// Whether each position of `before` is still there, with all its remarks.
+pub spec fn Tree.keeps_remarks(self, before: Tree) -> Bool {
+  before.branches.paths.is_prefix_of(@branches.paths) and every position in 0..before.tallies.size {
+    before.remarks_at(position).is_prefix_of(@remarks_at(position))
+  }
+}
+
+// Whether this has one of a record's lines under some turn, and each of the line's notes at its own
+// position, with its marks turned that same way.
+pub spec fn Tree.has_line(self, record: Game, index: Int) -> Bool {
+  line = record.lines.get(index) else return false
+  any turn: Turn {
+    @branches.paths.has(turned_steps(whole_line(record.lines, index), turn))
+      and every note in line.notes {
+        played = lead_in(record.lines, index) + line.steps.first_items(note.step_count)
+        any position, path in @branches.paths {
+          path == turned_steps(played, turn) and any remark in @remarks_at(position) {
+            remark.title == record.title and is_turned_note(remark.note, note, turn)
+          }
+        }
+      }
+  }
+}
+
 // Adds a line's positions and notes, and returns the positions, beginning with `start`.
 fn Tree.add_line(edit self, start: Size, line: Line, title: Escaped) -> List<Size> {
   require start < @tallies.size
@@ -82,6 +108,7 @@ fn Tree.add_line(edit self, start: Size, line: Line, title: Escaped) -> List<Siz
 
   claim @board == old @board and (old @branches).paths.is_prefix_of(@branches.paths)
   claim are_along(@branches.paths, result, (old @branches).paths[start], line.steps)
+  claim @keeps_remarks(old self) and are_noted(self, result, line.notes, title)
   claim every position in 0..@tallies.size {
     every each: Outcome {
       @games_at(position, each) == (old self).games_at(position, each)
@@ -97,7 +124,9 @@ fn Tree.add_line(edit self, start: Size, line: Line, title: Escaped) -> List<Siz
   }
 
   @tallies.grow_to(@branches.position_count(), Tally {})
-  for note in line.notes {
+  for index, note in line.notes {
+    invariant @keeps_remarks(old self) and are_noted(self, positions, line.notes[..index], title)
+
     @remarks.get_or_insert(positions[note.step_count], []).push(Remark { title, note })
   }
 
@@ -128,7 +157,8 @@ fn Tree.add_standard(edit self, record: Game, outcome: Outcome) {
   }
 
   claim @board == old @board
-  claim every index in 0..record.lines.size { @branches.paths.has(whole_line(record.lines, index)) }
+  claim @keeps_remarks(old self)
+  claim every index in 0..record.lines.size { has_standard_line(self, record, index) }
   claim (old @branches).paths.is_prefix_of(@branches.paths)
   claim every count in 0..=record.lines[0].steps.size {
     @branches.paths.has(record.lines[0].steps[..count])
@@ -150,8 +180,8 @@ fn Tree.add_standard(edit self, record: Game, outcome: Outcome) {
   main_line = @add_line(root, record.lines[0], record.title)
   var visited: List<List<Size>> = [main_line]  // The positions along each line.
   for index in 1..record.lines.size {
-    invariant visited.size == index and are_visited(@branches.paths, visited, record.lines)
-    invariant @board == old @board and (old @branches).paths.is_prefix_of(@branches.paths)
+    invariant visited.size == index and are_visited(self, visited, record)
+    invariant @board == old @board and @keeps_remarks(old self)
     invariant every count in 0..main_line.size {
       main_line[count] < @tallies.size
         and @branches.paths[main_line[count]] == record.lines[0].steps[..count]
@@ -166,14 +196,14 @@ fn Tree.add_standard(edit self, record: Game, outcome: Outcome) {
     line = record.lines[index]
     fork = line.fork else panic("only the main line has no fork")
     start = visited[fork.line][fork.step_count]
-    spec paths_before = @branches.paths
-    proof fork_is_visited(paths_before, visited, record.lines, fork)
+    spec earlier = self
+    proof fork_is_visited(self, visited, record, fork)
     positions = @add_line(start, line, record.title)
-    proof one_more_visit(paths_before, @branches.paths, visited, record.lines, positions)
+    proof one_more_visit(earlier, self, visited, record, positions)
     visited.push(positions)
   }
 
-  proof ends_are_visited(@branches.paths, visited, record.lines)
+  proof visited_lines_are_there(self, visited, record)
   proof visits_each_prefix_once(@branches, main_line, record.lines[0].steps)
   count_game(edit @tallies, main_line, outcome)
   ending = Ending { title: record.title, result: record.result }
@@ -186,7 +216,10 @@ pub fn Tree.add(edit self, record: Game) {
   // The game counts once, with its result, at each position of its main line, and nowhere else.
   claim @counts_one_more(old self, record.lines[0].steps, record.outcome())
   claim every count in 0..=record.lines[0].steps.size { @has_opening(record.lines[0].steps, count) }
-  claim @board == old @board
+
+  // Each of its lines is in the tree, with its comments and marks, and no earlier ones are lost.
+  claim every index in 0..record.lines.size { @has_line(record, index) }
+  claim @keeps_remarks(old self) and @board == old @board
 
   standard = orient.standard_game(record)
   prove every index in 0..standard.lines.size {
@@ -201,6 +234,10 @@ pub fn Tree.add(edit self, record: Game) {
   }
 
   @add_standard(standard, record.outcome())
+  prove every index in 0..record.lines.size { @has_line(record, index) } by {
+    has_turned_line(self, standard, record, index)
+  }
+
   prove every path in @branches.paths {
     path.is_prefix_of(standard.lines[0].steps) == opens_with(record.lines[0].steps, path)
   } by {

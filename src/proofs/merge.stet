@@ -1,4 +1,4 @@
-// Why the positions that a game visits are those of its lines.
+// Why the positions that a game visits are those of its lines, and get its notes.
 part of merge
 
 // Whether these are the position after `before`, and then the one after each of the steps.
@@ -8,46 +8,103 @@ spec fn are_along(paths: [List<Step>], positions: [Size], before: [Step], steps:
   }
 }
 
-spec fn are_visited(paths: [List<Step>], visited: [List<Size>], lines: [Line]) -> Bool {
-  visited.size <= lines.size and every index, positions in visited {
-    are_along(paths, positions, lead_in(lines, index), lines[index].steps)
+spec fn is_noted(tree: Tree, position: Size, note: Note, title: Escaped) -> Bool {
+  any remark in tree.remarks_at(position) { remark.title == title and remark.note == note }
+}
+
+spec fn are_noted(tree: Tree, positions: [Size], notes: [Note], title: Escaped) -> Bool {
+  every note in notes {
+    note.step_count < positions.size and is_noted(tree, positions[note.step_count], note, title)
   }
 }
 
-proof fn fork_is_visited(
-  paths: [List<Step>],
-  visited: [List<Size>],
-  lines: [Line],
-  fork: game.Fork,
-) {
-  require are_visited(paths, visited, lines), visited.size < lines.size
-  require lines[visited.size].fork == fork
+spec fn are_visited(tree: Tree, visited: [List<Size>], record: Game) -> Bool {
+  visited.size <= record.lines.size and every index, positions in visited {
+    line = record.lines[index]
+    are_along(tree.branches.paths, positions, lead_in(record.lines, index), line.steps)
+      and are_noted(tree, positions, line.notes, record.title)
+  }
+}
+
+// This is `Tree.has_line` for a record that needs no turning.
+spec fn has_standard_line(tree: Tree, record: Game, index: Int) -> Bool {
+  line = record.lines.get(index) else return false
+  tree.branches.paths.has(whole_line(record.lines, index)) and every note in line.notes {
+    note.step_count <= line.steps.size and any position, path in tree.branches.paths {
+      path == lead_in(record.lines, index) + line.steps[..note.step_count]
+        and is_noted(tree, position, note, record.title)
+    }
+  }
+}
+
+proof fn fork_is_visited(tree: Tree, visited: [List<Size>], record: Game, fork: game.Fork) {
+  require are_visited(tree, visited, record), visited.size < record.lines.size
+  require record.lines[visited.size].fork == fork
   require fork.line < visited.size, fork.step_count < visited[fork.line].size
 
-  claim visited[fork.line][fork.step_count] < paths.size
-  claim paths[visited[fork.line][fork.step_count]] == lead_in(lines, visited.size)
+  claim visited[fork.line][fork.step_count] < tree.branches.paths.size
+  claim tree.branches.paths[visited[fork.line][fork.step_count]]
+    == lead_in(record.lines, visited.size)
 }
 
 proof fn one_more_visit(
-  paths: [List<Step>],
-  later: [List<Step>],
+  earlier: Tree,
+  tree: Tree,
   visited: [List<Size>],
-  lines: [Line],
+  record: Game,
   positions: [Size],
 ) {
-  require are_visited(paths, visited, lines), visited.size < lines.size, paths.is_prefix_of(later)
-  require are_along(later, positions, lead_in(lines, visited.size), lines[visited.size].steps)
+  require are_visited(earlier, visited, record), tree.keeps_remarks(earlier)
+  require visited.size < record.lines.size
+  require are_along(
+    tree.branches.paths,
+    positions,
+    lead_in(record.lines, visited.size),
+    record.lines[visited.size].steps,
+  )
+  require are_noted(tree, positions, record.lines[visited.size].notes, record.title)
 
-  claim are_visited(later, visited + [positions], lines)
+  claim are_visited(tree, visited + [positions], record)
 }
 
-proof fn ends_are_visited(paths: [List<Step>], visited: [List<Size>], lines: [Line]) {
-  require are_visited(paths, visited, lines), visited.size == lines.size
+proof fn visited_lines_are_there(tree: Tree, visited: [List<Size>], record: Game) {
+  require are_visited(tree, visited, record), visited.size == record.lines.size
 
-  claim every index in 0..lines.size { paths.has(whole_line(lines, index)) }
+  claim every index in 0..record.lines.size { has_standard_line(tree, record, index) }
 
-  prove every index in 0..lines.size { paths.has(whole_line(lines, index)) } by {
-    prove paths[visited[index][lines[index].steps.size]] == whole_line(lines, index)
+  prove every index, line in record.lines { has_standard_line(tree, record, index) } by {
+    prove tree.branches.paths[visited[index][line.steps.size]] == whole_line(record.lines, index)
+  }
+}
+
+proof fn has_turned_line(tree: Tree, standard: Game, record: Game, index: Int) {
+  require orient.is_standard_line(standard.lines, record.lines, index)
+  require has_standard_line(tree, standard, index), standard.title == record.title
+
+  claim tree.has_line(record, index)
+
+  line = record.lines[index]
+  moved = standard.lines[index]
+  before = lead_in(record.lines, index)
+  prove every turn: Turn {
+    if orient.is_turned_line(moved, line, turn)
+        and lead_in(standard.lines, index) == turned_steps(before, turn) {
+      tree.has_line(record, index)
+    }
+  } by {
+    prove whole_line(standard.lines, index) == turned_steps(whole_line(record.lines, index), turn)
+    prove every at, note in line.notes {
+      any position, path in tree.branches.paths {
+        path == turned_steps(before + line.steps.first_items(note.step_count), turn)
+          and any remark in tree.remarks_at(position) {
+            remark.title == record.title and is_turned_note(remark.note, note, turn)
+          }
+      }
+    } by {
+      prove is_turned_note(moved.notes[at], note, turn)
+      prove lead_in(standard.lines, index) + moved.steps[..note.step_count]
+        == turned_steps(before + line.steps.first_items(note.step_count), turn)
+    }
   }
 }
 
