@@ -10,7 +10,8 @@ pub type Branches {
   next: Map<(Size, Step), Size> = Map(),
   // The steps to each position.
   pub readonly paths: ProofOnly<List<List<Step>>> = proof_only([[]]),
-  parents: ProofOnly<List<Size>> = proof_only([root]),
+  // The position before each one.
+  pub readonly parents: ProofOnly<List<Size>> = proof_only([root]),
 }
   claim @paths.size == @next.size + 1 and @parents.size == @paths.size
   claim @paths[root].size == 0
@@ -73,10 +74,51 @@ pub fn Branches.follow(edit self, start: Size, steps: [Step]) -> List<Size> {
   visited
 }
 
+pub spec fn Branches.leads(self, from: Size, branch: Branch) -> Bool {
+  from < branch.position < @paths.size and @paths[branch.position] == @paths[from] + [branch.step]
+}
+
 // Lists the branches that leave each position, in the order that they were added.
 pub fn Branches.by_position(self) -> List<List<Branch>> {
+  claim result.size == @paths.size
+  claim every from, listed in result {
+    every branch in listed { @leads(from, branch) }
+  }
+
+  // Each position is listed once, under the one before it.
+  claim every from, listed in result {
+    every position in 1..@paths.size {
+      listed.count(each => each.position == position)
+        == if @parents[position] == from { 1 } else { 0 }
+    }
+  }
+
   var leaving = List.filled(@position_count(), List<Branch>())
-  for (from, step), position in @next { leaving[from].push(Branch { step, position }) }
+  for (from, step), position in @next {
+    invariant leaving.size == @paths.size
+    invariant every at, listed in leaving {
+      every branch in listed { @leads(at, branch) }
+    }
+
+    invariant every at, listed in leaving {
+      every reached in 1..@paths.size {
+        listed.count(each => each.position == reached)
+          == if @parents[reached] == at
+              and @paths[reached].last() is some(last)
+              and not _rest.has((at, last)) {
+                1
+              } else {
+                0
+              }
+      }
+    }
+
+    prove @paths[position].last() == step
+    prove @paths[@parents[position]] == @paths[from]
+    prove @parents[position] == from
+    leaving[from].push(Branch { step, position })
+  }
+
   leaving
 }
 

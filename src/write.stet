@@ -1,8 +1,9 @@
 // Writes the merged tree as SGF, with a node on each line.
 import ./board { BoardSize, Point }
-import ./branches { Branch, root }
+import ./branches { root }
 import ./marks { Mark }
 import ./merge { Ending, Remark, Tally, Tree }
+import ./outline { Piece, outline }
 import ./sgf_text { Escaped, escape, join }
 import ./steps { Step }
 
@@ -95,36 +96,19 @@ fn annotations(tree: Tree, position: Size, has_tally: Bool) -> Text {
   mark_properties(remarks, tree.board.size) + comment
 }
 
-// What's left to write is kept on a stack, since a tree may be too deep for recursion.
-type Pending = node(from: Size, branch: Branch, is_choice: Bool) | closing_parenthesis
+fn root_text(tree: Tree) -> Text {
+  "(;FF[4]GM[{tree.board.kind.code}]CA[UTF-8]SZ[{tree.board.size}]{annotations(tree, root, true)}"
+}
 
-// The most played branch is written first, which makes it the main line.
-fn push_branches(edit pending: List<Pending>, tree: Tree, from: Size, leaving: [Branch]) {
-  is_choice = leaving.size > 1
-  for branch in reverse leaving.sorted_by(each => -tree.tallies[each.position].games()) {
-    if is_choice { pending.push(:closing_parenthesis) }
-    pending.push(:node(from, branch, is_choice))
-  }
+fn piece_text(tree: Tree, piece: Piece) -> Text {
+  :node(from, branch, is_choice) = piece else return ")"
+  has_tally = shows_tally(tree.tallies[branch.position], tree.tallies[from], is_choice)
+  start = if is_choice { "\n(;" } else { "\n;" }
+  "{start}{step_properties(branch.step, tree.board.size)}{annotations(tree, branch.position, has_tally)}"
 }
 
 pub fn to_sgf(tree: Tree) -> Text {
-  size = tree.board.size
-  leaving = tree.branches.by_position()
-  var output = "(;FF[4]GM[{tree.board.kind.code}]CA[UTF-8]SZ[{size}]{annotations(tree, root, true)}"
-  var pending: List<Pending> = [:closing_parenthesis]
-  push_branches(edit pending, tree, root, leaving[root])
-  while pending.pop() is some(next) {
-    match next {
-      :closing_parenthesis => output.add(")")
-      :node(from, branch, is_choice) => {
-        has_tally = shows_tally(tree.tallies[branch.position], tree.tallies[from], is_choice)
-        output.add(if is_choice { "\n(;" } else { "\n;" })
-        output.add(step_properties(branch.step, size))
-        output.add(annotations(tree, branch.position, has_tally))
-        push_branches(edit pending, tree, branch.position, leaving[branch.position])
-      }
-    }
-  }
-
+  var output = root_text(tree)
+  for piece in outline(tree) { output.add(piece_text(tree, piece)) }
   output + "\n"
 }
