@@ -45,6 +45,9 @@ pub fn Escaped.of(text: [u8]) -> Escaped? {
 }
 
 pub fn escape(plain: [u8]) -> Escaped {
+  claim result.bytes
+    == plain.flat_map(byte => if byte is ']' | '\\' { ['\\', byte] } else { [byte] })
+
   var bytes = List<u8>()
   for byte in plain {
     piece: List<u8> = if byte is ']' | '\\' { ['\\', byte] } else { [byte] }
@@ -63,8 +66,22 @@ pub fn Escaped.add(edit self, more: Escaped) {
 }
 
 pub fn join(parts: [Escaped], separator: Str) -> Escaped {
+  // Each part comes through byte for byte.
+  claim every part in parts { result.bytes.contains(part.bytes) }
+  claim if parts.size == 1 { result == parts[0] }
+  claim if parts.size > 1 {
+    result.bytes.starts_with(parts[0].bytes + escape(separator).bytes)
+  }
+
   var joined = Escaped { bytes: [] }
   for index, part in parts {
+    invariant every done in parts[..index] { joined.bytes.contains(done.bytes) }
+    invariant if index == 0 { joined.bytes.size == 0 }
+    invariant if index == 1 { joined == parts[0] }
+    invariant if index > 1 {
+      joined.bytes.starts_with(parts[0].bytes + escape(separator).bytes)
+    }
+
     if index > 0 { joined.add(escape(separator)) }
     joined.add(part)
   }

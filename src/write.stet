@@ -4,8 +4,19 @@ import ./branches { root }
 import ./marks { Mark }
 import ./merge { Ending, Remark, Tally, Tree }
 import ./outline { Piece, outline }
-import ./sgf_text { Escaped, escape, join }
+import ./sgf_text { Escaped, escape, is_escaped, join }
 import ./steps { Step }
+
+part proofs/write
+
+spec fn has_remark(text: [u8], remark: Remark) -> Bool {
+  every comment in remark.note.comments { text.contains(comment.bytes) }
+}
+
+// Whether the text has each comment that was written for a position, byte for byte.
+pub spec fn has_comments(text: [u8], tree: Tree, position: Size) -> Bool {
+  every remark in tree.remarks_at(position) { has_remark(text, remark) }
+}
 
 fn property(name: Str, values: [Escaped]) -> Text {
   if values.is_empty() { return "" }
@@ -48,6 +59,13 @@ fn mark_properties(remarks: [Remark], size: BoardSize) -> Text {
 }
 
 fn describe_tally(tally: Tally) -> Text {
+  spec total = tally.black_won + tally.white_won + tally.drawn + tally.unknown
+  claim not result.has(']') and not result.has('\\')
+  claim result.starts_with(signed_decimal(total) + " game".bytes)
+  claim total == 0 or result.contains(": Black won {tally.black_won}, White won {tally.white_won}")
+  claim tally.drawn == 0 or result.contains(", drawn {tally.drawn}")
+  claim tally.unknown == 0 or result.contains(", no result {tally.unknown}")
+
   if tally.games() == 0 { return "0 games (side variation)" }
   var text = if tally.games() == 1 { "1 game" } else { "{tally.games()} games" }
   text.add(": Black won {tally.black_won}, White won {tally.white_won}")
@@ -62,6 +80,8 @@ fn shows_tally(tally: Tally, previous: Tally, is_choice: Bool) -> Bool {
 }
 
 fn describe_remark(remark: Remark) -> Escaped {
+  claim has_remark(result.bytes, remark)
+
   join([remark.title, join(remark.note.comments, "\n")], ":\n")
 }
 
@@ -72,13 +92,31 @@ fn describe_ending(ending: Ending) -> Escaped {
 
 // A node can have only one comment, so everything goes in that, a paragraph at a time.
 fn comment_property(tree: Tree, position: Size, has_tally: Bool) -> Text {
+  claim has_comments(result, tree, position)
+  claim if has_tally {
+    result.starts_with("C[" + describe_tally(tree.tallies[position]))
+  }
+
+  // Whatever the comments hold, the property ends at its last byte and no sooner.
+  claim result == ""
+    or (result.starts_with("C[")
+      and result.ends_with("]")
+      and result.size >= 3
+      and is_escaped(result.bytes[2..result.size - 1]))
+
   var paragraphs = List<Escaped>()
   if has_tally {
     paragraphs.push(escape(describe_tally(tree.tallies[position])))
   }
 
   if tree.remarks.get(position) is some(remarks) {
-    for remark in remarks {
+    for index, remark in remarks {
+      invariant if has_tally {
+        paragraphs.size > 0 and paragraphs[0].bytes == describe_tally(tree.tallies[position]).bytes
+      }
+
+      invariant every done in remarks[..index] { is_in_a_paragraph(paragraphs, done) }
+
       if not remark.note.comments.is_empty() { paragraphs.push(describe_remark(remark)) }
     }
   }
@@ -87,27 +125,71 @@ fn comment_property(tree: Tree, position: Size, has_tally: Bool) -> Text {
     paragraphs.push(join(endings.map(ending => describe_ending(ending)), "\n"))
   }
 
-  if paragraphs.is_empty() { "" } else { property("C", [join(paragraphs, "\n\n")]) }
+  prove every remark in tree.remarks_at(position) { is_in_a_paragraph(paragraphs, remark) }
+  if paragraphs.is_empty() { return "" }
+  comment = join(paragraphs, "\n\n")
+  proof paragraphs_have_comments(paragraphs, comment.bytes, tree, position)
+  spec value = comment.bytes
+  text = property("C", [comment])
+  prove text.bytes == "C[".bytes + value + "]".bytes
+  proof comments_stay_inside(text, value, tree, position)
+  text
 }
 
 fn annotations(tree: Tree, position: Size, has_tally: Bool) -> Text {
+  claim has_comments(result, tree, position)
+  claim if has_tally {
+    result.contains("C[" + describe_tally(tree.tallies[position]))
+  }
+
   comment = comment_property(tree, position, has_tally)
   remarks = tree.remarks.get(position) else return comment
-  mark_properties(remarks, tree.board.size) + comment
+  drawn = mark_properties(remarks, tree.board.size)
+  proof comments_end_it(drawn, comment, tree, position)
+  drawn + comment
 }
 
 fn root_text(tree: Tree) -> Text {
-  "(;FF[4]GM[{tree.board.kind.code}]CA[UTF-8]SZ[{tree.board.size}]{annotations(tree, root, true)}"
+  claim result.starts_with("(;") and has_comments(result, tree, root)
+  claim result.contains("C[" + describe_tally(tree.tallies[root]))
+
+  header = "(;FF[4]GM[{tree.board.kind.code}]CA[UTF-8]SZ[{tree.board.size}]"
+  notes = annotations(tree, root, true)
+  proof comments_end_it(header, notes, tree, root)
+  header + notes
 }
 
 fn piece_text(tree: Tree, piece: Piece) -> Text {
+  claim if piece is :closing_parenthesis { result == ")" }
+
+  // A node has its own step and comments. It has its own count too, unless it's the only branch and
+  // has the count before it.
+  claim if piece is :node(from, branch, is_choice) {
+    tally = tree.tallies[branch.position]
+    result.starts_with(
+      (if is_choice { "\n(;" } else { "\n;" }) + step_properties(branch.step, tree.board.size)
+    )
+      and has_comments(result, tree, branch.position)
+      and (result.contains("C[" + describe_tally(tally))
+        or (not is_choice and tally == tree.tallies[from]))
+  }
+
   :node(from, branch, is_choice) = piece else return ")"
   has_tally = shows_tally(tree.tallies[branch.position], tree.tallies[from], is_choice)
   start = if is_choice { "\n(;" } else { "\n;" }
-  "{start}{step_properties(branch.step, tree.board.size)}{annotations(tree, branch.position, has_tally)}"
+  notes = annotations(tree, branch.position, has_tally)
+  text = "{start}{step_properties(branch.step, tree.board.size)}{notes}"
+  proof comments_stay_inside(text, notes, tree, branch.position)
+  text
 }
 
 pub fn to_sgf(tree: Tree) -> Text {
+  // The text is the root node and then each piece of the outline, with nothing left out or added.
+  claim result.bytes
+    == root_text(tree).bytes
+      + outline(tree).flat_map(piece => piece_text(tree, piece).bytes)
+      + ['\n']
+
   var output = root_text(tree)
   for piece in outline(tree) { output.add(piece_text(tree, piece)) }
   output + "\n"
