@@ -4,7 +4,7 @@ import ./properties { find_property }
 import ./sgf { Problem }
 import ./sgf_text { Escaped, escape, join }
 
-fn is_utf_8(tree: sgf.Tree) -> Bool {
+pub fn is_utf_8(tree: sgf.Tree) -> Bool {
   tree.lines.all(line => line.nodes.all(node => node.properties.all(property => {
     property.values.all(value => value.utf8() is not none)
   })))
@@ -13,6 +13,8 @@ fn is_utf_8(tree: sgf.Tree) -> Bool {
 // Valid UTF-8 is trusted over the CA property, which is often missing, or left as it was when the
 // file was converted. With no CA, SGF's default is Latin-1.
 pub fn read_encoding(tree: sgf.Tree) -> Encoding {
+  claim if is_utf_8(tree) { succeeds and result == :utf_8 }
+
   if is_utf_8(tree) { return :utf_8 }
   declared = find_property(tree, "CA") else return :windows_1252
   if encoding.is_western(declared.values[0]) { return :windows_1252 }
@@ -36,8 +38,19 @@ table verdict(name: Str) -> Str? {
   else => none
 }
 
+// Whether these include each of the node's comments, byte for byte.
+pub spec fn has_comments_of(comments: [Escaped], node: sgf.Node) -> Bool {
+  every property in node.properties {
+    property.name is not "C" | "GC" | "N" or every value in property.values {
+      value.is_empty() or any comment in comments { comment.bytes == value }
+    }
+  }
+}
+
 // A node's name and the comment on the whole game count as comments too.
 pub fn read_comments(node: sgf.Node, written_in: Encoding) -> List<Escaped> {
+  claim if written_in is :utf_8 { has_comments_of(result, node) }
+
   var comments = List<Escaped>()
   for property in node.properties {
     if verdict(property.name) is some(words) { comments.push(escape(words)) }

@@ -29,6 +29,8 @@ fn from_windows_1252(bytes: [u8]) -> Text {
 
 // Decodes a value that the parser found.
 pub fn Encoding.decode(self, value: [u8]) -> Escaped {
+  claim if self is :utf_8 { result.bytes == value }
+
   escaped = match self {
     :utf_8 => Escaped.of(value)
     :windows_1252 => Escaped.of(from_windows_1252(value))

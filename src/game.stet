@@ -1,6 +1,6 @@
 // A game record, and how it's read from SGF's properties.
 import ./board { BoardSize }
-import ./comments { read_comments, read_detail, read_encoding, read_title }
+import ./comments { has_comments_of, read_comments, read_detail, read_encoding, read_title }
 import ./encoding { Encoding }
 import ./marks { Mark, read_marks }
 import ./properties { find_property, off_board, read_points, refusal }
@@ -127,8 +127,25 @@ fn read_move(node: sgf.Node, size: BoardSize) -> Step? {
   move
 }
 
+// Whether one of the notes has all of a node's comments, or it has none.
+pub spec fn keeps_comments_of(notes: [Note], node: sgf.Node) -> Bool {
+  has_comments_of([], node) or any note in notes { has_comments_of(note.comments, node) }
+}
+
+pub spec fn keep_comments_of(lines: [Line], sources: [sgf.Line]) -> Bool {
+  lines.size == sources.size and every index, source in sources {
+    every node in source.nodes { keeps_comments_of(lines[index].notes, node) }
+  }
+}
+
 // A node may have no step, or two, so its place in a line says little about the position.
 fn Line.add_node(edit self, node: sgf.Node, size: BoardSize, encoding: Encoding) {
+  claim (old @steps).is_prefix_of(@steps) and (old @notes).is_prefix_of(@notes)
+
+  // The node's comments go to the position after its own steps.
+  claim every note in @notes[(old @notes).size..] { note.step_count == @steps.size }
+  claim if succeeds and encoding is :utf_8 { keeps_comments_of(@notes[(old @notes).size..], node) }
+
   if read_setup(node, size) is some(setup) { @steps.push(setup) }
   if read_move(node, size) is some(move) { @steps.push(move) }
 
@@ -139,15 +156,23 @@ fn Line.add_node(edit self, node: sgf.Node, size: BoardSize, encoding: Encoding)
 }
 
 fn read_lines(tree: sgf.Tree, size: BoardSize, encoding: Encoding) -> List<Line> {
+  claim if succeeds and encoding is :utf_8 { keep_comments_of(result, tree.lines) }
+
   var lines = List<Line>()
   var step_counts = List<List<Size>>()  // For each line, how many steps it has after each node.
-  for source in tree.lines {
+  for index, source in tree.lines {
+    invariant if encoding is :utf_8 { keep_comments_of(lines, tree.lines[..index]) }
+
     var line = Line {}, counts = List<Size>()
     if source.fork is some(fork) {
       line.fork = Fork { line: fork.line, step_count: step_counts[fork.line][fork.node_count - 1] }
     }
 
-    for node in source.nodes {
+    for at, node in source.nodes {
+      invariant if encoding is :utf_8 {
+        every done in source.nodes[..at] { keeps_comments_of(line.notes, done) }
+      }
+
       line.add_node(node, size, encoding)
       counts.push(line.steps.size)
     }
@@ -161,6 +186,9 @@ fn read_lines(tree: sgf.Tree, size: BoardSize, encoding: Encoding) -> List<Line>
 
 // `source` says where the record came from.
 pub fn read_game(tree: sgf.Tree, source: Str) -> Game {
+  // Each comment of a record in UTF-8 is kept, byte for byte, in the line that it was written on.
+  claim if succeeds and comments.is_utf_8(tree) { keep_comments_of(result.lines, tree.lines) }
+
   played_on = read_board(tree)
   encoding = read_encoding(tree)
   Game {

@@ -94,16 +94,81 @@ pub fn read_marks(node: sgf.Node, size: BoardSize, encoding: Encoding) -> List<M
   marks
 }
 
-// Puts together the marks that several records have at one position, sorted and without repeats.
-// A point can show only one label, so different ones there are joined, as in "A/B".
-pub fn combined(marks: [Mark]) -> List<Mark> {
+pub spec fn stands_for(kept: Mark, mark: Mark) -> Bool {
+  kept.kind == mark.kind
+    and kept.points == mark.points
+    and kept.text.bytes.contains(mark.text.bytes)
+}
+
+fn without_repeats(marks: [Mark]) -> List<Mark> {
+  claim every mark in marks { mark.points.is_empty() or result.has(mark) }
+  claim every mark in result { marks.has(mark) }
+
   var distinct = marks.sorted_by(mark => mark.sort_key())
   distinct.dedup()
   if distinct.any(mark => mark.kind is :dimmed and not mark.points.is_empty()) {
     distinct.retain(mark => not mark.points.is_empty())  // A new dimming ends the old one anyway.
   }
 
-  distinct.chunks_by(mark => (mark.kind, mark.points)).map(same_place => {
-    Mark { ..same_place[0], text: join(same_place.map(mark => mark.text), "/") }
-  })
+  distinct
+}
+
+fn joined(same_place: [Mark]) -> Mark {
+  require same_place.size > 0
+
+  claim every mark in same_place {
+    if mark.kind == same_place[0].kind and mark.points == same_place[0].points {
+      stands_for(result, mark)
+    }
+  }
+
+  Mark { ..same_place[0], text: join(same_place.map(mark => mark.text), "/") }
+}
+
+// Puts together the marks that several records have at one position, sorted and without repeats.
+// A point can show only one label, so different ones there are joined, as in "A/B".
+pub fn combined(marks: [Mark]) -> List<Mark> {
+  // No mark on a point is lost, and nor is any label's text.
+  claim every mark in marks {
+    mark.points.is_empty() or any kept in result { stands_for(kept, mark) }
+  }
+
+  // None is made up.
+  claim every kept in result {
+    any mark in marks { stands_for(kept, mark) }
+  }
+
+  distinct = without_repeats(marks)
+  places = distinct.chunks_by(mark => (mark.kind, mark.points))
+  proof runs_cover(distinct)
+  pooled = places.map(same_place => joined(same_place))
+  prove every index, same_place in places {
+    every mark in same_place { stands_for(pooled[index], mark) }
+  }
+
+  prove every index, kept in pooled {
+    marks.has(places[index][0]) and stands_for(kept, places[index][0])
+  }
+
+  prove every mark in distinct {
+    any kept in pooled { stands_for(kept, mark) }
+  } by {
+    if places.find_where(same_place => same_place.has(mark)) is some(index) {
+      prove stands_for(pooled[index], mark)
+    }
+  }
+
+  pooled
+}
+
+proof fn runs_cover(marks: [Mark]) {
+  claim every mark in marks {
+    any run in marks.chunks_by(each => (each.kind, each.points)) { run.has(mark) }
+  }
+
+  claim every run in marks.chunks_by(each => (each.kind, each.points)) {
+    every mark in run {
+      marks.has(mark) and mark.kind == run[0].kind and mark.points == run[0].points
+    }
+  }
 }
