@@ -1,5 +1,6 @@
 // Gathers the games of several files into a tree, along with whatever is wrong with them.
 import ./board { BoardSize }
+import ./branches { root }
 import ./game { Board }
 import ./merge { Tree }
 import ./sgf { Problem }
@@ -9,6 +10,15 @@ pub type Collection {
   pub readonly tree: Tree? = none,  // The first game decides its board.
   pub readonly problems: List<Text> = [],
   pub readonly other_size_count: Size = 0,
+}
+
+spec fn Collection.merged_count(self) -> Int {
+  if @tree is some(tree) { tree.tallies[root].games() } else { 0 }
+}
+
+// How many records were merged, left out for their size or listed as problems.
+pub spec fn Collection.accounted_count(self) -> Int {
+  @merged_count() + @other_size_count + @problems.size
 }
 
 pub fn Collection.new(only_size: BoardSize?) -> Collection { Collection { only_size } }
@@ -23,6 +33,25 @@ fn describe_mismatch(found: Board, expected: Board) -> Text {
 }
 
 fn Collection.add_game(edit self, source: sgf.Tree, name: Str) {
+  claim @problems == old @problems and @only_size == old @only_size
+  claim @accounted_count() == (old self).accounted_count() + if succeeds { 1 } else { 0 }
+
+  // A game is only left out for its size if another size was asked for. Otherwise, unless it's
+  // refused, it's in the tree as it was read, with its result and all its lines.
+  claim if succeeds {
+    if @only_size is some(size) and game.read_board(source).size != size {
+      identical(@tree, old @tree)
+    } else {
+      record = game.read_game(source, name)
+      before = old @tree else Tree.new(record.board)
+      @tree is some(tree)
+        and tree.board == record.board
+        and tree.counts_one_more(before, record.lines[0].steps, record.outcome())
+        and tree.keeps_remarks(before)
+        and every index in 0..record.lines.size { tree.has_line(record, index) }
+    }
+  }
+
   played_on = game.read_board(source)
   if @only_size is some(size) and played_on.size != size {
     @other_size_count += 1
@@ -45,16 +74,30 @@ fn locate(problem: Problem, file_name: Str, contents: [u8]) -> Text {
 
 // This goes on after a problem, so that one run can list them all.
 pub fn Collection.add_file(edit self, name: Str, contents: [u8]) {
+  // Each of the file's records is accounted for once. If they can't be told apart, the file is
+  // listed.
+  claim if sgf.parse(contents) returns sources {
+    @accounted_count() == (old self).accounted_count() + sources.size
+  }
+
+  claim if sgf.parse(contents) fails _ { @problems.size == old @problems.size + 1 }
+  claim (old @problems).is_prefix_of(@problems)
+
   sources = sgf.parse(contents) catch problem {
     return @problems.push(locate(problem, name, contents))
   }
 
   for index, source in sources {
+    invariant @accounted_count() == (old self).accounted_count() + index
+    invariant (old @problems).is_prefix_of(@problems)
+
     game_name = if sources.size == 1 { "{name}" } else { "{name} #{index + 1}" }
     @add_game(source, game_name) catch problem { @problems.push(locate(problem, name, contents)) }
   }
 }
 
 pub fn Collection.add_unreadable_file(edit self, name: Str, reason: Str) {
+  claim @problems.size == old @problems.size + 1
+
   @problems.push("{name}: {reason}")
 }

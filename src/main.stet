@@ -16,6 +16,17 @@ data Options {
 
 Options is cli.Cli { files as "FILE", out as "-o --out", size as "--size N" }
 
+// The tree is only written if --out isn't an input, and no record had a problem.
+claim before io.save_or_print(out, _) {
+  last overwrites_an_input(checked) returned false
+    and out == checked.out?.path()
+    and last read_games(options) returned games
+    and options == checked
+    and games.problems.is_empty()
+}
+
+claim never uses files except [files.read, io.save_or_print]
+
 const bad_input: u8 = 1
 const lost_output: u8 = 3
 
@@ -32,6 +43,10 @@ fn add_input(edit games: Collection, name: Str, path: Path?) {
 }
 
 fn read_games(options: Options) -> Collection {
+  claim if io.Reader.read_all failed _ or io.reader_or_stdin failed _ {
+    not result.problems.is_empty()
+  }
+
   var games = Collection.new(options.size)
   if options.files.is_empty() { add_input(edit games, "standard input", none) }
   for file in options.files { add_input(edit games, file.text(), file.path()) }
@@ -39,6 +54,15 @@ fn read_games(options: Options) -> Collection {
 }
 
 fn overwrites_an_input(options: Options) -> Bool {
+  // It only answers no once the system has said that each named file is another one.
+  claim if succeeds and not result and options.out is some(out) {
+    every file in options.files {
+      any io.is_same_file(input, output) returned is_same {
+        not is_same and input == file.path() and output == out.path()
+      }
+    }
+  }
+
   out = options.out else return false
   if options.files.is_empty() { return io.is_same_file("/dev/stdin", out.path()) }
   options.files.any(file => io.is_same_file(file.path(), out.path()))

@@ -215,6 +215,7 @@ pub fn Tree.add(edit self, record: Game) {
 
   // The game counts once, with its result, at each position of its main line, and nowhere else.
   claim @counts_one_more(old self, record.lines[0].steps, record.outcome())
+  claim @tallies[root].games() == (old @tallies)[root].games() + 1
   claim every count in 0..=record.lines[0].steps.size { @has_opening(record.lines[0].steps, count) }
 
   // Each of its lines is in the tree, with its comments and marks, and no earlier ones are lost.
