@@ -62,14 +62,7 @@ pub fn Branches.follow(edit self, start: Size, steps: [Step]) -> List<Size> {
   }
 
   var visited: List<Size> = [start]
-  for index, step in steps {
-    invariant visited.size == index + 1 and (old @paths).is_prefix_of(@paths)
-    invariant every position in (old @paths).size..@paths.size {
-      @paths[position].is_prefix_of((old @paths)[start] + steps)
-    }
-
-    visited.push(@advance(visited[index], step))
-  }
+  for index, step in steps { visited.push(@advance(visited[index], step)) }
 
   visited
 }

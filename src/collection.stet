@@ -88,9 +88,6 @@ pub fn Collection.add_file(edit self, name: Str, contents: [u8]) {
   }
 
   for index, source in sources {
-    invariant @accounted_count() == (old self).accounted_count() + index
-    invariant (old @problems).is_prefix_of(@problems)
-
     game_name = if sources.size == 1 { "{name}" } else { "{name} #{index + 1}" }
     @add_game(source, game_name) catch problem { @problems.push(locate(problem, name, contents)) }
   }

@@ -160,9 +160,7 @@ fn read_lines(tree: sgf.Tree, size: BoardSize, encoding: Encoding) -> List<Line>
 
   var lines = List<Line>()
   var step_counts = List<List<Size>>()  // For each line, how many steps it has after each node.
-  for index, source in tree.lines {
-    invariant if encoding is :utf_8 { keep_comments_of(lines, tree.lines[..index]) }
-
+  for source in tree.lines {
     var line = Line {}, counts = List<Size>()
     if source.fork is some(fork) {
       line.fork = Fork { line: fork.line, step_count: step_counts[fork.line][fork.node_count - 1] }
@@ -197,10 +195,4 @@ pub fn read_game(tree: sgf.Tree, source: Str) -> Game {
     result: read_detail(tree, "RE", encoding),
     lines: read_lines(tree, played_on.size, encoding),
   }
-}
-
-pub proof fn lead_in_ignores_later_lines(lines: [Line], later: Line, index: Int) {
-  require 0 <= index < lines.size
-
-  claim lead_in(lines + [later], index) == lead_in(lines, index)
 }

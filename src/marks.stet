@@ -142,20 +142,8 @@ pub fn combined(marks: [Mark]) -> List<Mark> {
   places = distinct.chunks_by(mark => (mark.kind, mark.points))
   proof runs_cover(distinct)
   pooled = places.map(same_place => joined(same_place))
-  prove every index, same_place in places {
-    every mark in same_place { stands_for(pooled[index], mark) }
-  }
-
   prove every index, kept in pooled {
     marks.has(places[index][0]) and stands_for(kept, places[index][0])
-  }
-
-  prove every mark in distinct {
-    any kept in pooled { stands_for(kept, mark) }
-  } by {
-    if places.find_where(same_place => same_place.has(mark)) is some(index) {
-      prove stands_for(pooled[index], mark)
-    }
   }
 
   pooled

@@ -49,7 +49,6 @@ pub type Tree {
 pub fn Tree.new(board: Board) -> Tree {
   claim result.board == board and result.tallies == [Tally {}]
 
-  proof orient.empty_board_is_standard()
   Tree { board, branches: Branches.new(), tallies: [Tally {}] }
 }
 
@@ -176,16 +175,12 @@ fn Tree.add_standard(edit self, record: Game, outcome: Outcome) {
     }
   }
 
-  prove @branches.paths[root] + record.lines[0].steps == whole_line(record.lines, 0)
   main_line = @add_line(root, record.lines[0], record.title)
   var visited: List<List<Size>> = [main_line]  // The positions along each line.
   for index in 1..record.lines.size {
+    // Each line so far is at the positions of its own steps, with its notes.
     invariant visited.size == index and are_visited(self, visited, record)
     invariant @board == old @board and @keeps_remarks(old self)
-    invariant every count in 0..main_line.size {
-      main_line[count] < @tallies.size
-        and @branches.paths[main_line[count]] == record.lines[0].steps[..count]
-    }
 
     invariant every position in 0..@tallies.size {
       every each: Outcome {
@@ -258,5 +253,4 @@ pub proof fn no_opening_is_there_twice(tree: Tree, a: Size, b: Size, turn: Turn)
     tree.branches.paths[b],
     tree.branches.paths[a],
   )
-  prove tree.branches.paths[a] == tree.branches.paths[b]
 }

@@ -131,12 +131,8 @@ fn matching_turns(line: Line, standard: Line, allowed: [Turn]) -> List<List<Turn
   var matching: List<List<Turn>> = [copy allowed]
   for index, step in line.steps {
     invariant matching.size == index + 1
-    invariant every count, turns in matching {
-      narrows(turns, allowed, line.steps[..count], standard.steps[..count])
-    }
 
     matching.push(matching[index].filter(turn => step.turned(turn) == standard.steps[index]))
-    proof one_more_step_matches(line.steps, standard.steps, index)
   }
 
   matching
@@ -152,6 +148,7 @@ pub fn standard_game(record: Game) -> Game {
 
   var lines = List<Line>(), matching = List<List<List<Turn>>>()
   for index, line in record.lines {
+    // The lines so far are standard, and `matching` has just the turns that lead to each position.
     invariant lines.size == index and are_turned_so_far(lines, matching, record.lines)
 
     allowed = if line.fork is some(fork) { matching[fork.line][fork.step_count] } else { all_turns }

@@ -61,19 +61,10 @@ fn push_branches(edit pending: List<Piece>, tree: Tree, from: Size, leaving: [Br
   is_choice = leaving.size > 1
   ordered = leaving.sorted_by(each => -tree.tallies[each.position].games())
   for index, branch in reverse ordered {
-    invariant if not is_choice and index > 0 { pending == old pending }
     invariant every position: Size {
       node_count(pending, position)
         == node_count(old pending, position)
           + ordered[index..].count(each => each.position == position)
-    }
-
-    invariant every cursor: Cursor {
-      if cursor.position == from
-          and (is_choice or not cursor.has_gone_back)
-          and completes(old pending, cursor, tree.branches.paths) {
-        completes(pending, cursor, tree.branches.paths)
-      }
     }
 
     proof branch_fits(old pending, pending, from, branch, is_choice, tree.branches.paths)

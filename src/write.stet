@@ -111,10 +111,6 @@ fn comment_property(tree: Tree, position: Size, has_tally: Bool) -> Text {
 
   if tree.remarks.get(position) is some(remarks) {
     for index, remark in remarks {
-      invariant if has_tally {
-        paragraphs.size > 0 and paragraphs[0].bytes == describe_tally(tree.tallies[position]).bytes
-      }
-
       invariant every done in remarks[..index] { is_in_a_paragraph(paragraphs, done) }
 
       if not remark.note.comments.is_empty() { paragraphs.push(describe_remark(remark)) }
@@ -144,9 +140,7 @@ fn annotations(tree: Tree, position: Size, has_tally: Bool) -> Text {
 
   comment = comment_property(tree, position, has_tally)
   remarks = tree.remarks.get(position) else return comment
-  drawn = mark_properties(remarks, tree.board.size)
-  proof comments_end_it(drawn, comment, tree, position)
-  drawn + comment
+  mark_properties(remarks, tree.board.size) + comment
 }
 
 fn root_text(tree: Tree) -> Text {
@@ -154,9 +148,7 @@ fn root_text(tree: Tree) -> Text {
   claim result.contains("C[" + describe_tally(tree.tallies[root]))
 
   header = "(;FF[4]GM[{tree.board.kind.code}]CA[UTF-8]SZ[{tree.board.size}]"
-  notes = annotations(tree, root, true)
-  proof comments_end_it(header, notes, tree, root)
-  header + notes
+  header + annotations(tree, root, true)
 }
 
 fn piece_text(tree: Tree, piece: Piece) -> Text {
@@ -178,9 +170,7 @@ fn piece_text(tree: Tree, piece: Piece) -> Text {
   has_tally = shows_tally(tree.tallies[branch.position], tree.tallies[from], is_choice)
   start = if is_choice { "\n(;" } else { "\n;" }
   notes = annotations(tree, branch.position, has_tally)
-  text = "{start}{step_properties(branch.step, tree.board.size)}{notes}"
-  proof comments_stay_inside(text, notes, tree, branch.position)
-  text
+  "{start}{step_properties(branch.step, tree.board.size)}{notes}"
 }
 
 pub fn to_sgf(tree: Tree) -> Text {

@@ -71,10 +71,6 @@ proof fn visited_lines_are_there(tree: Tree, visited: [List<Size>], record: Game
   require are_visited(tree, visited, record), visited.size == record.lines.size
 
   claim every index in 0..record.lines.size { has_standard_line(tree, record, index) }
-
-  prove every index, line in record.lines { has_standard_line(tree, record, index) } by {
-    prove tree.branches.paths[visited[index][line.steps.size]] == whole_line(record.lines, index)
-  }
 }
 
 proof fn has_turned_line(tree: Tree, standard: Game, record: Game, index: Int) {
@@ -102,8 +98,6 @@ proof fn has_turned_line(tree: Tree, standard: Game, record: Game, index: Int) {
       }
     } by {
       prove is_turned_note(moved.notes[at], note, turn)
-      prove lead_in(standard.lines, index) + moved.steps[..note.step_count]
-        == turned_steps(before + line.steps.first_items(note.step_count), turn)
     }
   }
 }

@@ -47,7 +47,6 @@ pub proof fn start_is_standard(played: [Step], standard: [Step], opening: [Step]
 
   count = opening.size
   opening_is_standard(played, standard, count)
-  prove opening == standard[..count]
   copy_is_standard(played[..count], opening)
 }
 
@@ -178,14 +177,4 @@ proof fn keys_have_an_order(a: [Step], b: [Step], c: [Step]) {
   claim keys(a) < keys(b) or keys(b) < keys(a) or keys(a) == keys(b)
   claim not (keys(a) < keys(b) and keys(b) < keys(a))
   claim if keys(a) < keys(b) and not keys(c) < keys(b) { keys(a) < keys(c) }
-}
-
-pub proof fn empty_board_is_standard() {
-  claim every played: List<Step> {
-    if played.is_empty() { is_standard(played) }
-  }
-
-  prove every played: List<Step> {
-    if played.is_empty() { played == turned_steps(played, all_turns[0]) }
-  }
 }

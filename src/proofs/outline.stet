@@ -61,18 +61,5 @@ proof fn all_are_listed(pieces: [Piece], parents: [Size]) {
 
   claim every position in 1..parents.size { node_count(pieces, position) == 1 }
 
-  prove every position in 1..parents.size { node_count(pieces, position) == 1 } by {
-    is_listed(pieces, parents, position)
-  }
-}
-
-proof fn is_listed(pieces: [Piece], parents: [Size], position: Int) {
-  require are_listed_after_parents(pieces, [], parents), 1 <= position < parents.size
-  require every each in 1..parents.size { parents[each] < each }
-
-  claim node_count(pieces, position) == 1
-
-  decreases position
-
-  if parents[position] != root { is_listed(pieces, parents, parents[position]) }
+  prove every position in 1..parents.size { node_count(pieces, position) == 1 }
 }

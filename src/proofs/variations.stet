@@ -42,10 +42,6 @@ proof fn all_are_turned(standard: [Line], matching: [List<List<Turn>>], played: 
   claim every index in 0..standard.size { is_standard_line(standard, played, index) }
   claim standard[0].fork == played[0].fork
   claim is_standard_copy(standard[0].steps, played[0].steps)
-
-  prove is_standard_line(standard, played, 0)
-  prove lead_in(standard, 0) + standard[0].steps == standard[0].steps
-  prove lead_in(played, 0) + played[0].steps == played[0].steps
 }
 
 proof fn one_more_line(
@@ -138,8 +134,6 @@ proof fn earlier_line_is_kept(
 
   claim is_standard_line(standard + [line], played, index)
   claim match_along(matching, standard + [line], played, index)
-
-  game.lead_in_ignores_later_lines(standard, line, index)
 }
 
 proof fn fork_is_standard(
@@ -162,12 +156,7 @@ proof fn fork_is_standard(
   played_whole = played_before + played[fork.line].steps
   standard_whole = standard_before + standard[fork.line].steps
   count = played_before.size + fork.step_count
-  prove standard_before.size == played_before.size
   opening_is_standard(played_whole, standard_whole, count)
-  prove lead_in(played, index) == played_before + played[fork.line].steps[..fork.step_count]
-  prove lead_in(standard, index) == standard_before + standard[fork.line].steps[..fork.step_count]
-  prove lead_in(played, index) == played_whole[..count]
-  prove lead_in(standard, index) == standard_whole[..count]
 }
 
 // A turn that isn't allowed has already sorted later by the time of the fork.
@@ -192,7 +181,6 @@ proof fn stays_standard(
     not keys(turned_steps(before + played, turn)) < keys(standard_before + standard)
   } by {
     keys_tell_copies_apart(before)
-    prove (keys(turned_steps(before, turn)) == keys(standard_before)) == allowed.has(turn)
     ends_decide_a_tie(
       turned_steps(before, turn),
       turned_steps(played, turn),
@@ -209,8 +197,8 @@ proof fn ends_decide_a_tie(a: [Step], a_end: [Step], b: [Step], b_end: [Step]) {
     keys(a) < keys(b) or (keys(a) == keys(b) and keys(a_end) < keys(b_end))
   }
 
-  prove keys(a + a_end) == keys(a) + keys(a_end)
-  prove keys(b + b_end) == keys(b) + keys(b_end)
+  // The keys split where the steps do.
+  prove keys(a + a_end) == keys(a) + keys(a_end) and keys(b + b_end) == keys(b) + keys(b_end)
 }
 
 proof fn still_match(
@@ -225,33 +213,4 @@ proof fn still_match(
   require played.size == standard.size
 
   claim are_matching(turns, before + played, standard_before + standard)
-
-  prove every turn: Turn {
-    turns.has(turn) == (turned_steps(before + played, turn) == standard_before + standard)
-  } by {
-    prove turned_steps(before + played, turn)
-      == turned_steps(before, turn) + turned_steps(played, turn)
-    halves_are_equal(
-      turned_steps(before, turn),
-      turned_steps(played, turn),
-      standard_before,
-      standard,
-    )
-  }
-}
-
-proof fn halves_are_equal(a: [Step], a_end: [Step], b: [Step], b_end: [Step]) {
-  require a_end.size == b_end.size
-
-  claim (a + a_end == b + b_end) == (a == b and a_end == b_end)
-}
-
-proof fn one_more_step_matches(played: [Step], standard: [Step], count: Int) {
-  require 0 <= count < played.size, count < standard.size
-
-  claim every turn: Turn {
-    (turned_steps(played[..count + 1], turn) == standard[..count + 1])
-      == (turned_steps(played[..count], turn) == standard[..count]
-        and played[count].turned(turn) == standard[count])
-  }
 }

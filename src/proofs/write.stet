@@ -6,30 +6,10 @@ spec fn is_in_a_paragraph(paragraphs: [Escaped], remark: Remark) -> Bool {
     or any paragraph in paragraphs { has_remark(paragraph.bytes, remark) }
 }
 
-proof fn remark_stays_inside(outer: [u8], inner: [u8], remark: Remark) {
-  require outer.contains(inner), has_remark(inner, remark)
-
-  claim has_remark(outer, remark)
-}
-
 proof fn comments_stay_inside(outer: [u8], inner: [u8], tree: Tree, position: Size) {
   require outer.contains(inner), has_comments(inner, tree, position)
 
   claim has_comments(outer, tree, position)
-
-  prove every remark in tree.remarks_at(position) { has_remark(outer, remark) } by {
-    remark_stays_inside(outer, inner, remark)
-  }
-}
-
-proof fn comments_end_it(start: [u8], end: [u8], tree: Tree, position: Size) {
-  require has_comments(end, tree, position)
-
-  claim has_comments(start + end, tree, position)
-
-  prove appears_at(start + end, end, start.size)
-
-  comments_stay_inside(start + end, end, tree, position)
 }
 
 proof fn paragraphs_have_comments(paragraphs: [Escaped], text: [u8], tree: Tree, position: Size) {
@@ -37,10 +17,4 @@ proof fn paragraphs_have_comments(paragraphs: [Escaped], text: [u8], tree: Tree,
   require every paragraph in paragraphs { text.contains(paragraph.bytes) }
 
   claim has_comments(text, tree, position)
-
-  prove every remark in tree.remarks_at(position) { has_remark(text, remark) } by {
-    if paragraphs.first_where(each => has_remark(each.bytes, remark)) is some(paragraph) {
-      remark_stays_inside(text, paragraph.bytes, remark)
-    }
-  }
 }
