@@ -4,7 +4,8 @@ import ./steps { Step }
 // The empty board. Other positions are numbered in the order that they're first reached.
 pub const root: Size = 0
 
-pub data Branch { step: Step, position: Size }
+// The step is borrowed, since writing a tree lists every branch twice.
+pub data Branch { step: read Step, position: Size }
 
 pub type Branches {
   next: Map<(Size, Step), Size> = Map(),

@@ -41,13 +41,15 @@ pub spec fn node_count(pieces: [Piece], position: Int) -> Int {
 }
 
 // The most played branch is written first, which makes it the main line.
-fn push_branches(edit pending: List<Piece>, tree: Tree, from: Size, leaving: [Branch]) {
+fn push_branches(edit pending: List<Piece>, tree: Tree, from: Size, take leaving: List<Branch>) {
+  from leaving
+
   proved require pending.last() is some(:closing_parenthesis)
   proved require every branch in leaving { tree.branches.leads(from, branch) }
 
   claim every position: Size {
     node_count(pending, position)
-      == node_count(old pending, position) + leaving.count(each => each.position == position)
+      == node_count(old pending, position) + (old leaving).count(each => each.position == position)
   }
 
   claim every cursor: Cursor {
@@ -59,12 +61,12 @@ fn push_branches(edit pending: List<Piece>, tree: Tree, from: Size, leaving: [Br
   }
 
   is_choice = leaving.size > 1
-  ordered = leaving.sorted_by(each => -tree.tallies[each.position].games())
-  for index, branch in reverse ordered {
+  leaving.sort_by(each => -tree.tallies[each.position].games())
+  for index, branch in reverse leaving {
     invariant every position: Size {
       node_count(pending, position)
         == node_count(old pending, position)
-          + ordered[index..].count(each => each.position == position)
+          + leaving[index..].count(each => each.position == position)
     }
 
     proof branch_fits(old pending, pending, from, branch, is_choice, tree.branches.paths)
