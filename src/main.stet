@@ -26,6 +26,7 @@ claim before io.save_or_print(out, _) {
 }
 
 claim never uses files except [files.read, io.save_or_print]
+claim never uses Stdout except [io.save_or_print, cli.read, cli.report]
 
 const bad_input: u8 = 1
 const lost_output: u8 = 3
