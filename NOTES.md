@@ -27,6 +27,8 @@
   so it may be on the mirror image of the variation's move.
 - Handicap and other setup stones get a node of their own, and are part of the opening. A node with
   no move or setup is folded into the position before it.
+- A game's board, result, players and date are the first that its main line gives. Any in a side
+  variation are ignored.
 - Moves aren't checked for legality. A game that's given twice counts twice.
 - Branches with equal counts are in the order that they were read.
 - A count is shown at the root, at the start of each branch, at each position that several games

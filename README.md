@@ -42,18 +42,56 @@ The words in a comment aren't turned, so "Q16" or "upper left" still means the b
 recorded. NOTES.md has the finer rules. A thousand games of 250 moves take about 0.3 s and 80 MB.
 
 ## What's proved
-- Turning the board keeps every point on it, and keeps the distance between any two points.
-- Once turned, two main lines begin with the same moves and setups exactly when some turning or
-  mirroring of the originals makes those the same. That a turn leaves the stones' colors alone, and
-  moves each stone to its turned point, is only tested.
-- No two positions in the tree are reached by the same moves.
-- Adding a turned game adds one to its result's count at each position on its main line, and changes
-  no other count, whatever its side variations are.
-- A value in brackets is read up to its first `]` that isn't escaped. Text that's escaped or joined
-  for a comment or a label can't close its brackets early, or escape the closing one.
+These hold for every input on which the code returns. That it never panics is only tested.
+
+**Turning**
+- The eight turns are the square's eight symmetries. Each keeps every point on the board, and keeps
+  the distance between any two points.
+- A turn moves each stone and mark to its turned point. Stones keep their colors, marks their kinds
+  and labels, and arrows their directions.
+- One turn moves a line's stones, its marks and the stones that lead to it. That goes for side
+  variations too, however they're nested.
+
+**Merging**
+- Two lines begin with the same moves and setups, once turned, exactly when some turning or
+  mirroring of the originals makes those the same. No position in the tree is a copy of another,
+  turned or not.
+- A game that's merged adds one to its result's count at each position on its main line, and changes
+  no other count, whatever its side variations are. `B+…`, `W+…`, `0` and `Draw` count as what they
+  say, and `?`, `Void` or none as no result. Other spellings are only tested.
+- Each of its lines is in the tree, with each comment and mark at its own position, and no later
+  game removes one. That they appear nowhere else is only tested.
+- Pooling a position's marks loses no mark on a point and no label's text, and adds no mark.
+
+Those start from a game as it was read, and end at the tree in memory.
+
+**Reading**
+- A value in brackets is read up to its first `]` that isn't escaped.
+- Once a record is parsed and found to be UTF-8, each of its comments is kept in its line, byte for
+  byte. Which of the line's positions a node or a fork belongs to is only tested.
+- Each record that's parsed is merged, listed as a problem, or counted as left out by `--size`. A
+  file that can't be read or parsed is listed as a problem.
+
+**Writing**
+- Each position is written once, in balanced parentheses, below the position that leads to it.
+- Its node has its own count, unless it's the only branch and the count hasn't changed. It has each
+  of its comments, byte for byte, and they can't close the node's comment early or escape its
+  closing bracket. How moves and marks are spelled, and that the marks are written, are only tested.
+- No tree is saved or printed if a problem was listed, or before the system has said that `--out` is
+  none of the named files. The program changes files in no other way. Printing the problems, and the
+  same check on standard input, are only tested.
 
 ## What's only tested
-The rest is tested: reading moves and results, turning side variations and marks, keeping each
-comment unchanged at its position, encodings, writing the tree and its counts, and handling files.
-Generated games are checked against a model that tries all eight copies of each, and
-test/large.sh runs the built program on a thousand games.
+Besides what's named above: parsing SGF's trees, reading boards, moves, setups and marks,
+Windows-1252, the titles and endings in comments, the order of branches, exit codes, and saving all
+or nothing.
+
+- src/model.tests checks the written tree against a model that tries all eight copies of each game.
+  Its generated games have nested variations, every kind of setup and mark, comments full of
+  escapes, and boards of 1 to 52 lines. It reads the output with a reader of its own.
+- src/main.tests follows generated text through the command, in UTF-8 and Latin-1.
+- src/damage.tests damages generated records at random. Each has to be merged or listed.
+- test/large.sh runs the built program on a thousand games, and on variations 100,000 deep.
+
+Checked at run time, by a panic that no test reaches: a fork or a note is within its line, a point
+that's written is on the board, and the text that's written is UTF-8.
