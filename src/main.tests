@@ -167,3 +167,23 @@ test "a comment in Latin-1 keeps its characters and escapes" (codes: List<u8>) w
     expect saved_values("C") == ["a.sgf:\n{text}"]
   })
 }
+
+// A game, and how many line breaks come before it and inside it.
+data Spaced { is_bad: Bool, breaks_before: Breaks, breaks_inside: Breaks }
+type Breaks = Int where 0 <= it <= 3
+
+test "each bad game is listed with its own line" (games: List<Spaced>) with scenarios {
+  var file = "(;B[zz])", lines: List<Int> = [1]
+  for game in games {
+    file.add("\n".repeat(game.breaks_before) + "(;C[" + "\r\n".repeat(game.breaks_inside) + "]")
+    if game.is_bad { lines.push(file.count("\n") + 1) }
+    file.add(if game.is_bad { "B[zz])" } else { "B[qd])" })
+  }
+
+  messages = lines.map(line => "a.sgf:{line}: B[zz] isn't on a 19x19 board")
+  messages_and_verdict = messages.map(message => message[..]) + ["nothing was written"]
+  with_tool(() => {
+    write_file("a.sgf", file)
+    expect run_command("a.sgf") == refused(1, messages_and_verdict)
+  })
+}

@@ -1,17 +1,46 @@
 #!/bin/sh
-# Gives the built program input that would take minutes if its work grew as the square of the size.
+# Repeats each part of the input that can be repeated, in games that are merged, left out and
+# listed. If the work for any of them grew as the square of its count, it would take minutes.
 set -eu
 
 ulimit -t 20  # Each run needs a second or two of the processor.
 
-# The first game's board is the odd one, so all the others are listed.
-awk 'BEGIN {
-  print "(;SZ[9])"
-  for (game = 0; game < 100000; game++) printf "(;B[qd]C[%200s])\n", ""
-}' > in.sgf
+count=100000
+has_failed=false
 
-code=0
-"$PROGRAM" in.sgf 2> err || code=$?
-[ "$code" = 1 ]
-[ "$(grep -c '^sgf-merge: in.sgf:[0-9]*: this game is 19x19 Go' err)" = 100000 ]
-grep -q '^sgf-merge: in.sgf:100001: ' err
+# Runs the program on START, many copies of PART and then END. It checks the exit code, and that the
+# output and the messages have that many lines with WORDS. A %d in PART is the copy's number, and
+# padding after each copy makes it costly to go over the file again.
+try() {
+  start=$1 part=$2 end=$3 expected_code=$4 words=$5 expected_lines=$6
+  shift 6
+  awk -v start="$start" -v part="$part" -v end="$end" -v count=$count 'BEGIN {
+    print start
+    for (number = 0; number < count; number++) printf "%s%200s\n", sprintf(part, number), ""
+    print end
+  }' > in.sgf
+
+  code=0
+  "$PROGRAM" in.sgf "$@" > out 2>&1 || code=$?
+  lines=$(grep -cF "$words" out || true)
+  if [ "$code" != "$expected_code" ] || [ "$lines" != "$expected_lines" ]; then
+    echo "$start $part $end: exit code $code, and $lines lines with $words"
+    has_failed=true
+  fi
+}
+
+try '(;SZ[9])' '(;B[qd])' '' 1 'this game is 19x19 Go' $count
+grep -q "^sgf-merge: in.sgf:$((count + 1)): " out || has_failed=true
+try '' '(;B[zz])' '' 1 "isn't on a 19x19 board" $count
+try '(;SZ[9])' '(;B[qd])' '' 0 'left out 100,000 games' 1 --size 9
+
+try '' '(;B[qd]C[said %d])' '' 0 said $count
+try '' '(;B[qd]LB[aa:%d])' '' 0 'End of' $count
+try '(;B[qd]' ';W[dd]C[said %d]' ')' 0 said $count
+try '(;B[qd]' ';C[said %d]TR[aa]' ')' 0 said $count
+try '(;B[qd]' '(;W[dd]C[said %d])' ')' 0 said $count
+try '(;B[qd]' 'C[said %d]TR[aa]' ')' 0 said $count
+try '(;B[qd]C' '[said %d]' ')' 0 said $count
+try '(;B[qd]C[' 'said %d' '])' 0 said $count
+
+[ $has_failed = false ]
