@@ -67,8 +67,17 @@ fn Collection.add_game(edit self, source: sgf.Tree, name: Str) {
   tree.add(game.read_game(source, name))
 }
 
-fn locate(problem: Problem, file_name: Str, contents: [u8]) -> Text {
-  line_number = contents[..problem.offset].count(byte => byte == '\n') + 1
+fn find_line_ends(contents: [u8]) -> List<Size> {
+  var line_ends = List<Size>()
+  for offset, byte in contents {
+    if byte == '\n' { line_ends.push(offset) }
+  }
+
+  line_ends
+}
+
+fn locate(problem: Problem, file_name: Str, line_ends: [Size]) -> Text {
+  line_number = line_ends.partition_point(end => end < problem.offset) + 1
   "{file_name}:{line_number}: {problem.message}"
 }
 
@@ -83,13 +92,14 @@ pub fn Collection.add_file(edit self, name: Str, contents: [u8]) {
   claim if sgf.parse(contents) fails _ { @problems.size == old @problems.size + 1 }
   claim (old @problems).is_prefix_of(@problems)
 
+  line_ends = find_line_ends(contents)
   sources = sgf.parse(contents) catch problem {
-    return @problems.push(locate(problem, name, contents))
+    return @problems.push(locate(problem, name, line_ends))
   }
 
   for index, source in sources {
     game_name = if sources.size == 1 { "{name}" } else { "{name} #{index + 1}" }
-    @add_game(source, game_name) catch problem { @problems.push(locate(problem, name, contents)) }
+    @add_game(source, game_name) catch problem { @problems.push(locate(problem, name, line_ends)) }
   }
 }
 
