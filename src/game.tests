@@ -32,6 +32,10 @@ test "the result is read from the main line" {
     == :unknown
 }
 
+test "an empty result doesn't hide a later one" {
+  expect sample("(;RE[];B[qd];W[dd]RE[B+R])").outcome() == :black_won
+}
+
 test "a record that makes no sense is refused" {
   expect describe("(;GM[3])") == "GM[3] isn't Go or Gomoku"
   size = each("0", "53", "19:13", "x", "", "99999999999999999999")

@@ -37,6 +37,10 @@ test "an empty list is dropped, unless it ends a dimming" {
   expect first_marks(["(;B[qd]DD[])", "(;B[qd]DD[aa])"]) == "DD[aa]"
 }
 
+test "an empty list of old letters, or a blank one of labels, is dropped too" {
+  expect first_marks([each("(;B[qd]L[])", "(;B[qd]LB[ ])")]) == ""
+}
+
 test "older marks become today's" {
   expect first_marks(["(;B[qd]M[aa]L[cc][bb])"]) == "MA[aa]LB[bb:b][cc:a]"
 }
