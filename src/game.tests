@@ -36,6 +36,26 @@ test "an empty result doesn't hide a later one" {
   expect sample("(;RE[];B[qd];W[dd]RE[B+R])").outcome() == :black_won
 }
 
+// Tries an empty value on its own, in front of a full one, and in an earlier node.
+fn expect_to_be_ignored(name: Str, empty: Str, full: Str) {
+  expect sample("(;B[qd]{name}[{empty}])") == sample("(;B[qd])")
+  plain = sample("(;;B[qd]{name}[{full}])")
+  expect sample("(;;B[qd]{name}[{empty}][{full}])") == plain
+  expect sample("(;{name}[{empty}];B[qd]{name}[{full}])") == plain
+}
+
+// Only an empty move, which is a pass, and an empty dimming, which ends one, have a meaning.
+test "an empty value in a list of stones or marks is as good as none" {
+  marked = marks.Kind.all.filter(kind => kind is not :dimmed).map(kind => kind.property)
+  name = each(marked + ["AB", "AW", "AE", "M", "L"])
+  full = if name is "LB" | "AR" | "LN" { "aa:bb" } else { "aa" }
+  expect_to_be_ignored(name, each("", " ", "\r\n"), full)
+}
+
+test "an empty text is as good as none" {
+  expect_to_be_ignored(each("C", "GC", "N", "PB", "PW", "DT", "RE"), "", "B+R")
+}
+
 test "a record that makes no sense is refused" {
   expect describe("(;GM[3])") == "GM[3] isn't Go or Gomoku"
   size = each("0", "53", "19:13", "x", "", "99999999999999999999")
