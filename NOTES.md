@@ -29,6 +29,8 @@
   no move or setup is folded into the position before it.
 - A game's board, result, players and date are the first that its main line gives. Any in a side
   variation are ignored.
+- An empty comment, result, name, date or list of stones or marks is as good as none. The exception
+  is `DD[]`, which ends a dimming.
 - Moves aren't checked for legality. A game that's given twice counts twice.
 - Branches with equal counts are in the order that they were read.
 - A count is shown at the root, at the start of each branch, at each position that several games

@@ -63,9 +63,18 @@ pub fn read_comments(node: sgf.Node, written_in: Encoding) -> List<Escaped> {
   comments
 }
 
+// Returns the first value on the main line that's filled in.
 pub fn read_detail(tree: sgf.Tree, name: Str, written_in: Encoding) -> Escaped? {
-  value = (try find_property(tree, name)).values[0]
-  if value.is_empty() { none } else { written_in.decode(value) }
+  for node in tree.lines[0].nodes {
+    for property in node.properties {
+      if property.name != name { continue }
+      if property.values.first_where(value => not value.is_empty()) is some(value) {
+        return written_in.decode(value)
+      }
+    }
+  }
+
+  none
 }
 
 // Returns a title such as "club.sgf #2, Ann vs Bo, 2026-05-01", with Black's name first.

@@ -1,7 +1,7 @@
 // The marks that players draw on the board.
 import ./board { BoardSize, Point, Turn, are_turned }
 import ./encoding { Encoding }
-import ./properties { off_board, read_points, refusal }
+import ./properties { listed_values, off_board, read_points, refusal }
 import ./sgf
 import ./sgf_text { Escaped, escape, join }
 
@@ -63,7 +63,7 @@ fn read_old_marks(node: sgf.Node, size: BoardSize) -> List<Mark> {
   var marks = read_points(node, "M", size).map(point => Mark { kind: :cross, points: [point] })
   for property in node.properties {
     if property.name != "L" { continue }
-    for index, value in property.values {
+    for index, value in listed_values(property) {
       letter = u8('a' + index % 26)
       text = escape(List.filled(index / 26 + 1, letter))
       marks.push(Mark { kind: :label, points: [read_point(property, value, value, size)], text })
@@ -80,8 +80,8 @@ pub fn read_marks(node: sgf.Node, size: BoardSize, encoding: Encoding) -> List<M
     if kind is :label | :arrow | :line {
       for property in node.properties {
         if property.name != kind.property { continue }
-        for value in property.values {
-          if not value.is_empty() { marks.push(read_pair(kind, property, value, size, encoding)) }
+        for value in listed_values(property) {
+          marks.push(read_pair(kind, property, value, size, encoding))
         }
       }
     } else {

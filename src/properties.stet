@@ -21,13 +21,17 @@ pub fn off_board(property: sgf.Property, value: [u8], size: BoardSize) -> Proble
   refusal(property, value, "isn't on a {size}x{size} board")
 }
 
+// Returns the values of a list of stones or marks. An empty list is written as one blank value.
+pub fn listed_values(property: sgf.Property) -> List<[u8]> {
+  property.values.filter(value => not value.trim().is_empty())
+}
+
 // Returns the points that the node's properties of this name list, sorted and without repeats.
 pub fn read_points(node: sgf.Node, name: Str, size: BoardSize) -> List<Point> {
   var points = List<Point>()
   for property in node.properties {
     if property.name != name { continue }
-    for value in property.values {
-      if value.trim().is_empty() { continue }
+    for value in listed_values(property) {
       points.append(
         board.parse_points(value.trim(), size) else fail off_board(property, value, size)
       )
