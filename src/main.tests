@@ -139,6 +139,16 @@ test "each game's text is converted to UTF-8, or else refused" with scenarios {
   })
 }
 
+test "a game in UTF-8 with one stray byte is refused, and not garbled" with scenarios {
+  with_tool(() => {
+    write_file("a.sgf", concat(["(;B[qd]C[好手]\nPC[K", [0xf6], "ln])"]))
+    expect run_command("a.sgf") == refused(1, [
+      "a.sgf:2: PC isn't UTF-8, but other text in this game is (if it's all Latin-1, say so by CA)",
+      "nothing was written",
+    ])
+  })
+}
+
 // Returns the values that the saved tree's second node has for a property.
 fn saved_values(name: Str) -> List<Text> {
   [tree] = plain_sgf.read_trees(read_file_bytes("old.sgf") else []) else panic("it's one tree")
