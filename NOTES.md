@@ -44,7 +44,8 @@
 - Marks at one position are pooled. Different labels on a point are joined, as in `A/B`. Different
   shapes on a point are all written, though a viewer may show only one.
 - The output is UTF-8. A game that's valid UTF-8 is read as that, whatever its `CA` says. Otherwise
-  it's read as Windows-1252 if `CA` is missing or names that or Latin-1, and else refused. So records
-  in Shift JIS or GB2312 have to be converted first, as by `iconv`.
+  it's read as Windows-1252 if `CA` names that or Latin-1, and refused if `CA` names another. With no
+  `CA` it's read as Windows-1252 too, unless some other value in it is UTF-8 beyond ASCII. Such a mix
+  is refused.
 - Go and Gomoku can't be mixed, and other games are refused. With no `SZ`, their boards have 19 and
   15 lines. An empty file is refused, and so is text before, between or after a file's games.

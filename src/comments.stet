@@ -4,19 +4,50 @@ import ./properties { find_property }
 import ./sgf { Problem }
 import ./sgf_text { Escaped, escape, join }
 
-pub fn is_utf_8(tree: sgf.Tree) -> Bool {
+pub spec fn is_utf_8(tree: sgf.Tree) -> Bool {
   tree.lines.all(line => line.nodes.all(node => node.properties.all(property => {
     property.values.all(value => value.utf8() is not none)
   })))
 }
 
+// Finds the first property with such a value, in any of the game's lines.
+fn find_by_value(tree: sgf.Tree, is_wanted: fn([u8]) -> Bool) -> read sgf.Property? {
+  claim result is none or any line in tree.lines {
+    any node in line.nodes {
+      any property in node.properties { property.values.any(value => is_wanted(value)) }
+    }
+  }
+
+  for line in tree.lines {
+    for node in line.nodes {
+      for property in node.properties {
+        if property.values.any(value => is_wanted(value)) { return property }
+      }
+    }
+  }
+
+  none
+}
+
 // Valid UTF-8 is trusted over the CA property, which is often missing, or left as it was when the
-// file was converted. With no CA, SGF's default is Latin-1.
+// file was converted. With no CA, SGF's default is Latin-1, but that would garble a game that's
+// partly in UTF-8.
 pub fn read_encoding(tree: sgf.Tree) -> Encoding {
   claim if is_utf_8(tree) { succeeds and result == :utf_8 }
 
-  if is_utf_8(tree) { return :utf_8 }
-  declared = find_property(tree, "CA") else return :windows_1252
+  stray = find_by_value(tree, value => value.utf8() is none) else return :utf_8
+  declared = find_property(tree, "CA") else {
+    if find_by_value(tree, value => not value.is_ascii() and value.utf8() is not none) is none {
+      return :windows_1252
+    }
+
+    hint = "if it's all Latin-1, say so by CA"
+    fail Problem {
+      offset: stray.offset,
+      message: "{stray.name} isn't UTF-8, but other text in this game is ({hint})",
+    }
+  }
+
   if encoding.is_western(declared.values[0]) { return :windows_1252 }
   fail Problem {
     offset: declared.offset,

@@ -146,6 +146,10 @@ test "a game in UTF-8 with one stray byte is refused, and not garbled" with scen
       "a.sgf:2: PC isn't UTF-8, but other text in this game is (if it's all Latin-1, say so by CA)",
       "nothing was written",
     ])
+
+    // This Latin-1 comment happens to be valid UTF-8 too.
+    write_file("a.sgf", concat(["(;CA[latin1]C[Wei", [0xdf, 0xbb], "]PC[K", [0xf6], "ln])"]))
+    expect run_command("a.sgf").stdout.contains("Weiß»")
   })
 }
 
