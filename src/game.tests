@@ -32,6 +32,10 @@ test "the result is read from the main line" {
     == :unknown
 }
 
+test "a result may have an escape or a soft line break" {
+  expect sample(each(`(;RE[B\+R])`, "(;RE[B\\\n+R])")).outcome() == :black_won
+}
+
 test "an empty result doesn't hide a later one" {
   expect sample("(;RE[];B[qd];W[dd]RE[B+R])").outcome() == :black_won
 }
