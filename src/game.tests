@@ -36,6 +36,23 @@ test "a result may have an escape or a soft line break" {
   expect sample(each(`(;RE[B\+R])`, "(;RE[B\\\n+R])")).outcome() == :black_won
 }
 
+// What SGF lets a writer put in front of a character without changing the text.
+table Filler | text: Str {
+  nothing    | ""
+  escape     | `\`
+  unix_break | "\\\n"
+  mac_break  | "\\\r"
+  dos_break  | "\\\r\n"
+  rare_break | "\\\n\r"
+}
+
+test "a result means the same however it's escaped or wrapped" (fillers: [Filler; 5]) {
+  plain = each("B+R", "W+2.5", "Black+T", "0", "Draw", "Jigo", "Void", "?")
+  var written = ""
+  for index, char in plain.char_list() { written.add("{fillers[index % 5].text}{char}") }
+  expect sample("(;RE[{written}])").outcome() == sample("(;RE[{plain}])").outcome()
+}
+
 test "an empty result doesn't hide a later one" {
   expect sample("(;RE[];B[qd];W[dd]RE[B+R])").outcome() == :black_won
 }
