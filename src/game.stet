@@ -86,7 +86,9 @@ pub fn Game.outcome(self) -> Outcome {
   claim if @result is none { result == :unknown }
 
   written = @result else return :unknown
-  (winner, _) = written.bytes.cut('+')
+
+  // The text still has its escapes and soft line breaks.
+  winner = written.bytes.cut('+').0.filter(byte => byte is not '\\' | '\r' | '\n')
   match winner.trim().utf8_lossy().lower_ascii() {
     "b" | "black" => :black_won
     "w" | "white" => :white_won
