@@ -37,6 +37,18 @@ test "an empty list is dropped, unless it ends a dimming" {
   expect first_marks(["(;B[qd]DD[])", "(;B[qd]DD[aa])"]) == "DD[aa]"
 }
 
+test "one game's dimming ends where another game leaves it" {
+  expect merged(["(;B[qd]DD[aa];W[dd])", "(;B[qd];W[dp])"]).contains(";W[dp]DD[]")
+}
+
+test "one game doesn't end another's dimming" {
+  expect merged(["(;B[qd]DD[aa];W[dd];B[pp])", "(;B[qd];W[dd]DD[];B[dp])"]).contains(";W[dd]DD[aa]")
+}
+
+test "a dimming that's ended before the next move stays ended" {
+  expect merged(["(;B[qd]DD[aa];DD[];W[dd])"]).contains(";B[qd]DD[aa]\n;W[dd]DD[]")
+}
+
 test "an empty list of old letters, or a blank one of labels, is dropped too" {
   expect first_marks([each("(;B[qd]L[])", "(;B[qd]LB[ ])")]) == ""
 }
