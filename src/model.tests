@@ -123,9 +123,11 @@ test "branches are in order of their counts, and then as they were read" (study:
   }
 }
 
+fn is_dimming(mark: Str) -> Bool { mark.starts_with("DD ") }
+
 // A new dimming stands for the end of an old one too.
 fn Written.shows(self, mark: Str) -> Bool {
-  @marks.any(each => each == mark or (mark == "DD " and each.starts_with(mark)))
+  @marks.any(each => each == mark or (mark == "DD " and is_dimming(each)))
 }
 
 // Whether this one view suits all of a line's stones, and the marks on its own nodes.
@@ -165,6 +167,61 @@ test "marks stay with their stones, and none is made up" (study: Study) {
     expect node.marks.all(mark => possible.has(mark))
     expect Set.of(node.marks).size == node.marks.size
     expect node.marks.size <= here.sum(source => source.choices[0].size)
+  }
+}
+
+// Takes each node's marks, from the root on, and returns the points that are dimmed after the last.
+fn dimmed_after(marks_by_node: [List<Text>]) -> List<Text> {
+  latest = marks_by_node.last_where(marks => marks.any(mark => is_dimming(mark))) else return []
+  latest.filter(mark => is_dimming(mark) and mark != "DD ")
+}
+
+// What a viewer of the record dims after these nodes.
+fn View.dimmed(self, nodes: [Node]) -> List<Text> {
+  dimmed_after(nodes.map(node => node.marks.flat_map(mark => @drawn(mark))))
+}
+
+// What a viewer of the merged tree dims at a position.
+fn shown_dimmed(written: [Written], path: [Text]) -> List<Text> {
+  above = written.filter(node => path.first_items(node.path.size) == node.path)
+  dimmed_after(above.map(node => node.marks))
+}
+
+// Whether each of the line's own positions dims all that the line leaves dimmed there.
+fn has_dimming(written: [Written], view: View, line: Line) -> Bool {
+  for count in line.shared_count + 1..=line.nodes.size {
+    path = view.path(line.nodes[..count])
+    if count < line.nodes.size and view.path(line.nodes[..count + 1]) == path { continue }
+    shown = shown_dimmed(written, path)
+    if not view.dimmed(line.nodes[..count]).all(mark => shown.has(mark)) { return false }
+  }
+
+  true
+}
+
+test "a position dims what the lines through it dim, and nothing else" (study: Study) {
+  written = read_back(merge_study(study))
+  var allowed = Set<(List<Text>, Text)>()
+  for line in study.records.flat_map(record => record.lines()) {
+    views = study.views().filter(view => has_marks(written, view, line))
+    dimming_views = views.filter(view => has_dimming(written, view, line))
+    expect not dimming_views.is_empty()
+    for view in dimming_views {
+      for depth in line.shared_count..line.nodes.size {
+        path = view.path(line.nodes[..depth + 1])
+        for mark in view.dimmed(line.nodes[..depth + 1]) { allowed.add((path, mark)) }
+
+        // A node with a setup and a move has a position between them, where its marks aren't yet.
+        if path.size == view.path(line.nodes[..depth]).size + 2 {
+          between = copy path[..path.size - 1]
+          for mark in view.dimmed(line.nodes[..depth]) { allowed.add((between, mark)) }
+        }
+      }
+    }
+  }
+
+  for node in written {
+    expect shown_dimmed(written, node.path).all(mark => allowed.has((node.path, mark)))
   }
 }
 
