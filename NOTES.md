@@ -43,6 +43,8 @@
   clocks, scores (`V`), the side to play (`PL`), the visible area (`VW`) and programs' own.
 - Marks at one position are pooled. Different labels on a point are joined, as in `A/B`. Different
   shapes on a point are all written, though a viewer may show only one.
+- A dimming (`DD`) lasts along its own line until that line changes it. A position that several lines
+  share dims what any of them dims, and the output has a `DD` wherever that changes.
 - The output is UTF-8. A game that's valid UTF-8 is read as that, whatever its `CA` says. Otherwise
   it's read as Windows-1252 if `CA` names that or Latin-1, and refused if `CA` names another. With no
   `CA` it's read as Windows-1252 too, unless some other value in it is UTF-8 beyond ASCII. Such a mix

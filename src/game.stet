@@ -24,6 +24,9 @@ pub data Fork { line: Size, step_count: Size }
 // What a record says about the position after that many of a line's steps.
 pub data Note { step_count: Size, comments: List<Escaped>, marks: List<Mark> }
 
+// The marks by which a note sets or ends a dimming.
+pub fn Note.dimming(self) -> List<Mark> { @marks.filter(mark => mark.kind is :dimmed) }
+
 pub data Line { fork: Fork? = none, steps: List<Step> = [], notes: List<Note> = [] }
 
 // The first line is the main line, and is the only one with no fork.
@@ -157,28 +160,43 @@ fn Line.add_node(edit self, node: sgf.Node, size: BoardSize, encoding: Encoding)
   @notes.push(Note { step_count: @steps.size, comments, marks })
 }
 
+// How far a line has got after one of its nodes, and which of its notes set the dimming there.
+data Progress { step_count: Size, dimming_note: Size? }
+
 fn read_lines(tree: sgf.Tree, size: BoardSize, encoding: Encoding) -> List<Line> {
   claim if succeeds and encoding is :utf_8 { keep_comments_of(result, tree.lines) }
 
   var lines = List<Line>()
-  var step_counts = List<List<Size>>()  // For each line, how many steps it has after each node.
+  var progress = List<List<Progress>>()  // For each line, after each node.
   for source in tree.lines {
-    var line = Line {}, counts = List<Size>()
+    var line = Line {}, after_nodes = List<Progress>(), inherited = List<Mark>()
     if source.fork is some(fork) {
-      line.fork = Fork { line: fork.line, step_count: step_counts[fork.line][fork.node_count - 1] }
+      at_fork = progress[fork.line][fork.node_count - 1]
+      line.fork = Fork { line: fork.line, step_count: at_fork.step_count }
+      if at_fork.dimming_note is some(index) { inherited = lines[fork.line].notes[index].dimming() }
     }
 
+    var dimming_note: Size? = none
     for at, node in source.nodes {
       invariant if encoding is :utf_8 {
         every done in source.nodes[..at] { keeps_comments_of(line.notes, done) }
       }
 
+      note_count = line.notes.size
       line.add_node(node, size, encoding)
-      counts.push(line.steps.size)
+      if line.notes.get(note_count) is some(note) and not note.dimming().is_empty() {
+        dimming_note = note_count
+      } else if at == 0 and inherited.any(mark => not mark.points.is_empty()) {
+        // A side variation gets its own copy of the dimming at its fork, which turns with it.
+        dimming_note = line.notes.size
+        line.notes.push(Note { step_count: line.steps.size, comments: [], marks: inherited })
+      }
+
+      after_nodes.push(Progress { step_count: line.steps.size, dimming_note })
     }
 
     lines.push(line)
-    step_counts.push(counts)
+    progress.push(after_nodes)
   }
 
   lines

@@ -37,6 +37,12 @@ pub fn Mark.turned(self, turn: Turn) -> Mark {
 
 pub fn Mark.sort_key(self) -> (Int, List<Point>, List<u8>) { (Int(@kind), @points, @text.bytes) }
 
+// The marks that dim just these points.
+pub fn dimming_of(points: [Point]) -> List<Mark> {
+  if points.is_empty() { return [Mark { kind: :dimmed, points: [] }] }
+  points.map(point => Mark { kind: :dimmed, points: [point] })
+}
+
 fn read_point(property: sgf.Property, value: [u8], name: [u8], size: BoardSize) -> Point {
   board.parse_point(name.trim(), size) else fail off_board(property, value, size)
 }
@@ -84,10 +90,12 @@ pub fn read_marks(node: sgf.Node, size: BoardSize, encoding: Encoding) -> List<M
           marks.push(read_pair(kind, property, value, size, encoding))
         }
       }
+    } else if kind is :dimmed {
+      marks.append(dimming_of(read_points(node, kind.property, size)))
     } else {
-      points = read_points(node, kind.property, size)
-      if kind is :dimmed and points.is_empty() { marks.push(Mark { kind, points: [] }) }
-      for point in points { marks.push(Mark { kind, points: [point] }) }
+      for point in read_points(node, kind.property, size) {
+        marks.push(Mark { kind, points: [point] })
+      }
     }
   }
 

@@ -49,6 +49,16 @@ test "a dimming that's ended before the next move stays ended" {
   expect merged(["(;B[qd]DD[aa];DD[];W[dd])"]).contains(";B[qd]DD[aa]\n;W[dd]DD[]")
 }
 
+test "a side variation has the dimming of the node that it forks from" {
+  output = merged(["(;B[qd]DD[aa](;DD[bb];W[dd])(;W[dp]))"])
+  expect output.contains(";B[qd]DD[aa][bb]")
+  expect output.contains(";W[dd]DD[bb]") and output.contains(";W[dp]DD[aa]")
+}
+
+test "a dimming that just goes on isn't repeated" {
+  expect merged(["(;B[qd]DD[aa];W[dd];B[pp])", "(;B[qd];W[dd];B[pp])"]).count("DD[") == 1
+}
+
 test "an empty list of old letters, or a blank one of labels, is dropped too" {
   expect first_marks([each("(;B[qd]L[])", "(;B[qd]LB[ ])")]) == ""
 }

@@ -1,6 +1,7 @@
 // The merged tree, which counts the games that reach each position.
 import ./board { Turn }
 import ./branches { Branches, root }
+import ./dimming { Dimming }
 import ./game { Board, Game, Line, Note, Outcome, lead_in, whole_line }
 import ./orient { is_standard, is_turned_note, opens_with, turned_steps }
 import ./sgf_text { Escaped }
@@ -42,6 +43,7 @@ pub type Tree {
   pub readonly tallies: List<Tally>,
   pub readonly remarks: Map<Size, List<Remark>> = Map(),
   pub readonly endings: Map<Size, List<Ending>> = Map(),
+  pub readonly dimming: Dimming = Dimming.new(),
 }
   claim @tallies.size == @branches.paths.size
   claim every path in @branches.paths { is_standard(path) }
@@ -123,6 +125,7 @@ fn Tree.add_line(edit self, start: Size, line: Line, title: Escaped) -> List<Siz
   }
 
   @tallies.grow_to(@branches.position_count(), Tally {})
+  @dimming.add_line(positions, line.notes)
   for index, note in line.notes {
     invariant @keeps_remarks(old self) and are_noted(self, positions, line.notes[..index], title)
 

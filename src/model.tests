@@ -164,9 +164,12 @@ test "marks stay with their stones, and none is made up" (study: Study) {
   for node in written {
     here = sources.filter(source => source.path == node.path)
     possible = here.flat_map(source => source.choices.flat_map(marks => marks))
-    expect node.marks.all(mark => possible.has(mark))
     expect Set.of(node.marks).size == node.marks.size
-    expect node.marks.size <= here.sum(source => source.choices[0].size)
+
+    // A dimming may be repeated from an earlier position, so the next test checks those.
+    own_marks = node.marks.filter(mark => not is_dimming(mark))
+    expect own_marks.all(mark => possible.has(mark))
+    expect own_marks.size <= here.sum(source => source.choices[0].size)
   }
 }
 

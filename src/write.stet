@@ -47,9 +47,23 @@ fn mark_value(mark: Mark, size: BoardSize) -> Escaped {
   if mark.kind is :label { join([place, mark.text], ":") } else { place }
 }
 
-fn mark_properties(remarks: [Remark], size: BoardSize) -> Text {
-  all = marks.combined(remarks.flat_map(remark => remark.note.marks))
-  all
+// A viewer keeps the dimming of the position before, which is `from`, until a node has its own.
+fn marks_at(tree: Tree, from: Size, position: Size) -> List<Mark> {
+  var drawn = List<Mark>()
+  if tree.remarks.get(position) is some(remarks) {
+    drawn = remarks.flat_map(remark => remark.note.marks)
+  }
+
+  if drawn.any(mark => mark.kind is :dimmed) or tree.dimming.at(position) != tree.dimming.at(from) {
+    drawn.append(tree.dimming.marks_at(position))
+  }
+
+  drawn
+}
+
+fn mark_properties(drawn: [Mark], size: BoardSize) -> Text {
+  if drawn.is_empty() { return "" }
+  marks.combined(drawn)
     .chunks_by(mark => mark.kind)
     .map(same_kind => {
       values = same_kind.map(mark => mark_value(mark, size))
@@ -132,15 +146,14 @@ fn comment_property(tree: Tree, position: Size, has_tally: Bool) -> Text {
   text
 }
 
-fn annotations(tree: Tree, position: Size, has_tally: Bool) -> Text {
+fn annotations(tree: Tree, from: Size, position: Size, has_tally: Bool) -> Text {
   claim has_comments(result, tree, position)
   claim if has_tally {
     result.contains("C[" + describe_tally(tree.tallies[position]))
   }
 
   comment = comment_property(tree, position, has_tally)
-  remarks = tree.remarks.get(position) else return comment
-  mark_properties(remarks, tree.board.size) + comment
+  mark_properties(marks_at(tree, from, position), tree.board.size) + comment
 }
 
 fn root_text(tree: Tree) -> Text {
@@ -148,7 +161,7 @@ fn root_text(tree: Tree) -> Text {
   claim result.contains("C[" + describe_tally(tree.tallies[root]))
 
   header = "(;FF[4]GM[{tree.board.kind.code}]CA[UTF-8]SZ[{tree.board.size}]"
-  header + annotations(tree, root, true)
+  header + annotations(tree, root, root, true)
 }
 
 fn piece_text(tree: Tree, piece: Piece) -> Text {
@@ -169,7 +182,7 @@ fn piece_text(tree: Tree, piece: Piece) -> Text {
   :node(from, branch, is_choice) = piece else return ")"
   has_tally = shows_tally(tree.tallies[branch.position], tree.tallies[from], is_choice)
   start = if is_choice { "\n(;" } else { "\n;" }
-  notes = annotations(tree, branch.position, has_tally)
+  notes = annotations(tree, from, branch.position, has_tally)
   "{start}{step_properties(branch.step, tree.board.size)}{notes}"
 }
 

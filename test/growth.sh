@@ -39,6 +39,7 @@ try '' '(;B[qd]LB[aa:%d])' '' 0 'End of' $count
 try '(;B[qd]' ';W[dd]C[said %d]' ')' 0 said $count
 try '(;B[qd]' ';C[said %d]TR[aa]' ')' 0 said $count
 try '(;B[qd]' '(;W[dd]C[said %d])' ')' 0 said $count
+try '(;B[qd]DD[aa]' '(;W[dd]C[said %d](;B[pp])(;B[dp]))' ')' 0 said $count
 try '(;B[qd]' 'C[said %d]TR[aa]' ')' 0 said $count
 try '(;B[qd]C' '[said %d]' ')' 0 said $count
 try '(;B[qd]C[' 'said %d' '])' 0 said $count
