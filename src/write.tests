@@ -83,3 +83,22 @@ test "each verdict becomes words" {
       + "Good for Black.\nGood for White.\nEven position.\nUnclear position.\nKey position.]"
   )
 }
+
+test "a server's record and one in the oldest format are merged" {
+  expect merged([
+    "(;GM[1]FF[4]CA[UTF-8]AP[CGoban:3]ST[2]\r\nRU[Japanese]SZ[19]HA[2]KM[0.50]OT[5x30 byo-yomi]\r\n"
+      + "PW[bo]PB[ann]WR[1k]BR[3k]DT[2026-05-01]AB[pd][dp]C[ann [3k\\]: hi]RE[W+Resign]\r\n"
+      + ";W[dd]WL[597.1]CR[dd]\r\n;B[]BL[590]OB[5]TW[aa][ba]TB[ss])\r\n",
+    "(;\nGaMe[1]\nVieW[]\nSiZe[19]\nREsult[B+3]\n;Black[pd]Letters[qf][nc]Marked[dd];White[tt])",
+  ]) == """
+    (;FF[4]GM[1]CA[UTF-8]SZ[19]C[2 games: Black won 1, White won 1]
+    (;AB[dp][pd]C[1 game: Black won 0, White won 1
+
+    game, ann vs bo, 2026-05-01:
+    ann [3k\\]: hi]
+    ;W[pp]CR[pp]
+    ;B[]TB[aa]TW[sr][ss]C[End of game, ann vs bo, 2026-05-01: W+Resign])
+    (;B[pd]MA[pp]LB[nc:a][qf:b]C[1 game: Black won 1, White won 0]
+    ;W[]C[End of game: B+3]))
+    """
+}
