@@ -1,8 +1,26 @@
 # Notes
 
 ## Open questions about the spec
+- **When a side variation forks from a symmetric position, should it follow its label or join the
+  games that played it?** The spec asks for both, and they can clash. Taken as joining. So in
+  `(;B[pd]LB[qf:A][nd:B](;W[qf])(;W[nd]))`, B stays at `nd`, but its variation goes to `pf`, the
+  mirror image. Turning the whole record one way would mend that, but mirrored copies of a variation
+  would then be separate branches. Repeating the labels on both sides would clutter the board.
+- **Should a game that isn't UTF-8 and has no `CA` be refused?** Taken as no, since SGF says that
+  it's Latin-1. But one in GB2312 or Shift JIS then has its text garbled, with no warning. Shift JIS
+  can also lose a move: a comment that ends in 表 takes in the node after it. Refusing would make
+  every Latin-1 record need a `CA`.
+- **Should valid UTF-8 be trusted over `CA`?** Taken as yes, since converters leave `CA` as it was.
+  But a short text can be valid by chance: a GB2312 game whose only Chinese is 谢谢 comes out as лл.
+- **Is a variation with its own players and result a game?** SGF allows several games in one tree.
+  Taken as no: only the first counts, and the others' comments are headed by its players.
+- **Should a game that's given twice count twice?** Taken as yes, even if it's the same file.
+- **Should `-o` replace a file that's already there?** Taken as yes, unless it's a named input or
+  standard input. So `sgf-merge -o *.sgf`, with the output's name forgotten, replaces the first
+  record, and `cat a.sgf | sgf-merge -o a.sgf` replaces a.sgf.
 - **Do side variations "add nothing" to the counts, or to the tree?** Taken as the counts. They stay
-  in the tree, where they count for no game, since dropping them would drop their comments and marks.
+  in the tree, where they count for no game, since dropping them would drop their comments and
+  marks.
 - **What if the records have different board sizes?** One SGF tree has one size, so a mix is
   refused, and `--size` picks the games to merge.
 - **Is a position that's reached in another order the same opening?** Taken as no. A branch is a
@@ -12,7 +30,7 @@
 ## Rules that must always hold
 1. Games that differ only by turning or mirroring the board share one branch, and no others do.
 2. Turning a game never changes it: its stones keep their order, colors and distances, and its marks
-   turn with them.
+   turn with them. Only a side variation from a symmetric position may be turned on its own.
 3. Each game counts once, with its result, at each position on its main line and nowhere else. Side
    variations count for nothing.
 4. No comment or mark is lost, and each stays at the position that it was written for.
@@ -31,7 +49,7 @@
   variation are ignored.
 - An empty comment, result, name, date or list of stones or marks is as good as none. The exception
   is `DD[]`, which ends a dimming.
-- Moves aren't checked for legality. A game that's given twice counts twice.
+- Moves aren't checked for legality.
 - Branches with equal counts are in the order that they were read.
 - A count is shown at the root, at the start of each branch, at each position that several games
   reach, and wherever it changes. A node without one has the count before it.
@@ -40,14 +58,15 @@
   given where the game ends. Node names and game comments become comments, and so do verdicts such
   as `BM` (bad move), in words.
 - Properties that aren't moves, setups, comments or marks are dropped. Those include komi, ranks,
-  clocks, scores (`V`), the side to play (`PL`), the visible area (`VW`) and programs' own.
+  clocks, scores (`V`), the side to play (`PL`), the visible area (`VW`) and programs' own. The
+  obsolete `RG`, `SC` and `SE` are dropped too, and so is a verdict's emphasis, as in `BM[2]`.
 - Marks at one position are pooled. Different labels on a point are joined, as in `A/B`. Different
   shapes on a point are all written, though a viewer may show only one.
-- A dimming (`DD`) lasts along its own line until that line changes it. A position that several lines
-  share dims what any of them dims, and the output has a `DD` wherever that changes.
+- A dimming (`DD`) lasts along its own line until that line changes it. A position that several
+  lines share dims what any of them dims, and the output has a `DD` wherever that changes.
 - The output is UTF-8. A game that's valid UTF-8 is read as that, whatever its `CA` says. Otherwise
-  it's read as Windows-1252 if `CA` names that or Latin-1, and refused if `CA` names another. With no
-  `CA` it's read as Windows-1252 too, unless some other value in it is UTF-8 beyond ASCII. Such a mix
-  is refused.
+  it's read as Windows-1252 if `CA` names that or Latin-1, and refused if `CA` names another. With
+  no `CA` it's read as Windows-1252 too, unless some other value in it is UTF-8 beyond ASCII. Such a
+  mix is refused.
 - Go and Gomoku can't be mixed, and other games are refused. With no `SZ`, their boards have 19 and
   15 lines. An empty file is refused, and so is text before, between or after a file's games.

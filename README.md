@@ -34,8 +34,12 @@ The second game was recorded a quarter turn away from the first, so this prints:
 | `-o FILE` | Save the tree there, all or nothing. It can't be one of the inputs. |
 | `--size N` | Merge only the games on N×N boards. Without it, mixed sizes are refused. |
 
-If any record can't be read, it lists each by file and line, writes nothing and exits with 1. It
-exits with 2 for a wrong command line, and with 3 if the tree can't be written.
+If any record can't be read, it lists each by file and line, writes nothing and exits with 1. Broken
+syntax is listed once for its file, and hides that file's other problems. It exits with 2 for a
+wrong command line, and with 3 if the tree can't be written.
+
+Convert records in Shift JIS, GB2312 or the like to UTF-8 first, as by `iconv`. One that doesn't
+name its encoding is usually taken for Latin-1, which garbles it with no warning.
 
 A game counts once, along its main line. Side variations stay in the tree, and count for nothing.
 The words in a comment aren't turned, so "Q16" or "upper left" still means the board as it was
@@ -50,7 +54,8 @@ These hold for every input on which the code returns. That it never panics is on
 - A turn moves each stone and mark to its turned point. Stones keep their colors, marks their kinds
   and labels, and arrows their directions.
 - One turn moves a line's stones, its marks and the stones that lead to it. That goes for side
-  variations too, however they're nested.
+  variations too, however they're nested. A variation from a symmetric position may get another
+  turn than the line that it leaves, so an earlier label may be on the mirror image of its move.
 
 **Merging**
 - Two lines begin with the same moves and setups, once turned, exactly when some turning or
@@ -70,7 +75,8 @@ Those start from a game as it was read, and end at the tree in memory.
 - Once a record is parsed and found to be UTF-8, each of its comments is kept in its line, byte for
   byte. Which of the line's positions a node or a fork belongs to is only tested.
 - Each record that's parsed is merged, listed as a problem, or counted as left out by `--size`. A
-  file that can't be read or parsed is listed as a problem.
+  file that can't be read or parsed is listed as a problem. That every named file is read, and that
+  a good record is merged and not listed, are only tested.
 
 **Writing**
 - Each position is written once, in balanced parentheses, below the position that leads to it.
@@ -83,15 +89,17 @@ Those start from a game as it was read, and end at the tree in memory.
 
 ## What's only tested
 Besides what's named above: parsing SGF's trees, reading boards, moves, setups and marks,
-Windows-1252, the titles and endings in comments, the order of branches, exit codes, and saving all
-or nothing.
+choosing an encoding, Windows-1252, how far a dimming lasts, the titles and endings in comments, the
+order of branches, exit codes, and that the whole tree is saved, or nothing.
 
 - src/model.tests checks the written tree against a model that tries all eight copies of each game.
   Its generated games have nested variations, every kind of setup and mark, comments full of
   escapes, and boards of 1 to 52 lines. It reads the output with a reader of its own.
 - src/main.tests follows generated text through the command, in UTF-8 and Latin-1.
+  src/encoding.tests mixes the two in one game.
 - src/damage.tests damages generated records at random. Each has to be merged or listed.
 - test/large.sh runs the built program on a thousand games, and on variations 100,000 deep.
+- test/growth.sh repeats each part of the input 100,000 times, under a time limit.
 
 Checked at run time, by a panic that no test reaches: a fork or a note is within its line, a point
 that's written is on the board, and the text that's written is UTF-8.
