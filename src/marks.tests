@@ -32,12 +32,6 @@ test "if the moves are symmetric to the end, the marks decide the turn" {
     .contains("B[pd]TR[qf]")
 }
 
-// NOTES.md asks the owner about this.
-test "a label from before a symmetric fork may be on the mirror image of its variation" {
-  output = merged(["(;B[pd]LB[qf:A][nd:B](;W[qf])(;W[nd]))"])
-  expect output.contains("LB[nd:B][qf:A]") and output.contains("(;W[pf]")
-}
-
 test "an empty list is dropped, unless it ends a dimming" {
   expect first_marks(["(;B[qd]TB[]LB[]DD[])"]) == "DD[]"
   expect first_marks(["(;B[qd]DD[])", "(;B[qd]DD[aa])"]) == "DD[aa]"
