@@ -1,7 +1,7 @@
-// Checks the written tree against the spec's rules, on generated games. The model has no standard
-// orientation. It tries all eight copies of each game.
+// Checks the written tree against the spec's rules, on generated games. The model tries all eight
+// copies of each record. It only asks which is the standard one to find where a line should be.
 import ./plain_sgf
-import ./records { Line, Node, Result, Study, Symmetry, View, property }
+import ./records { Line, Node, Record, Result, Study, Symmetry, View, property }
 import ./samples { merged }
 import ./words { spelled }
 
@@ -62,8 +62,12 @@ fn copies_of(study: Study, nodes: [Node]) -> Copies {
   Copies { paths: study.views().map(view => view.path(nodes)) }
 }
 
-fn Copies.begin_with(self, path: [Text]) -> Bool {
-  @paths.any(whole => whole.first_items(path.size) == path)
+fn Copies.begin_with(self, path: [Text]) -> Bool { @paths.any(whole => whole.starts_with(path)) }
+
+// Where each of a record's lines should be in the tree, beginning with the main line.
+fn paths_of(study: Study, record: Record) -> List<List<Text>> {
+  view = study.standard_view(record)
+  record.lines().map(line => view.path(line.nodes))
 }
 
 fn expected_count(results: [Result]) -> Text {
@@ -85,33 +89,39 @@ fn shown_count(written: [Written], path: [Text]) -> Text {
   node.own_count() else shown_count(written, path[..path.size - 1])
 }
 
-test "each opening has one node, with the right count" (study: Study) {
+test "each opening has one played node, with the right count" (study: Study) {
   written = read_back(merge_study(study))
-  lines = study.records.flat_map(record => record.lines()).map(line => copies_of(study, line.nodes))
-  for line in lines {
-    depths = written.filter(node => line.begin_with(node.path)).map(node => node.path.size)
-    expect depths == List.filled_by(line.paths[0].size + 1, depth => depth)
+  played = written.filter(node => shown_count(written, node.path) != expected_count([]))
+  games = study.records.map(record => (copies_of(study, record.lines()[0].nodes), record.result))
+  for (game, _) in games {
+    depths = played.filter(node => game.begin_with(node.path)).map(node => node.path.size)
+    expect depths == List.filled_by(game.paths[0].size + 1, depth => depth)
   }
 
-  games = study.records.map(record => (copies_of(study, record.lines()[0].nodes), record.result))
-  for node in written {
-    expect lines.any(line => line.begin_with(node.path))
+  for node in played {
     results = games.filter(game => game.0.begin_with(node.path)).map(game => game.1)
     expect shown_count(written, node.path) == expected_count(results)
   }
 }
 
+test "the tree has each line once, as its whole record is turned, and no other" (study: Study) {
+  lines = study.records.flat_map(record => paths_of(study, record))
+  openings = lines.flat_map(path => List.filled_by(path.size + 1, count => copy path[..count]))
+  expect read_back(merge_study(study)).map(node => node.path).sorted()
+    == Set.of(openings).keys().sorted()
+}
+
 test "branches are in order of their counts, and then as they were read" (study: Study) {
   written = read_back(merge_study(study))
-  lines = study.records.flat_map(record => record.lines()).map(line => copies_of(study, line.nodes))
-  games = study.records.map(record => copies_of(study, record.lines()[0].nodes))
+  lines = study.records.flat_map(record => paths_of(study, record))
+  games = study.records.map(record => paths_of(study, record)[0])
   for node in written {
     branches = written.filter(
       each => each.path.size == node.path.size + 1 and each.path[..node.path.size] == node.path
     )
     ranks = branches.map(branch => {
-      first_read = lines.find_where(line => line.begin_with(branch.path)) else panic("it was read")
-      (-games.count(game => game.begin_with(branch.path)), first_read)
+      first_read = lines.find_where(line => line.starts_with(branch.path)) else panic("it was read")
+      (-games.count(game => game.starts_with(branch.path)), first_read)
     })
 
     expect ranks.is_sorted()
@@ -119,7 +129,7 @@ test "branches are in order of their counts, and then as they were read" (study:
       expect branches.all(branch => branch.own_count() is not none)
     }
 
-    if games.count(game => game.begin_with(node.path)) > 1 { expect node.own_count() is not none }
+    if games.count(game => game.starts_with(node.path)) > 1 { expect node.own_count() is not none }
   }
 }
 
@@ -142,34 +152,41 @@ fn has_marks(written: [Written], view: View, line: Line) -> Bool {
   true
 }
 
-// The marks of one of a record's nodes, in each view that may have been taken of its line.
-data Source { path: List<Text>, choices: List<List<Text>> }
+// The views in which the tree has all of a record's stones and marks, side variations included.
+fn views_of(written: [Written], study: Study, record: Record) -> List<View> {
+  study.views().filter(view => record.lines().all(line => has_marks(written, view, line)))
+}
+
+test "all of a record's stones and marks keep their places among each other" (study: Study) {
+  written = read_back(merge_study(study))
+  for record in study.records { expect not views_of(written, study, record).is_empty() }
+}
+
+// The marks of one of a record's nodes.
+data Source { path: List<Text>, marks: List<Text> }
 
 test "marks stay with their stones, and none is made up" (study: Study) {
   written = read_back(merge_study(study))
   var sources = List<Source>()
   for record in study.records {
+    view = study.standard_view(record)
     for line in record.lines() {
-      views = study.views().filter(view => has_marks(written, view, line))
-      expect not views.is_empty()
+      expect has_marks(written, view, line)
       for depth in line.shared_count..line.nodes.size {
         sources.push(Source {
-          path: views[0].path(line.nodes[..depth + 1]),
-          choices: views.map(view => line.nodes[depth].marks.flat_map(mark => view.drawn(mark))),
+          path: view.path(line.nodes[..depth + 1]),
+          marks: line.nodes[depth].marks.flat_map(mark => view.drawn(mark)),
         })
       }
     }
   }
 
   for node in written {
-    here = sources.filter(source => source.path == node.path)
-    possible = here.flat_map(source => source.choices.flat_map(marks => marks))
+    drawn = sources.filter(source => source.path == node.path).flat_map(source => source.marks)
     expect Set.of(node.marks).size == node.marks.size
 
     // A dimming may be repeated from an earlier position, so the next test checks those.
-    own_marks = node.marks.filter(mark => not is_dimming(mark))
-    expect own_marks.all(mark => possible.has(mark))
-    expect own_marks.size <= here.sum(source => source.choices[0].size)
+    expect node.marks.all(mark => is_dimming(mark) or drawn.has(mark))
   }
 }
 
@@ -205,11 +222,10 @@ fn has_dimming(written: [Written], view: View, line: Line) -> Bool {
 test "a position dims what the lines through it dim, and nothing else" (study: Study) {
   written = read_back(merge_study(study))
   var allowed = Set<(List<Text>, Text)>()
-  for line in study.records.flat_map(record => record.lines()) {
-    views = study.views().filter(view => has_marks(written, view, line))
-    dimming_views = views.filter(view => has_dimming(written, view, line))
-    expect not dimming_views.is_empty()
-    for view in dimming_views {
+  for record in study.records {
+    view = study.standard_view(record)
+    for line in record.lines() {
+      expect has_dimming(written, view, line)
       for depth in line.shared_count..line.nodes.size {
         path = view.path(line.nodes[..depth + 1])
         for mark in view.dimmed(line.nodes[..depth + 1]) { allowed.add((path, mark)) }
@@ -228,29 +244,30 @@ test "a position dims what the lines through it dim, and nothing else" (study: S
   }
 }
 
-data Placed { position: Copies, text: Text }
+data Placed { path: List<Text>, text: Text }
 
 fn texts_at(placed: [Placed], path: [Text]) -> List<Text> {
-  placed.filter(each => each.position.paths.any(whole => whole == path)).map(each => each.text)
+  placed.filter(each => each.path == path).map(each => each.text)
 }
 
 test "each node has just the comments that were written for it, byte for byte" (study: Study) {
   var remarks = List<Placed>(), endings = List<Placed>()
   for number, record in study.records {
     title = "game, {number} vs ?"
+    view = study.standard_view(record)
     for line in record.lines() {
       for depth in line.shared_count..line.nodes.size {
         said =
           line.nodes[depth].comments.map(each => spelled(each.pieces)).filter(each => each != "")
         if said.is_empty() { continue }
-        position = copies_of(study, line.nodes[..depth + 1])
-        remarks.push(Placed { position, text: "{title}:\n{said.join("\n")}" })
+        path = view.path(line.nodes[..depth + 1])
+        remarks.push(Placed { path, text: "{title}:\n{said.join("\n")}" })
       }
     }
 
     result = if record.result is :unknown { "" } else { ": {record.result.text}" }
-    position = copies_of(study, record.lines()[0].nodes)
-    endings.push(Placed { position, text: "End of {title}{result}" })
+    path = view.path(record.lines()[0].nodes)
+    endings.push(Placed { path, text: "End of {title}{result}" })
   }
 
   for node in read_back(merge_study(study)) {

@@ -41,6 +41,10 @@ pub spec fn is_turned_line(moved: Line, line: Line, turn: Turn) -> Bool {
     and every index, note in line.notes { is_turned_note(moved.notes[index], note, turn) }
 }
 
+pub spec fn are_turned_lines(moved: [Line], lines: [Line], turn: Turn) -> Bool {
+  moved.size == lines.size and every index, line in lines { is_turned_line(moved[index], line, turn) }
+}
+
 // Whether a line of `standard` is that of `played`, turned to its standard orientation. One turn
 // moves its stones, its marks and the stones that lead to it.
 pub spec fn is_standard_line(standard: [Line], played: [Line], index: Int) -> Bool {
@@ -145,6 +149,9 @@ pub fn standard_game(record: Game) -> Game {
   claim result.title == record.title and result.board == record.board
   claim result.result == record.result and result.lines.size == record.lines.size
   claim every index in 0..record.lines.size { is_standard_line(result.lines, record.lines, index) }
+
+  // One turn moves all of the record's stones and marks.
+  claim any turn: Turn { are_turned_lines(result.lines, record.lines, turn) }
 
   var lines = List<Line>(), matching = List<List<List<Turn>>>()
   for index, line in record.lines {

@@ -248,6 +248,70 @@ pub fn View.drawn(self, mark: Mark) -> List<Text> {
   }
 }
 
+// The point that's furthest right ranks first, and then the highest.
+fn rank_of_point(name: Str) -> (Int, Int) {
+  [column, row] = name.bytes.map(
+    byte => Int(if byte >= 'a' { byte - 'a' } else { byte - 'A' + 26 })
+  ) else panic("a point has two letters")
+  (-column, row)
+}
+
+fn View.stone_ranks(self, node: Node) -> List<(Int, Int)> {
+  (setup, move) = @parts(node)
+  var ranks = List<(Int, Int)>()
+  for areas in [setup.black, setup.white, setup.cleared] {
+    names = Set.of(areas.flat_map(area => @names(area))).keys()
+    ranks.append(names.map(name => rank_of_point(name)).sorted())
+  }
+
+  if move is some(:black(spot) | :white(spot)) { ranks.push(rank_of_point(@name(spot))) }
+  ranks
+}
+
+const mark_order: List<Text> = ["CR", "MA", "SQ", "TR", "SL", "TB", "TW", "DD", "LB", "AR", "LN"]
+
+// A mark ranks by its kind, its points and its text.
+data MarkRank { kind: Size, points: List<(Int, Int)>, text: Text }
+
+MarkRank is Ordered
+
+fn rank_of_mark(drawn: Str) -> MarkRank {
+  (name, value) = (drawn[..2], drawn[3..])
+  kind = mark_order.find(name) else panic("every kind is listed")
+  if name == "LB" {
+    return MarkRank { kind, points: [rank_of_point(value[..2])], text: value[3..] }
+  }
+
+  points = value.split(':').map(point => rank_of_point(point))
+  MarkRank { kind, points: if name == "LN" { points.sorted() } else { points }, text: "" }
+}
+
+// A point that one property lists twice counts once, unless it's for a label, an arrow or a line.
+fn View.mark_ranks(self, node: Node) -> List<MarkRank> {
+  var ranks = List<MarkRank>(), listed = Set<(Text, Text)>()
+  for mark in node.marks.filter(each => each is not :end_of_dimming) {
+    for drawn in @drawn(mark) {
+      entry = (@mark_property(mark).0, drawn)
+      if mark is :shape(_, _) | :old_cross(_) and listed.has(entry) { continue }
+      listed.add(entry)
+      ranks.push(rank_of_mark(drawn))
+    }
+  }
+
+  ranks.sorted()
+}
+
+// The main line's stones choose a record's view, and then its marks. If that leaves a choice, the
+// side variations decide in the order that they're written, each by its stones and then its marks.
+pub fn Study.standard_view(self, record: Record) -> View {
+  ranks = @views().map(view => record.lines().map(line => {
+    own = line.nodes[line.shared_count..]
+    (own.flat_map(node => view.stone_ranks(node)), own.flat_map(node => view.mark_ranks(node)))
+  }))
+
+  @views()[ranks.find_where(rank => ranks.all(other => rank <= other)) else panic("one is least")]
+}
+
 // The move is written first, though the setup comes before it.
 fn View.action_properties(self, node: Node) -> Text {
   (setup, move) = @parts(node)
