@@ -1,11 +1,6 @@
 # Notes
 
 ## Open questions about the spec
-- **When a side variation forks from a symmetric position, should it follow its label or join the
-  games that played it?** The spec asks for both, and they can clash. Taken as joining. So in
-  `(;B[pd]LB[qf:A][nd:B](;W[qf])(;W[nd]))`, B stays at `nd`, but its variation goes to `pf`, the
-  mirror image. Turning the whole record one way would mend that, but mirrored copies of a variation
-  would then be separate branches. Repeating the labels on both sides would clutter the board.
 - **Should a game that isn't UTF-8 and has no `CA` be refused?** Taken as no, since SGF says that
   it's Latin-1. But one in GB2312 or Shift JIS then has its text garbled, with no warning. Shift JIS
   can also lose a move: a comment that ends in 表 takes in the node after it. Refusing would make
@@ -29,8 +24,9 @@
 
 ## Rules that must always hold
 1. Games that differ only by turning or mirroring the board share one branch, and no others do.
-2. Turning a game never changes it: its stones keep their order, colors and distances, and its marks
-   turn with them. Only a side variation from a symmetric position may be turned on its own.
+   Turning a record before it's merged never changes the tree.
+2. Turning a record never changes it: its stones keep their order and colors, and all its stones and
+   marks keep their places relative to each other, side variations included.
 3. Each game counts once, with its result, at each position on its main line and nowhere else. Side
    variations count for nothing.
 4. No comment or mark is lost, and each stays at the position that it was written for.
@@ -39,10 +35,8 @@
 
 ## Other rules
 - The standard orientation puts the first move as far right as it can go, and then as high. If that
-  leaves a choice, later moves decide, and at last the marks.
-- A side variation that forks while the play is still symmetric is turned by its own moves, to join
-  the games that played it. A mark from before the fork turns with the line that it was written on,
-  so it may be on the mirror image of the variation's move.
+  leaves a choice, the main line's later stones decide, and then its marks. After that the side
+  variations decide in the order that they're written, each by its stones and then its marks.
 - Handicap and other setup stones get a node of their own, and are part of the opening. A node with
   no move or setup is folded into the position before it.
 - A game's board, result, players and date are the first that its main line gives. Any in a side

@@ -42,6 +42,10 @@ Convert records in Shift JIS, GB2312 or the like to UTF-8 first, as by `iconv`. 
 name its encoding is usually taken for Latin-1, which garbles it with no warning.
 
 A game counts once, along its main line. Side variations stay in the tree, and count for nothing.
+One turn moves a whole record, so a label still points to its variation. A side variation joins a
+branch only where its moves, so turned, are that branch's. One that only mirrors a played branch
+stays separate, with 0 games.
+
 The words in a comment aren't turned, so "Q16" or "upper left" still means the board as it was
 recorded. NOTES.md has the finer rules. A thousand games of 250 moves take about 0.3 s and 80 MB.
 
@@ -53,19 +57,19 @@ These hold for every input on which the code returns. That it never panics is on
   the distance between any two points.
 - A turn moves each stone and mark to its turned point. Stones keep their colors, marks their kinds
   and labels, and arrows their directions.
-- One turn moves a line's stones, its marks and the stones that lead to it. That goes for side
-  variations too, however they're nested. A variation from a symmetric position may get another
-  turn than the line that it leaves, so an earlier label may be on the mirror image of its move.
+- One turn moves all of a record's stones and marks, in its main line and its side variations,
+  however they're nested. Which turn that is when the main line's stones leave a choice, and so that
+  turning a record first never changes the tree, is only tested.
 
 **Merging**
-- Two lines begin with the same moves and setups, once turned, exactly when some turning or
-  mirroring of the originals makes those the same. No position in the tree is a copy of another,
-  turned or not.
+- Two main lines begin with the same moves and setups, once turned, exactly when some turning or
+  mirroring of the originals makes those the same. No position that a game played is a turned copy
+  of another that a game played.
 - A game that's merged adds one to its result's count at each position on its main line, and changes
   no other count, whatever its side variations are. `B+…`, `W+…`, `0` and `Draw` count as what they
   say, and `?`, `Void` or none as no result. Other spellings are only tested.
-- Each of its lines is in the tree, with each comment and mark at its own position, and no later
-  game removes one. That they appear nowhere else is only tested.
+- All its lines are in the tree under one turn, with each comment and mark at its own position, and
+  no later game removes one. That they appear nowhere else is only tested.
 - Pooling a position's marks loses no mark on a point and no label's text, and adds no mark.
 
 Those start from a game as it was read, and end at the tree in memory.

@@ -48,7 +48,7 @@ fn Collection.add_game(edit self, source: sgf.Tree, name: Str) {
         and tree.board == record.board
         and tree.counts_one_more(before, record.lines[0].steps, record.outcome())
         and tree.keeps_remarks(before)
-        and every index in 0..record.lines.size { tree.has_line(record, index) }
+        and tree.has_record(record)
     }
   }
 

@@ -187,7 +187,7 @@ fn read_lines(tree: sgf.Tree, size: BoardSize, encoding: Encoding) -> List<Line>
       if line.notes.get(note_count) is some(note) and not note.dimming().is_empty() {
         dimming_note = note_count
       } else if at == 0 and inherited.any(mark => not mark.points.is_empty()) {
-        // A side variation gets its own copy of the dimming at its fork, which turns with it.
+        // A side variation begins with the dimming at its fork.
         dimming_note = line.notes.size
         line.notes.push(Note { step_count: line.steps.size, comments: [], marks: inherited })
       }

@@ -3,7 +3,7 @@ import ./board { Turn }
 import ./branches { Branches, root }
 import ./dimming { Dimming }
 import ./game { Board, Game, Line, Note, Outcome, lead_in, whole_line }
-import ./orient { is_standard, is_turned_note, opens_with, turned_steps }
+import ./orient { are_turned_lines, is_standard, is_turned_note, opens_with, turned_steps }
 import ./sgf_text { Escaped }
 import ./steps { Step }
 
@@ -46,7 +46,10 @@ pub type Tree {
   pub readonly dimming: Dimming = Dimming.new(),
 }
   claim @tallies.size == @branches.paths.size
-  claim every path in @branches.paths { is_standard(path) }
+  // Only a side variation can be in another orientation.
+  claim every position, path in @branches.paths {
+    @tallies[position].games() == 0 or is_standard(path)
+  }
 
 pub fn Tree.new(board: Board) -> Tree {
   claim result.board == board and result.tallies == [Tally {}]
@@ -59,21 +62,23 @@ pub spec fn Tree.games_at(self, position: Size, outcome: Outcome) -> Int {
   if position < @tallies.size { @tallies[position].with_outcome(outcome) } else { 0 }
 }
 
-// Whether this has the counts of `before`, and one more game wherever `played` goes, however it has
-// to be turned to get there.
+// Whether this has the counts of `before`, and one more game at each standard position where
+// `played` goes, however it has to be turned to get there.
 pub spec fn Tree.counts_one_more(self, before: Tree, played: [Step], outcome: Outcome) -> Bool {
   before.branches.paths.is_prefix_of(@branches.paths) and every position, path in @branches.paths {
     every each: Outcome {
       @games_at(position, each)
         == before.games_at(position, each)
-          + if each == outcome and opens_with(played, path) { 1 } else { 0 }
+          + if each == outcome and is_standard(path) and opens_with(played, path) { 1 } else { 0 }
     }
   }
 }
 
-// Whether a position is reached by the first `count` steps of `played`, turned some way.
+// Whether a standard position is reached by the first `count` steps of `played`, turned some way.
 pub spec fn Tree.has_opening(self, played: [Step], count: Int) -> Bool {
-  any path in @branches.paths { path.size == count and opens_with(played, path) }
+  any path in @branches.paths {
+    path.size == count and is_standard(path) and opens_with(played, path)
+  }
 }
 
 pub spec fn Tree.remarks_at(self, position: Size) -> [Remark] { @remarks.get(position) else [] }
@@ -85,27 +90,31 @@ pub spec fn Tree.keeps_remarks(self, before: Tree) -> Bool {
   }
 }
 
-// Whether this has one of a record's lines under some turn, and each of the line's notes at its own
+// Whether this has one of a record's lines under a turn, and each of the line's notes at its own
 // position, with its marks turned that same way.
-pub spec fn Tree.has_line(self, record: Game, index: Int) -> Bool {
+pub spec fn Tree.has_line(self, record: Game, index: Int, turn: Turn) -> Bool {
   line = record.lines.get(index) else return false
-  any turn: Turn {
-    @branches.paths.has(turned_steps(whole_line(record.lines, index), turn))
-      and every note in line.notes {
-        played = lead_in(record.lines, index) + line.steps.first_items(note.step_count)
-        any position, path in @branches.paths {
-          path == turned_steps(played, turn) and any remark in @remarks_at(position) {
-            remark.title == record.title and is_turned_note(remark.note, note, turn)
-          }
+  @branches.paths.has(turned_steps(whole_line(record.lines, index), turn))
+    and every note in line.notes {
+      played = lead_in(record.lines, index) + line.steps.first_items(note.step_count)
+      any position, path in @branches.paths {
+        path == turned_steps(played, turn) and any remark in @remarks_at(position) {
+          remark.title == record.title and is_turned_note(remark.note, note, turn)
         }
       }
+    }
+}
+
+// Whether this has all of a record's lines and notes, under one and the same turn.
+pub spec fn Tree.has_record(self, record: Game) -> Bool {
+  any turn: Turn {
+    every index in 0..record.lines.size { @has_line(record, index, turn) }
   }
 }
 
 // Adds a line's positions and notes, and returns the positions, beginning with `start`.
 fn Tree.add_line(edit self, start: Size, line: Line, title: Escaped) -> List<Size> {
   require start < @tallies.size
-  proved require is_standard(@branches.paths[start] + line.steps)
 
   claim @board == old @board and (old @branches).paths.is_prefix_of(@branches.paths)
   claim are_along(@branches.paths, result, (old @branches).paths[start], line.steps)
@@ -116,14 +125,7 @@ fn Tree.add_line(edit self, start: Size, line: Line, title: Escaped) -> List<Siz
     }
   }
 
-  spec whole = @branches.paths[start] + line.steps
   positions = @branches.follow(start, line.steps)
-  prove every path in @branches.paths {
-    if path.is_prefix_of(whole) { is_standard(path) }
-  } by {
-    orient.start_is_standard(whole, whole, path)
-  }
-
   @tallies.grow_to(@branches.position_count(), Tally {})
   @dimming.add_line(positions, line.notes)
   for index, note in line.notes {
@@ -154,9 +156,7 @@ fn count_game(edit tallies: List<Tally>, positions: [Size], outcome: Outcome) {
 
 // Adds a game that's already in its standard orientation.
 fn Tree.add_standard(edit self, record: Game, outcome: Outcome) {
-  proved require every index in 0..record.lines.size {
-    is_standard(whole_line(record.lines, index))
-  }
+  proved require is_standard(record.lines[0].steps)
 
   claim @board == old @board
   claim @keeps_remarks(old self)
@@ -203,6 +203,7 @@ fn Tree.add_standard(edit self, record: Game, outcome: Outcome) {
 
   proof visited_lines_are_there(self, visited, record)
   proof visits_each_prefix_once(@branches, main_line, record.lines[0].steps)
+  proof orient.starts_are_standard(record.lines[0].steps, record.lines[0].steps)
   count_game(edit @tallies, main_line, outcome)
   ending = Ending { title: record.title, result: record.result }
   @endings.get_or_insert(main_line[main_line.size - 1], []).push(ending)
@@ -216,37 +217,28 @@ pub fn Tree.add(edit self, record: Game) {
   claim @tallies[root].games() == (old @tallies)[root].games() + 1
   claim every count in 0..=record.lines[0].steps.size { @has_opening(record.lines[0].steps, count) }
 
-  // Each of its lines is in the tree, with its comments and marks, and no earlier ones are lost.
-  claim every index in 0..record.lines.size { @has_line(record, index) }
+  // All its lines are in the tree, with their comments and marks, and no earlier ones are lost.
+  claim @has_record(record)
   claim @keeps_remarks(old self) and @board == old @board
 
   standard = orient.standard_game(record)
-  prove every index in 0..standard.lines.size {
-    is_standard(whole_line(standard.lines, index))
-  } by {
-    prove orient.is_standard_line(standard.lines, record.lines, index)
-    orient.start_is_standard(
-      whole_line(record.lines, index),
-      whole_line(standard.lines, index),
-      whole_line(standard.lines, index),
-    )
-  }
-
+  proof orient.starts_are_standard(record.lines[0].steps, standard.lines[0].steps)
   @add_standard(standard, record.outcome())
-  prove every index in 0..record.lines.size { @has_line(record, index) } by {
-    has_turned_line(self, standard, record, index)
-  }
-
+  proof has_turned_record(self, standard, record)
   prove every path in @branches.paths {
-    path.is_prefix_of(standard.lines[0].steps) == opens_with(record.lines[0].steps, path)
+    path.is_prefix_of(standard.lines[0].steps)
+      == (is_standard(path) and opens_with(record.lines[0].steps, path))
   } by {
-    orient.standard_opening_matches(record.lines[0].steps, standard.lines[0].steps, path)
+    if is_standard(path) {
+      orient.standard_opening_matches(record.lines[0].steps, standard.lines[0].steps, path)
+    }
   }
 }
 
-// No position in a tree is a turned or mirrored copy of another.
+// No position that a game played is a turned or mirrored copy of another.
 pub proof fn no_opening_is_there_twice(tree: Tree, a: Size, b: Size, turn: Turn) {
   require a < tree.tallies.size, b < tree.tallies.size
+  require tree.tallies[a].games() > 0, tree.tallies[b].games() > 0
   require tree.branches.paths[a] == turned_steps(tree.branches.paths[b], turn)
 
   claim a == b

@@ -30,6 +30,11 @@ test "a side variation counts for nothing, even where it repeats a main line" {
     == "1100 (Bpd 1100 (Wdp 1000 (Bpp 0000)) (Wpp 0100))"
 }
 
+test "a side variation that only mirrors a played branch stays apart from it" {
+  expect merged(["(;RE[B+R];B[pd](;W[qf])(;W[nc]))", "(;RE[W+R];B[pd];W[nc])"])
+    == "1100 (Bpd 1100 (Wqf 1100) (Wnc 0000))"
+}
+
 test "colors, setups and the order of moves tell openings apart" {
   expect merged(["(;B[jj])", "(;W[jj])", "(;AB[jj])"]) == "0003 (Bjj 0001) (Wjj 0001) ((jj//) 0001)"
   expect merged(["(;B[jj];B[pd])", "(;B[pd];B[jj])"])

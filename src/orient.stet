@@ -1,12 +1,13 @@
 // Turns a game to its standard orientation, which is the one whose steps sort first.
 //
 // Lists are compared from their start, so games that begin alike still do once they're turned,
-// even if it's only a later move that decides which way each has to go.
+// even if it's only a later move that decides which way each has to go. One turn moves the whole
+// record, so that a label still points to the variation that it was written for.
 import ./board { Point, Turn, all_turns }
-import ./game { Game, Line, Note, lead_in, whole_line }
+import ./game { Game, Line, Note, lead_in }
 import ./steps { Step }
 
-part proofs/orient, proofs/variations
+part proofs/orient
 
 pub spec fn turned_steps(played: [Step], turn: Turn) -> [Step] {
   played.map(step => step.turned(turn))
@@ -42,19 +43,8 @@ pub spec fn is_turned_line(moved: Line, line: Line, turn: Turn) -> Bool {
 }
 
 pub spec fn are_turned_lines(moved: [Line], lines: [Line], turn: Turn) -> Bool {
-  moved.size == lines.size and every index, line in lines { is_turned_line(moved[index], line, turn) }
-}
-
-// Whether a line of `standard` is that of `played`, turned to its standard orientation. One turn
-// moves its stones, its marks and the stones that lead to it.
-pub spec fn is_standard_line(standard: [Line], played: [Line], index: Int) -> Bool {
-  0 <= index < standard.size
-    and index < played.size
-    and (any turn: Turn {
-      is_turned_line(standard[index], played[index], turn)
-        and lead_in(standard, index) == turned_steps(lead_in(played, index), turn)
-    })
-    and is_standard_copy(whole_line(standard, index), whole_line(played, index))
+  moved.size == lines.size
+    and every index, line in lines { is_turned_line(moved[index], line, turn) }
 }
 
 fn turned_note(note: Note, turn: Turn) -> Note {
@@ -89,18 +79,23 @@ fn sorts_before(a: Line, b: Line) -> Bool {
   if a_keys == b_keys { marks_key(a) < marks_key(b) } else { a_keys < b_keys }
 }
 
-fn standard_line(line: Line, allowed: [Turn]) -> Line {
+// Returns the copy of a line that sorts first, and the turns that give it. There are several if the
+// line is symmetric, marks and all.
+fn least_copy(line: Line, allowed: [Turn]) -> (Line, List<Turn>) {
   require allowed.size > 0
 
-  claim any turn in allowed { is_turned_line(result, line, turn) }
+  claim result.1.size > 0
+  claim every turn in result.1 { allowed.has(turn) and is_turned_line(result.0, line, turn) }
   claim every turn in allowed {
-    not keys(turned_steps(line.steps, turn)) < keys(result.steps)
+    not keys(turned_steps(line.steps, turn)) < keys(result.0.steps)
   }
 
   var least = turned_line(line, allowed[0])
+  var turns: List<Turn> = [allowed[0]]
   for index in 1..allowed.size {
     // `least` is a copy of the line, and none of the copies so far sorts before it.
-    invariant any turn in allowed { is_turned_line(least, line, turn) }
+    invariant turns.size > 0
+    invariant every turn in turns { allowed.has(turn) and is_turned_line(least, line, turn) }
     invariant every turn in allowed[..index] {
       not keys(turned_steps(line.steps, turn)) < keys(least.steps)
     }
@@ -116,56 +111,43 @@ fn standard_line(line: Line, allowed: [Turn]) -> Line {
       keys_have_an_order(turned_steps(line.steps, turn), candidate.steps, least.steps)
     }
 
-    if sorts_before(candidate, least) { least = candidate }
+    if candidate == least {
+      turns.push(allowed[index])
+    } else if sorts_before(candidate, least) {
+      least = candidate
+      turns = [allowed[index]]
+    }
   }
 
-  least
+  (least, turns)
 }
 
-// For each number of steps, from none to all, lists the turns that take that many of the line's
-// steps to those of `standard`. There are several for as long as the play is symmetric.
-fn matching_turns(line: Line, standard: Line, allowed: [Turn]) -> List<List<Turn>> {
-  proved require standard.steps.size == line.steps.size
-
-  claim result.size == line.steps.size + 1
-  claim every count, turns in result {
-    narrows(turns, allowed, line.steps[..count], standard.steps[..count])
-  }
-
-  var matching: List<List<Turn>> = [copy allowed]
-  for index, step in line.steps {
-    invariant matching.size == index + 1
-
-    matching.push(matching[index].filter(turn => step.turned(turn) == standard.steps[index]))
-  }
-
-  matching
-}
-
-// A side variation that forks while the play is still symmetric may be turned another way than the
-// main line, so that it lands on the same branch as a game that played it.
+// The main line chooses the turn. Each side variation chooses among those that the lines before it
+// have left.
 pub fn standard_game(record: Game) -> Game {
   claim is_standard_copy(result.lines[0].steps, record.lines[0].steps)
   claim result.title == record.title and result.board == record.board
-  claim result.result == record.result and result.lines.size == record.lines.size
-  claim every index in 0..record.lines.size { is_standard_line(result.lines, record.lines, index) }
+  claim result.result == record.result
 
   // One turn moves all of the record's stones and marks.
   claim any turn: Turn { are_turned_lines(result.lines, record.lines, turn) }
 
-  var lines = List<Line>(), matching = List<List<List<Turn>>>()
+  var lines = List<Line>(), turns = copy all_turns
   for index, line in record.lines {
-    // The lines so far are standard, and `matching` has just the turns that lead to each position.
-    invariant lines.size == index and are_turned_so_far(lines, matching, record.lines)
+    // Any of the turns that are left gives all the lines so far.
+    invariant turns.size > 0
+    invariant every turn in turns { are_turned_lines(lines, record.lines[..index], turn) }
+    invariant if index == 0 {
+      turns == all_turns
+    } else {
+      is_standard_copy(lines[0].steps, record.lines[0].steps)
+    }
 
-    allowed = if line.fork is some(fork) { matching[fork.line][fork.step_count] } else { all_turns }
-    standard = standard_line(line, allowed)
-    turns = matching_turns(line, standard, allowed)
-    proof one_more_line(lines, matching, record.lines, allowed, standard, turns)
-    matching.push(turns)
-    lines.push(standard)
+    (least, left) = least_copy(line, turns)
+    prove is_turned_line(least, line, left[0])
+    lines.push(least)
+    turns = left
   }
 
-  proof all_are_turned(lines, matching, record.lines)
   Game { ..record, lines }
 }

@@ -26,7 +26,20 @@ test "a variation turns with its game" {
     == "Bqd Wpp Bdd | 0.2: Bdp Wod | 1.1: Woc"
 }
 
-test "a variation from a symmetric position gets its own standard orientation" {
+test "a variation from a symmetric position turns with its game too" {
   expect standard("(;B[pd](;W[nc])(;W[dd];B[cf]))") == "Bpd Wqf | 0.1: Wpp Bnq"
-  expect standard("(;B[pd](;W[qf])(;W[dd];B[cf]))") == "Bpd Wqf | 0.1: Wpp Bnq"
+  expect standard("(;B[pd](;W[qf])(;W[dd];B[cf]))") == "Bpd Wqf | 0.1: Wdd Bcf"
+}
+
+test "the main line's marks choose the turn before a variation does" {
+  expect standard("(;B[pd](;W[dp]TR[qf])(;W[nc]))") == "Bpd Wdp | 0.1: Wnc"
+}
+
+test "a variation's stones choose before its marks, and its marks before the next variation" {
+  expect standard("(;B[pd](;W[dp])(;W[jj]TR[qf];B[nc]))") == "Bpd Wdp | 0.1: Wjj Bqf"
+  expect standard("(;B[pd](;W[dp])(;W[jj]TR[qf])(;W[nc]))") == "Bpd Wdp | 0.1: Wjj | 0.1: Wnc"
+}
+
+test "variations choose in the order that they're written, wherever they fork" {
+  expect standard("(;B[pd](;W[dp](;B[jj])(;B[nc]))(;W[qf]))") == "Bpd Wdp Bjj | 0.2: Bqf | 0.1: Wnc"
 }

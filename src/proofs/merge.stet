@@ -73,32 +73,44 @@ proof fn visited_lines_are_there(tree: Tree, visited: [List<Size>], record: Game
   claim every index in 0..record.lines.size { has_standard_line(tree, record, index) }
 }
 
-proof fn has_turned_line(tree: Tree, standard: Game, record: Game, index: Int) {
-  require orient.is_standard_line(standard.lines, record.lines, index)
+proof fn has_turned_record(tree: Tree, standard: Game, record: Game) {
+  require any turn: Turn { are_turned_lines(standard.lines, record.lines, turn) }
+  require every index in 0..standard.lines.size { has_standard_line(tree, standard, index) }
+  require standard.title == record.title
+
+  claim tree.has_record(record)
+
+  prove every turn: Turn {
+    if are_turned_lines(standard.lines, record.lines, turn) {
+      every index in 0..record.lines.size { tree.has_line(record, index, turn) }
+    }
+  } by {
+    prove every index in 0..record.lines.size { tree.has_line(record, index, turn) } by {
+      has_turned_line(tree, standard, record, index, turn)
+    }
+  }
+}
+
+proof fn has_turned_line(tree: Tree, standard: Game, record: Game, index: Int, turn: Turn) {
+  require are_turned_lines(standard.lines, record.lines, turn), 0 <= index < record.lines.size
   require has_standard_line(tree, standard, index), standard.title == record.title
 
-  claim tree.has_line(record, index)
+  claim tree.has_line(record, index, turn)
 
   line = record.lines[index]
   moved = standard.lines[index]
   before = lead_in(record.lines, index)
-  prove every turn: Turn {
-    if orient.is_turned_line(moved, line, turn)
-        and lead_in(standard.lines, index) == turned_steps(before, turn) {
-      tree.has_line(record, index)
+  orient.lead_in_is_turned(standard.lines, record.lines, index, turn)
+  prove whole_line(standard.lines, index) == turned_steps(whole_line(record.lines, index), turn)
+  prove every at, note in line.notes {
+    any position, path in tree.branches.paths {
+      path == turned_steps(before + line.steps.first_items(note.step_count), turn)
+        and any remark in tree.remarks_at(position) {
+          remark.title == record.title and is_turned_note(remark.note, note, turn)
+        }
     }
   } by {
-    prove whole_line(standard.lines, index) == turned_steps(whole_line(record.lines, index), turn)
-    prove every at, note in line.notes {
-      any position, path in tree.branches.paths {
-        path == turned_steps(before + line.steps.first_items(note.step_count), turn)
-          and any remark in tree.remarks_at(position) {
-            remark.title == record.title and is_turned_note(remark.note, note, turn)
-          }
-      }
-    } by {
-      prove is_turned_note(moved.notes[at], note, turn)
-    }
+    prove is_turned_note(moved.notes[at], note, turn)
   }
 }
 

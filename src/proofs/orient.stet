@@ -40,14 +40,28 @@ pub proof fn openings_match(
   }
 }
 
-pub proof fn start_is_standard(played: [Step], standard: [Step], opening: [Step]) {
-  require is_standard_copy(standard, played), opening.is_prefix_of(standard)
+pub proof fn starts_are_standard(played: [Step], standard: [Step]) {
+  require is_standard_copy(standard, played)
 
-  claim is_standard(opening)
+  claim is_standard(standard)
+  claim every count in 0..=standard.size { is_standard(standard[..count]) }
 
-  count = opening.size
-  opening_is_standard(played, standard, count)
-  copy_is_standard(played[..count], opening)
+  copy_is_standard(played, standard)
+  prove every count in 0..=standard.size { is_standard(standard[..count]) } by {
+    opening_is_standard(standard, standard, count)
+  }
+}
+
+// A side variation still follows from the steps that led to it.
+pub proof fn lead_in_is_turned(moved: [Line], lines: [Line], index: Int, turn: Turn) {
+  require are_turned_lines(moved, lines, turn), 0 <= index < lines.size
+  decreases index
+
+  claim lead_in(moved, index) == turned_steps(lead_in(lines, index), turn)
+
+  if lines[index].fork is some(fork) and fork.line < index {
+    lead_in_is_turned(moved, lines, fork.line, turn)
+  }
 }
 
 proof fn copy_is_standard(played: [Step], standard: [Step]) {
