@@ -182,6 +182,30 @@ test "an input is never overwritten" with scenarios {
   })
 }
 
+const by_ann = "(;PB[Ann]PW[Bo]KM[6.5]RE[B+R];B[qd];W[dd])\n"
+
+fn expect_refusal(result: CommandResult, words: Str) {
+  expect result.exit_code == 2 and result.stdout == "" and result.stderr.contains(words)
+}
+
+test "a record that's named as --out by a slip is kept" with scenarios {
+  with_tool(() => {
+    write_file("a.sgf", by_ann)
+    write_file("b.sgf", "(;RE[W+2.5];B[dc];W[dp])\n")
+    expect_refusal(run_command(each("-o a.sgf b.sgf", "-o a.sgf"), input: by_ann), "--force")
+    expect read_file("a.sgf") == by_ann
+  })
+}
+
+test "--force replaces a file with what would have been printed" with scenarios {
+  with_tool(() => {
+    write_file("a.sgf", by_ann)
+    write_file("tree.sgf", "(;C[last week])\n")
+    expect run_command("--force -o tree.sgf a.sgf") == CommandResult {}
+    expect read_file("tree.sgf") == run_command("a.sgf").stdout
+  })
+}
+
 test "output that can't be saved is reported" with scenarios {
   with_tool(() => {
     expect run_command("a.sgf -o gone/tree.sgf")
