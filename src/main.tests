@@ -1,7 +1,7 @@
 // These tests run the real main on a simulated machine.
 import server/scenarios {
-  CommandResult, check_all_or_nothing, read_file, read_file_bytes, run_command, start_command,
-  write_file,
+  CommandResult, check_all_or_nothing, check_concurrent, read_file, read_file_bytes, run_command,
+  start_command, write_file,
 }
 import ./plain_sgf
 import ./words { Pieces, spelled }
@@ -203,6 +203,64 @@ test "--force replaces a file with what would have been printed" with scenarios 
     write_file("tree.sgf", "(;C[last week])\n")
     expect run_command("--force -o tree.sgf a.sgf") == CommandResult {}
     expect read_file("tree.sgf") == run_command("a.sgf").stdout
+  })
+}
+
+// A way to name --out, and the file that it leads to.
+table Output   | path: Str       | file: Str {
+  new          | "new.sgf"       | "new.sgf"
+  empty        | "empty.sgf"     | "empty.sgf"
+  old_tree     | "old.sgf"       | "old.sgf"
+  record       | "a.sgf"         | "a.sgf"
+  other_path   | "../here/b.sgf" | "b.sgf"
+  not_a_record | "blank.txt"     | "blank.txt"
+}
+
+data Run { out: Output, names_a: Bool, names_b: Bool, is_forced: Bool }
+type Runs = List<Run> where it.size <= 4
+
+test "a file's contents are replaced only by --force, and never an input's" (runs: Runs)
+    with scenarios {
+  with_tool(() => {
+    write_file("empty.sgf", "")
+    write_file("blank.txt", "\n")
+    for run in runs {
+      inputs = (if run.names_a { "a.sgf " } else { "" }) + if run.names_b { "b.sgf" } else { "" }
+      tree = run_command(inputs, input: by_ann).stdout
+      var expected = Map.of(Output.all, out => (out, read_file(out.file)))
+      is_free = (read_file(run.out.file) else "").is_empty()
+
+      force = if run.is_forced { "--force" } else { "" }
+      result = run_command("{force} -o {run.out.path} {inputs}", input: by_ann)
+      if (is_free or run.is_forced) and not inputs.contains(run.out.file) {
+        expect result == CommandResult {}
+        expected[run.out] = tree
+      } else {
+        expect_refusal(result, "--force")
+      }
+
+      for out, contents in expected { expect read_file(out.file) == contents }
+    }
+  })
+}
+
+test "a file that's filled while the records are read is kept" with scenarios {
+  with_tool(() => {
+    if each(false, true) { write_file("new.sgf", "") }
+    process = start_command("-o new.sgf")
+    process.type_text("(;B[qd])")
+    scenarios.wait(1s)
+    write_file("new.sgf", by_ann)
+    process.close_input()
+    expect process.wait_for_exit(1m) == 2 and process.stderr().contains("--force")
+    expect read_file("new.sgf") == by_ann
+  })
+}
+
+test "of two runs that save to one file at once, one is refused" with scenarios {
+  with_tool(() => {
+    if each(false, true) { write_file("new.sgf", "") }
+    check_concurrent("a.sgf -o new.sgf", "b.sgf -o new.sgf")
   })
 }
 
