@@ -10,9 +10,6 @@
 - **Is a variation with its own players and result a game?** SGF allows several games in one tree.
   Taken as no: only the first counts, and the others' comments are headed by its players.
 - **Should a game that's given twice count twice?** Taken as yes, even if it's the same file.
-- **Should `-o` replace a file that's already there?** Taken as yes, unless it's a named input or
-  standard input. So `sgf-merge -o *.sgf`, with the output's name forgotten, replaces the first
-  record, and `cat a.sgf | sgf-merge -o a.sgf` replaces a.sgf.
 - **Do side variations "add nothing" to the counts, or to the tree?** Taken as the counts. They stay
   in the tree, where they count for no game, since dropping them would drop their comments and
   marks.
@@ -31,7 +28,9 @@
    variations count for nothing.
 4. No comment or mark is lost, and each stays at the position that it was written for.
 5. A comment comes out as it went in, escaped brackets included, and can't break the tree around it.
-6. A record that can't be read is never left out quietly, and no input is ever overwritten.
+6. A record that can't be read is never left out quietly.
+7. Without `--force`, no file's contents are ever replaced. A named input, or the file on standard
+   input, never is.
 
 ## Other rules
 - The standard orientation puts the first move as far right as it can go, and then as high. If that
@@ -64,3 +63,8 @@
   mix is refused.
 - Go and Gomoku can't be mixed, and other games are refused. With no `SZ`, their boards have 19 and
   15 lines. An empty file is refused, and so is text before, between or after a file's games.
+- `-o` is checked before any record is read, and again as the tree is saved. A file that's filled in
+  between is refused in the same way.
+- The file on standard input is refused as `-o` even when files are named, and it isn't read.
+- `/dev/stdout`, `/dev/stderr` and `/dev/fd/N`, or a link straight to one, count as devices even when
+  the shell has redirected them to a file.

@@ -31,12 +31,14 @@ The second game was recorded a quarter turn away from the first, so this prints:
 | Argument | Meaning |
 |-|-|
 | `FILE...` | The records. A file may hold several games. With no file, it reads standard input. |
-| `-o FILE` | Save the tree there, all or nothing. It can't be one of the inputs. |
+| `-o FILE` | Save the tree there, all or nothing. A file that isn't empty, or a link to one, is refused. |
+| `--force` | Let `-o` replace such a file. A named input, or the file on standard input, is still refused. |
 | `--size N` | Merge only the games on N×N boards. Without it, mixed sizes are refused. |
 
 If any record can't be read, it lists each by file and line, writes nothing and exits with 1. Broken
 syntax is listed once for its file, and hides that file's other problems. It exits with 2 for a
-wrong command line, and with 3 if the tree can't be written.
+wrong command line or a refused `-o`, and with 3 if the tree can't be written. It can't see where a
+pipe's contents came from, so `cat a.sgf | sgf-merge --force -o a.sgf` does replace a.sgf.
 
 Convert records in Shift JIS, GB2312 or the like to UTF-8 first, as by `iconv`. One that doesn't
 name its encoding is usually taken for Latin-1, which garbles it with no warning.
@@ -90,6 +92,9 @@ Those start from a game as it was read, and end at the tree in memory.
 - No tree is saved or printed if a problem was listed, or before the system has said that `--out` is
   none of the named files. The program changes files in no other way. Printing the problems, and the
   same check on standard input, are only tested.
+- Without `--force`, it saves to an ordinary file only by a call that first checks that the file is
+  still missing or empty. Two runs take turns at that, but another program that writes in the instant
+  after the check isn't seen. Telling a stream such as `/dev/stdout` from a file is only tested.
 
 ## What's only tested
 Besides what's named above: parsing SGF's trees, reading boards, moves, setups and marks,
@@ -101,6 +106,8 @@ order of branches, exit codes, and that the whole tree is saved, or nothing.
   escapes, and boards of 1 to 52 lines. It reads the output with a reader of its own.
 - src/main.tests follows generated text through the command, in UTF-8 and Latin-1.
   src/encoding.tests mixes the two in one game.
+- src/main.tests also draws runs with and without `--force`, and checks every file after each. It has
+  two runs save to one file at once.
 - src/damage.tests damages generated records at random. Each has to be merged or listed.
 - test/large.sh runs the built program on a thousand games, and on variations 100,000 deep.
 - test/growth.sh repeats each part of the input 100,000 times, under a time limit.

@@ -145,7 +145,7 @@ test "the command saves a whole tree, or says why not and saves nothing" (
   games.add_file("a.sgf", file)
   scenarios.run(main.main, autostart: false, files: [("old.sgf", "(;)")], () => {
     write_file("a.sgf", file)
-    result = run_command("a.sgf -o old.sgf")
+    result = run_command("a.sgf --force -o old.sgf")
     expect read_file_bytes("a.sgf") == file
     if games.problems.is_empty() {
       expect result.exit_code == 0 and result.stderr == ""

@@ -1,9 +1,10 @@
-// sgf-merge [--size N] [-o FILE] [FILE]...
+// sgf-merge [--size N] [-o FILE] [--force] [FILE]...
 import cli
 import io
 import system
 import ./board { BoardSize }
 import ./collection { Collection }
+import ./output
 import ./write
 
 // Merges SGF game records into one tree of variations. Openings that are the same after turning or
@@ -11,22 +12,25 @@ import ./write
 data Options {
   files: List<cli.File>,  // the records, or standard input if there are none
   out: cli.File?,         // write the tree here and not to standard output
+  force: Bool,            // let --out replace a file that isn't empty
   size: BoardSize?,       // merge only the games on boards of this size
 }
 
 Options is cli.Cli { files as "FILE", out as "-o --out", size as "--size N" }
 
-// The tree is only written if --out isn't an input, and no record had a problem.
-claim before io.save_or_print(out, _) {
+// The tree is only written if --out isn't an input, and no record had a problem. Only --force lets
+// it replace a file.
+claim before output.write(out, _, may_replace) {
   last overwrites_an_input(checked) returned false
     and out == checked.out?.path()
+    and may_replace == checked.force
     and last read_games(options) returned games
     and options == checked
     and games.problems.is_empty()
 }
 
-claim never uses files except [files.read, io.save_or_print]
-claim never uses Stdout except [io.save_or_print, cli.read, cli.report]
+claim never uses files except [files.read, output.write]
+claim never uses Stdout except [output.write, cli.read, cli.report]
 
 const bad_input: u8 = 1
 const lost_output: u8 = 3
@@ -65,19 +69,34 @@ fn overwrites_an_input(options: Options) -> Bool {
   }
 
   out = options.out else return false
-  if options.files.is_empty() { return io.is_same_file("/dev/stdin", out.path()) }
+  if io.is_same_file("/dev/stdin", out.path()) {
+    // If standard input isn't read, it may share a device with the output, as a terminal does.
+    if options.files.is_empty() or io.stat("/dev/stdin")?.kind == :file { return true }
+  }
+
   options.files.any(file => io.is_same_file(file.path(), out.path()))
 }
 
-fn write_tree(games: Collection, out: Path?) -> u8 {
+fn needs_force(options: Options) -> Bool {
+  not options.force and options.out is some(out) and output.look_at(out.path()) is :filled_file
+}
+
+fn refuse_to_replace() -> u8 {
+  cli.report(cli.invalid("sgf-merge", "--out names a file that isn't empty; --force replaces it"))
+}
+
+fn write_tree(games: Collection, options: Options) -> u8 {
   if not games.problems.is_empty() {
     for problem in games.problems { _ = report(bad_input, problem) }
     return report(bad_input, "nothing was written")
   }
 
   tree = games.tree else return report(bad_input, "no game has that board size")
-  io.save_or_print(out, add => add(write.to_sgf(tree))) catch e {
-    return report(lost_output, "can't write the tree: {e.unquoted()}")
+  output.write(options.out?.path(), write.to_sgf(tree), options.force) catch e {
+    return match e {
+      output.Occupied(_) => refuse_to_replace()
+      io.Error(error) => report(lost_output, "can't write the tree: {error.unquoted()}")
+    }
   }
 
   if games.other_size_count == 0 { return 0 }
@@ -91,8 +110,16 @@ fn main() -> u8 {
   }
 
   if is_clash {
-    return cli.report(cli.invalid("sgf-merge", "--out is one of the inputs"))
+    return cli.report(
+      cli.invalid("sgf-merge", "--out is one of the inputs, so even --force won't replace it")
+    )
   }
 
-  write_tree(read_games(options), options.out?.path())
+  // The save checks this too, but by then the records have been read, perhaps from a terminal.
+  is_occupied = needs_force(options) catch e {
+    return report(lost_output, "can't write the tree: {e.unquoted()}")
+  }
+
+  if is_occupied { return refuse_to_replace() }
+  write_tree(read_games(options), options)
 }

@@ -39,7 +39,7 @@ fn refused(exit_code: u8, messages: [Str]) -> CommandResult {
 test "files are merged to standard output, or to --out" with scenarios {
   with_tool(() => {
     expect run_command("a.sgf b.sgf") == CommandResult { stdout: both_merged }
-    expect run_command("a.sgf b.sgf -o old.sgf") == CommandResult {}
+    expect run_command("a.sgf b.sgf --force -o old.sgf") == CommandResult {}
     expect read_file("old.sgf") == both_merged
   })
 }
@@ -140,7 +140,7 @@ test "every bad record is listed, and nothing is written" with scenarios {
   with_tool(() => {
     write_file("cut.sgf", "(;B[pd]\n;W[d")
     write_file("three.sgf", "(;B[zz])\n(;B[pd])\n(;\nGM[3])")
-    expect run_command("cut.sgf a.sgf gone.sgf three.sgf -o old.sgf") == refused(1, [
+    expect run_command("cut.sgf a.sgf gone.sgf three.sgf --force -o old.sgf") == refused(1, [
       "cut.sgf:2: the value of W has no closing ]",
       "gone.sgf: no such file or folder",
       "three.sgf:1: B[zz] isn't on a 19x19 board",
@@ -176,7 +176,7 @@ test "--size picks the games, and says how many it left out" with scenarios {
 
 test "an input is never overwritten" with scenarios {
   with_tool(() => {
-    result = run_command("a.sgf b.sgf -o ./b.sgf")
+    result = run_command("a.sgf b.sgf -o ./b.sgf {each("", "--force")}")
     expect result.exit_code == 2 and result.stderr.contains("--out is one of the inputs")
     expect read_file("b.sgf") == "(;RE[W+R];B[dd];W[pp])"
   })
@@ -203,6 +203,19 @@ test "--force replaces a file with what would have been printed" with scenarios 
     write_file("tree.sgf", "(;C[last week])\n")
     expect run_command("--force -o tree.sgf a.sgf") == CommandResult {}
     expect read_file("tree.sgf") == run_command("a.sgf").stdout
+  })
+}
+
+test "--force does nothing without --out" with scenarios {
+  with_tool(() => {
+    expect run_command("--force a.sgf b.sgf") == CommandResult { stdout: both_merged }
+  })
+}
+
+test "a filled --out is refused before any record is read" with scenarios {
+  with_tool(() => {
+    expect_refusal(run_command("gone.sgf -o old.sgf"), "--force")
+    expect start_command("-o old.sgf").wait_for_exit(1m) == 2
   })
 }
 
@@ -272,7 +285,14 @@ test "output that can't be saved is reported" with scenarios {
 }
 
 test "whatever fails, --out has the old tree or the new one" with scenarios {
-  with_tool(() => check_all_or_nothing("a.sgf b.sgf -o old.sgf"))
+  with_tool(() => check_all_or_nothing("a.sgf b.sgf --force -o old.sgf"))
+}
+
+test "whatever fails, a new or empty --out gets the whole tree or nothing" with scenarios {
+  with_tool(() => {
+    if each(false, true) { write_file("new.sgf", "") }
+    check_all_or_nothing("a.sgf b.sgf -o new.sgf")
+  })
 }
 
 test "a reader that goes away ends the tool with 141" with scenarios {
@@ -329,7 +349,7 @@ test "any text goes from a file to the saved tree unchanged" (pieces: Pieces) wi
   text = spelled(pieces)
   with_tool(() => {
     write_file("a.sgf", "(;PB[a{text}]PW[b{text}]DT[c{text}];B[dc]LB[aa:{text}]C[d{text}];W[dp])")
-    expect run_command("a.sgf -o old.sgf") == CommandResult {}
+    expect run_command("a.sgf --force -o old.sgf") == CommandResult {}
     expect saved_values("C") == ["a.sgf, a{text} vs b{text}, c{text}:\nd{text}"]
     expect saved_values("LB") == ["sa:{text}"]
   })
@@ -342,7 +362,7 @@ test "a comment in Latin-1 keeps its characters and escapes" (codes: List<u8>) w
     "ÿ" + spelled(latin.map(char => if Int(char) % 3 == 0 { :escaped(char) } else { :plain(char) }))
   with_tool(() => {
     write_file("a.sgf", "(;;B[qd]C[{text}];W[dd])".char_list().map(char => u8(Int(char))))
-    expect run_command("a.sgf -o old.sgf") == CommandResult {}
+    expect run_command("a.sgf --force -o old.sgf") == CommandResult {}
     expect saved_values("C") == ["a.sgf:\n{text}"]
   })
 }

@@ -23,16 +23,52 @@ grep -qF ';W[dd]C[2 games: Black won 1, White won 1' tree.sgf
 cat a.sgf b.sgf | expect_exit 0
 grep -qF ';W[dd]C[2 games: Black won 1, White won 1' out
 
-expect_exit 0 -o tree.sgf < a.sgf
+expect_exit 0 --force -o tree.sgf < a.sgf
 grep -qF 'C[1 game: Black won 1, White won 0]' tree.sgf
 
-cat b.sgf | expect_exit 0 -o tree.sgf
+cat b.sgf | expect_exit 0 --force -o tree.sgf
 grep -qF 'C[1 game: Black won 0, White won 1]' tree.sgf
 
+# A record is kept however it's named, and an input is kept even with --force.
 ln -s a.sgf link.sgf
-expect_exit 2 a.sgf b.sgf -o link.sgf
-expect_exit 2 -o a.sgf < a.sgf
+for name in a.sgf link.sgf; do
+  expect_exit 2 -o $name b.sgf
+  grep -qF -e --force err
+  cat a.sgf | expect_exit 2 -o $name
+  for force in '' --force; do
+    expect_exit 2 $force -o $name a.sgf b.sgf
+    expect_exit 2 $force -o $name < a.sgf
+    expect_exit 2 $force -o $name b.sgf < a.sgf
+  done
+done
 grep -qxF '(;RE[B+R];B[qd];W[dd])' a.sgf
+
+# A link is followed to a file that's missing or empty, and with --force to one that's filled.
+umask 022
+"$PROGRAM" a.sgf > a.tree
+ln -s target.sgf onward.sgf
+expect_exit 0 a.sgf -o onward.sgf
+cmp a.tree target.sgf
+ls -l target.sgf | grep -q '^-rw-r--r--'
+: > target.sgf
+chmod 640 target.sgf
+expect_exit 0 b.sgf -o onward.sgf
+expect_exit 2 a.sgf -o onward.sgf
+expect_exit 0 a.sgf -o onward.sgf --force
+cmp a.tree target.sgf
+ls -l target.sgf | grep -q '^-rw-r-----'
+[ -L onward.sgf ]
+
+# Devices, pipes and streams need no --force, even if a stream is added to a file.
+expect_exit 0 a.sgf -o /dev/null < /dev/null
+"$PROGRAM" a.sgf -o /dev/stdout | cmp - a.tree
+"$PROGRAM" a.sgf -o /dev/fd/3 3> fd.tree
+cmp a.tree fd.tree
+ln -s /dev/stdout stream
+"$PROGRAM" a.sgf -o stream > log
+"$PROGRAM" a.sgf -o /dev/stdout >> log
+"$PROGRAM" a.sgf -o /dev/stderr 2>> log
+cat a.tree a.tree a.tree | cmp - log
 
 expect_exit 1 missing.sgf
 grep -qF 'missing.sgf: no such file or folder' err

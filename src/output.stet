@@ -1,0 +1,74 @@
+// Sends the tree where --out says, and replaces no file's contents unless that's allowed.
+import file_changes { Snapshot }
+import file_details
+import io
+
+// `other` is a stream, a pipe or a device, or else something that can't be saved to, like a folder.
+pub type Target = missing | empty_file | filled_file | other
+
+// The file has contents, and it mayn't be replaced.
+pub data Occupied {}
+
+// As for any new file, the umask narrows this.
+const usual_mode = 0o666
+
+fn is_descriptor(name: [u8]) -> Bool {
+  number = name.strip_prefix("/dev/fd/") else name.strip_prefix("/proc/self/fd/")
+  name == "/dev/stdout" or name == "/dev/stderr" or number?.to_u64() is not none
+}
+
+// A stream such as /dev/stdout may be redirected to a file, but a save never replaces that file.
+fn is_stream(out: Path) -> Bool {
+  if is_descriptor(out.display()) { return true }
+  is_link = io.stat_no_follow(out)?.kind == :link
+  is_link and is_descriptor(file_details.link_target(out))
+}
+
+pub fn look_at(out: Path) -> Target {
+  // An ordinary file is never taken for something else.
+  claim if succeeds and result is :other {
+    is_stream(out) returned true
+      or (last io.stat(path) returned some(stat) and path == out and stat.kind is not :file)
+  }
+
+  if is_stream(out) { return :other }
+  stat = io.stat(out) else return :missing
+  if stat.kind is not :file { return :other }
+  if stat.size == 0 { :empty_file } else { :filled_file }
+}
+
+// Another program may have filled the file since it was looked at.
+fn save_in_place_of(expected: Snapshot, out: Path, text: Str) {
+  expected.replace_if_unchanged(out, text, usual_mode) catch io.Error { reason: :changed, .. } {
+    fail Occupied {}
+  }
+}
+
+// Saves all of the text or none, or prints it if there's no `out`.
+pub fn write(out: Path?, text: Str, may_replace: Bool) {
+  // Unless it's allowed to, it only saves to an ordinary file if that's still missing or empty.
+  claim before io.save_or_print(path, _) {
+    path == out
+      and (may_replace or out is none or (last look_at(seen) returned :other and out == seen))
+  }
+
+  claim before Snapshot.replace_if_unchanged(expected, path, _, _) {
+    path == out and (expected.bytes else []).is_empty()
+  }
+
+  claim never uses files except [files.read, io.save_or_print, Snapshot.replace_if_unchanged]
+
+  if not may_replace and out is some(path) {
+    match look_at(path) {
+      :missing => return save_in_place_of(Snapshot { bytes: none }, path, text)
+      :empty_file => return save_in_place_of(Snapshot { bytes: [] }, path, text)
+      :filled_file => fail Occupied {}
+      :other => {}
+    }
+  }
+
+  io.save_or_print(out, add => add(text))
+}
+
+expect is_descriptor(each("/dev/stdout", "/dev/stderr", "/dev/fd/3", "/proc/self/fd/1"))
+expect not is_descriptor(each("/dev/shm/a.sgf", "/dev/fd/3/a.sgf", "/dev/fd/", "dev/stdout"))
