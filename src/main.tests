@@ -277,6 +277,21 @@ test "of two runs that save to one file at once, one is refused" with scenarios 
   })
 }
 
+test "a file that's named twice counts once" with scenarios {
+  with_tool(() => {
+    write_file("a.sgf", by_ann)
+    write_file("b.sgf", "(;RE[W+2.5];B[dc];W[dp])\n")
+    expect run_command("a.sgf b.sgf ./a.sgf") == printed("""
+      (;FF[4]GM[1]CA[UTF-8]SZ[19]C[2 games: Black won 1, White won 1]
+      ;B[qd]C[2 games: Black won 1, White won 1]
+      ;W[dd]C[2 games: Black won 1, White won 1
+
+      End of a.sgf, Ann vs Bo: B+R
+      End of b.sgf: W+2.5])
+      """)
+  })
+}
+
 test "output that can't be saved is reported" with scenarios {
   with_tool(() => {
     expect run_command("a.sgf -o gone/tree.sgf")
