@@ -292,6 +292,50 @@ test "a file that's named twice counts once" with scenarios {
   })
 }
 
+// twin.sgf has the same contents as a.sgf, and pair.sgf has one game twice.
+table Input | file: Str  | game_count: Int {
+  a         | "a.sgf"    | 1
+  b         | "b.sgf"    | 1
+  twin      | "twin.sgf" | 1
+  pair      | "pair.sgf" | 2
+  bad       | "bad.sgf"  | 0
+}
+
+data Naming { input: Input, folder: Folder }
+type Namings = List<Naming> where 1 <= it.size <= 6
+
+table Folder | prefix: Str {
+  plain      | ""
+  dotted     | "./"
+  roundabout | "../here/"
+  absolute   | "/here/"
+}
+
+fn run_on(namings: [Naming]) -> CommandResult {
+  run_command(namings.map(each => "{each.folder.prefix}{each.input.file}").join(" "))
+}
+
+test "each file counts once, as and where it was first named" (namings: Namings) with scenarios {
+  var firsts = List<Naming>()
+  for naming in namings {
+    if firsts.all(first => first.input != naming.input) { firsts.push(naming) }
+  }
+
+  with_tool(() => {
+    write_file("twin.sgf", read_file("a.sgf") else panic("it's there from the start"))
+    write_file("pair.sgf", by_ann + by_ann)
+    write_file("bad.sgf", "(;B[zz])")
+    result = run_on(namings)
+    expect result == run_on(firsts)
+    if firsts.any(first => first.input is :bad) {
+      expect result.exit_code == 1 and result.stderr.count("bad.sgf") == 1
+    } else {
+      expect result.stdout.contains("SZ[19]C[{firsts.sum(first => first.input.game_count)} game")
+      expect result.exit_code == 0 and result.stderr == ""
+    }
+  })
+}
+
 test "output that can't be saved is reported" with scenarios {
   with_tool(() => {
     expect run_command("a.sgf -o gone/tree.sgf")

@@ -44,4 +44,10 @@ try '(;B[qd]' 'C[said %d]TR[aa]' ')' 0 said $count
 try '(;B[qd]C' '[said %d]' ')' 0 said $count
 try '(;B[qd]C[' 'said %d' '])' 0 said $count
 
+# Many files, each named twice. Their names have to fit on one command line.
+mkdir many
+cd many
+awk 'BEGIN { for (file = 0; file < 20000; file++) { print "(;B[qd])" > file; close(file) } }'
+"$PROGRAM" * ./* | grep -F 'SZ[19]C[20000 games' > /dev/null || has_failed=true
+
 [ $has_failed = false ]

@@ -70,6 +70,17 @@ ln -s /dev/stdout stream
 "$PROGRAM" a.sgf -o /dev/stderr 2>> log
 cat a.tree a.tree a.tree | cmp - log
 
+# A file is one file by any link, and two pipes are two.
+ln a.sgf hard.sgf
+ln -s . folder
+expect_exit 0 a.sgf link.sgf hard.sgf folder/a.sgf "$PWD/a.sgf"
+cmp a.tree out
+[ ! -s err ]
+expect_exit 0 link.sgf b.sgf a.sgf
+[ "$(grep -o 'End of [a-z]*' out | tr '\n' ,)" = 'End of link,End of b,' ]
+cat a.sgf | { cat a.sgf | expect_exit 0 /dev/fd/3 /dev/stdin /dev/fd/3; } 3<&0
+grep -qF 'SZ[19]C[2 games' out
+
 expect_exit 1 missing.sgf
 grep -qF 'missing.sgf: no such file or folder' err
 
