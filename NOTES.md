@@ -9,7 +9,6 @@
   But a short text can be valid by chance: a GB2312 game whose only Chinese is 谢谢 comes out as лл.
 - **Is a variation with its own players and result a game?** SGF allows several games in one tree.
   Taken as no: only the first counts, and the others' comments are headed by its players.
-- **Should a game that's given twice count twice?** Taken as yes, even if it's the same file.
 - **Do side variations "add nothing" to the counts, or to the tree?** Taken as the counts. They stay
   in the tree, where they count for no game, since dropping them would drop their comments and
   marks.
@@ -63,6 +62,7 @@
   mix is refused.
 - Go and Gomoku can't be mixed, and other games are refused. With no `SZ`, their boards have 19 and
   15 lines. An empty file is refused, and so is text before, between or after a file's games.
+- Hard links are paths to one file. A name that leads to no file is listed each time that it's given.
 - `-o` is checked before any record is read, and again as the tree is saved. A file that's filled in
   between is refused in the same way.
 - The file on standard input is refused as `-o` even when files are named, and it isn't read.

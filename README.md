@@ -43,6 +43,10 @@ pipe's contents came from, so `cat a.sgf | sgf-merge --force -o a.sgf` does repl
 Convert records in Shift JIS, GB2312 or the like to UTF-8 first, as by `iconv`. One that doesn't
 name its encoding is usually taken for Latin-1, which garbles it with no warning.
 
+A file that's named twice, even by another path or a link, is read once, in the place and under the
+name that it was first given. Two files with equal contents count twice, and so does a game that's
+repeated within a file.
+
 A game counts once, along its main line. Side variations stay in the tree, and count for nothing.
 One turn moves a whole record, so a label still points to its variation. A side variation joins a
 branch only where its moves, so turned, are that branch's. One that only mirrors a played branch
@@ -81,8 +85,8 @@ Those start from a game as it was read, and end at the tree in memory.
 - Once a record is parsed and found to be UTF-8, each of its comments is kept in its line, byte for
   byte. Which of the line's positions a node or a fork belongs to is only tested.
 - Each record that's parsed is merged, listed as a problem, or counted as left out by `--size`. A
-  file that can't be read or parsed is listed as a problem. That every named file is read, and that
-  a good record is merged and not listed, are only tested.
+  file that can't be read or parsed is listed as a problem. That every named file is read, and just
+  once, and that a good record is merged and not listed, are only tested.
 
 **Writing**
 - Each position is written once, in balanced parentheses, below the position that leads to it.

@@ -48,13 +48,25 @@ fn add_input(edit games: Collection, name: Str, path: Path?) {
 }
 
 fn read_games(options: Options) -> Collection {
-  claim if io.Reader.read_all failed _ or io.reader_or_stdin failed _ {
+  claim if io.Reader.read_all failed _ or io.reader_or_stdin failed _ or io.stat failed _ {
     not result.problems.is_empty()
   }
 
   var games = Collection.new(options.size)
   if options.files.is_empty() { add_input(edit games, "standard input", none) }
-  for file in options.files { add_input(edit games, file.text(), file.path()) }
+
+  // Several names may lead to one file, which is known by its device and inode.
+  var seen = Set<(Int, Int)>()
+  for file in options.files {
+    found = io.stat(file.path()) catch e {
+      games.add_unreadable_file(file.text(), "{e.reason}")
+      continue
+    }
+
+    if found is some(stat) and not seen.add((stat.device, stat.inode)) { continue }
+    add_input(edit games, file.text(), file.path())
+  }
+
   games
 }
 
