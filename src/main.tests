@@ -397,6 +397,20 @@ test "a game in UTF-8 with one stray byte is refused, and not garbled" with scen
   })
 }
 
+fn guess_warning(name: Str) -> Text {
+  "sgf-merge: {name}: a game isn't UTF-8 and has no CA, so it was read as Windows-1252\n"
+}
+
+test "a record in Shift JIS with no CA gets a warning, and the same tree" with scenarios {
+  with_tool(() => {
+    // This is 表. Its second byte is a backslash, so the comment takes in White's move.
+    write_file("a.sgf", concat(["(;B[pd]C[", [0x95, 0x5c], "];W[dd]C[a])"]))
+    result = run_command("a.sgf")
+    expect result.exit_code == 0 and result.stdout.contains("a.sgf:\n•\\];W[dd\na\n")
+    expect result.stderr == guess_warning("a.sgf")
+  })
+}
+
 // Returns the values that the saved tree's second node has for a property.
 fn saved_values(name: Str) -> List<Text> {
   [tree] = plain_sgf.read_trees(read_file_bytes("old.sgf") else []) else panic("it's one tree")
