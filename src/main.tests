@@ -411,6 +411,52 @@ test "a record in Shift JIS with no CA gets a warning, and the same tree" with s
   })
 }
 
+type Script = ascii | utf_8 | latin_1 | shift_jis | gb2312
+
+table Script.word(self) -> List<u8> {
+  :ascii     => copy "ko".bytes
+  :utf_8     => copy "好手".bytes
+  :latin_1   => ['K', 0xf6, 'l', 'n']
+  :shift_jis => [0x8d, 0x44, 0x8e, 0xe8]
+  :gb2312    => [0xba, 0xc3, 0xca, 0xd6]
+}
+
+// Where a game has its one word.
+table Place | start: Str          | end: Str {
+  comment   | "C["                | "]"
+  player    | "PB["               | "]"
+  dropped   | "PC["               | "]"
+  variation | "(;W[dd])(;W[dp]C[" | "])"
+}
+
+data Worded { script: Script, place: Place, has_ca: Bool, is_left_out: Bool }
+type WordedFile = List<Worded> where 1 <= it.size <= 3
+
+fn Worded.bytes(self) -> List<u8> {
+  header = (if @has_ca { "CA[latin1]" } else { "" }) + if @is_left_out { "SZ[21]" } else { "" }
+  concat(["(;{header};B[qd]{@place.start}", @script.word(), "{@place.end})"])
+}
+
+test "a file gets one warning just if a merged game's encoding was guessed" (files: [WordedFile; 3])
+    with scenarios {
+  var expected = ""
+  for number, games in files {
+    merged = games.filter(game => not game.is_left_out)
+    if merged.any(game => not game.has_ca and game.script is not :ascii | :utf_8) {
+      expected.add(guess_warning("{number}.sgf"))
+    }
+  }
+
+  with_tool(() => {
+    for number, games in files {
+      write_file("{number}.sgf", games.flat_map(game => game.bytes()))
+    }
+
+    result = run_command("--size 19 a.sgf 0.sgf 1.sgf 2.sgf ./0.sgf")
+    expect result.exit_code == 0 and result.stderr.cut_text("sgf-merge: left out ").0 == expected
+  })
+}
+
 // Returns the values that the saved tree's second node has for a property.
 fn saved_values(name: Str) -> List<Text> {
   [tree] = plain_sgf.read_trees(read_file_bytes("old.sgf") else []) else panic("it's one tree")
