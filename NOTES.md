@@ -1,10 +1,6 @@
 # Notes
 
 ## Open questions about the spec
-- **Should a game that isn't UTF-8 and has no `CA` be refused?** Taken as no, since SGF says that
-  it's Latin-1. But one in GB2312 or Shift JIS then has its text garbled, with no warning. Shift JIS
-  can also lose a move: a comment that ends in 表 takes in the node after it. Refusing would make
-  every Latin-1 record need a `CA`.
 - **Should valid UTF-8 be trusted over `CA`?** Taken as yes, since converters leave `CA` as it was.
   But a short text can be valid by chance: a GB2312 game whose only Chinese is 谢谢 comes out as лл.
 - **Is a variation with its own players and result a game?** SGF allows several games in one tree.
@@ -60,6 +56,8 @@
   it's read as Windows-1252 if `CA` names that or Latin-1, and refused if `CA` names another. With
   no `CA` it's read as Windows-1252 too, unless some other value in it is UTF-8 beyond ASCII. Such a
   mix is refused.
+- The warning about Windows-1252 is only for games that reach the tree. A game that `--size` leaves
+  out gets none, and nor does any if a record can't be read. It's printed before the tree.
 - Go and Gomoku can't be mixed, and other games are refused. With no `SZ`, their boards have 19 and
   15 lines. An empty file is refused, and so is text before, between or after a file's games.
 - Hard links are paths to one file. A name that leads to no file is listed each time that it's given.

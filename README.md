@@ -40,8 +40,11 @@ syntax is listed once for its file, and hides that file's other problems. It exi
 wrong command line or a refused `-o`, and with 3 if the tree can't be written. It can't see where a
 pipe's contents came from, so `cat a.sgf | sgf-merge --force -o a.sgf` does replace a.sgf.
 
-Convert records in Shift JIS, GB2312 or the like to UTF-8 first, as by `iconv`. One that doesn't
-name its encoding is usually taken for Latin-1, which garbles it with no warning.
+Convert records in Shift JIS, GB2312 or the like to UTF-8 first, as by `iconv`. A game that isn't
+UTF-8 and has no `CA` is read as Windows-1252, since its bytes can't settle what it is. Its file gets
+a line on standard error, and the exit code stays the same. If it was in another encoding, its text
+is garbled, and Shift JIS can even lose a move: `(;B[pd]C[表];W[dd]C[a])` loses `W[dd]`, because the
+second byte of 表 is a backslash, which escapes the bracket.
 
 A file that's named twice, even by another path or a link, is read once, in the place and under the
 name that it was first given. Two files with equal contents count twice, and so does a game that's

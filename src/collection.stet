@@ -10,6 +10,7 @@ pub type Collection {
   pub readonly tree: Tree? = none,  // The first game decides its board.
   pub readonly problems: List<Text> = [],
   pub readonly other_size_count: Size = 0,
+  pub readonly guessed_files: Set<Text> = Set(),  // Each has a merged game of unknown encoding.
 }
 
 spec fn Collection.merged_count(self) -> Int {
@@ -32,7 +33,7 @@ fn describe_mismatch(found: Board, expected: Board) -> Text {
   "this game is {describe_board(found)}, but the first is {describe_board(expected)}{hint}"
 }
 
-fn Collection.add_game(edit self, source: sgf.Tree, name: Str) {
+fn Collection.add_game(edit self, source: sgf.Tree, name: Str, file_name: Str) {
   claim @problems == old @problems and @only_size == old @only_size
   claim @accounted_count() == (old self).accounted_count() + if succeeds { 1 } else { 0 }
 
@@ -64,7 +65,9 @@ fn Collection.add_game(edit self, source: sgf.Tree, name: Str) {
     fail Problem { offset: source.offset, message: describe_mismatch(played_on, tree.board) }
   }
 
-  tree.add(game.read_game(source, name))
+  record = game.read_game(source, name)
+  tree.add(record)
+  if record.encoding is :unknown { @guessed_files.add(file_name) }
 }
 
 fn find_line_ends(contents: [u8]) -> List<Size> {
@@ -99,7 +102,9 @@ pub fn Collection.add_file(edit self, name: Str, contents: [u8]) {
 
   for index, source in sources {
     game_name = if sources.size == 1 { "{name}" } else { "{name} #{index + 1}" }
-    @add_game(source, game_name) catch problem { @problems.push(locate(problem, name, line_ends)) }
+    @add_game(source, game_name, name) catch problem {
+      @problems.push(locate(problem, name, line_ends))
+    }
   }
 }
 

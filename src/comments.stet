@@ -34,11 +34,14 @@ fn find_by_value(tree: sgf.Tree, is_wanted: fn([u8]) -> Bool) -> read sgf.Proper
 // partly in UTF-8.
 pub fn read_encoding(tree: sgf.Tree) -> Encoding {
   claim if is_utf_8(tree) { succeeds and result == :utf_8 }
+  claim if succeeds {
+    (result is :unknown) == (not is_utf_8(tree) and find_property(tree, "CA") is none)
+  }
 
   stray = find_by_value(tree, value => value.utf8() is none) else return :utf_8
   declared = find_property(tree, "CA") else {
     if find_by_value(tree, value => not value.is_ascii() and value.utf8() is not none) is none {
-      return :windows_1252
+      return :unknown
     }
 
     hint = "if it's all Latin-1, say so by CA"

@@ -135,6 +135,17 @@ test "a damaged game is either merged with its comments, or listed" (
   }
 }
 
+fn has_unknown_encoding(tree: plain_sgf.Tree) -> Bool {
+  // The main line goes on for as long as each node follows the one before it.
+  for index, node in tree.nodes {
+    if node.parent is some(parent) and parent != index - 1 { break }
+    if not node.values("CA").is_empty() { return false }
+  }
+
+  properties = tree.nodes.flat_map(node => node.properties)
+  properties.any(property => property.values.any(value => value.utf8() is none))
+}
+
 test "the command saves a whole tree, or says why not and saves nothing" (
   study: Study,
   damages: Damages,
@@ -148,7 +159,10 @@ test "the command saves a whole tree, or says why not and saves nothing" (
     result = run_command("a.sgf --force -o old.sgf")
     expect read_file_bytes("a.sgf") == file
     if games.problems.is_empty() {
-      expect result.exit_code == 0 and result.stderr == ""
+      is_guessed = plain_sgf.read_trees(file).any(tree => has_unknown_encoding(tree))
+      warning =
+        "sgf-merge: a.sgf: a game isn't UTF-8 and has no CA, so it was read as Windows-1252\n"
+      expect result.exit_code == 0 and result.stderr == if is_guessed { warning } else { "" }
       expect read_file("old.sgf") == games.tree.map(tree => write.to_sgf(tree))
     } else {
       expect result.exit_code == 1 and result.stderr.count("\nsgf-merge: ") == games.problems.size

@@ -1,7 +1,8 @@
 // Converts a record's text to UTF-8, since one tree can only have one encoding.
 import ./sgf_text { Escaped }
 
-pub type Encoding = utf_8 | windows_1252
+// An unknown encoding is read as Windows-1252, which may garble it.
+pub type Encoding = utf_8 | windows_1252 | unknown
 
 // These are spelled without punctuation. Text that's said to be Latin-1 is often Windows-1252,
 // which has printable characters in place of some unused control codes.
@@ -33,7 +34,7 @@ pub fn Encoding.decode(self, value: [u8]) -> Escaped {
 
   escaped = match self {
     :utf_8 => Escaped.of(value)
-    :windows_1252 => Escaped.of(from_windows_1252(value))
+    :windows_1252 | :unknown => Escaped.of(from_windows_1252(value))
   }
 
   escaped else panic("a value ends at its first bracket that isn't escaped")

@@ -33,7 +33,8 @@ pub data Line { fork: Fork? = none, steps: List<Step> = [], notes: List<Note> = 
 pub data Game {
   title: Escaped,
   board: Board,
-  result: Escaped?,  // As it was written, such as B+2.5.
+  encoding: Encoding,  // What its text was converted from.
+  result: Escaped?,    // As it was written, such as B+2.5.
   lines: List<Line>,
 } where lines.size > 0 and lines[0].fork is none
 
@@ -212,6 +213,7 @@ pub fn read_game(tree: sgf.Tree, source: Str) -> Game {
   Game {
     title: read_title(tree, source, encoding),
     board: played_on,
+    encoding,
     result: read_detail(tree, "RE", encoding),
     lines: read_lines(tree, played_on.size, encoding),
   }

@@ -104,6 +104,12 @@ fn write_tree(games: Collection, options: Options) -> u8 {
   }
 
   tree = games.tree else return report(bad_input, "no game has that board size")
+
+  // These come first, since a reader that stops early, as `head` does, ends the program.
+  for name in games.guessed_files {
+    _ = report(0, "{name}: a game isn't UTF-8 and has no CA, so it was read as Windows-1252")
+  }
+
   output.write(options.out?.path(), write.to_sgf(tree), options.force) catch e {
     return match e {
       output.Occupied(_) => refuse_to_replace()

@@ -373,7 +373,9 @@ test "each game's text is converted to UTF-8, or else refused" with scenarios {
   with_tool(() => {
     latin = concat(["C[caf", [0xe9], "])"])
     mixed = concat(["(;", latin, "(;CA[ISO-8859-1]", latin, "(;C[café])(;CA[GB2312]C[café])"])
-    expect run_command("", input: mixed).stdout.count(":\ncafé\n") == 4
+    result = run_command("", input: mixed)
+    expect result.stdout.count(":\ncafé\n") == 4
+      and result.stderr == guess_warning("standard input")
 
     name = each("Shift_JIS", "UTF-8")
     expect run_command("", input: concat(["(;CA[{name}]", latin])) == refused(1, [
@@ -481,7 +483,8 @@ test "a comment in Latin-1 keeps its characters and escapes" (codes: List<u8>) w
     "ÿ" + spelled(latin.map(char => if Int(char) % 3 == 0 { :escaped(char) } else { :plain(char) }))
   with_tool(() => {
     write_file("a.sgf", "(;;B[qd]C[{text}];W[dd])".char_list().map(char => u8(Int(char))))
-    expect run_command("a.sgf --force -o old.sgf") == CommandResult {}
+    expect run_command("a.sgf --force -o old.sgf")
+      == CommandResult { stderr: guess_warning("a.sgf") }
     expect saved_values("C") == ["a.sgf:\n{text}"]
   })
 }
