@@ -136,6 +136,18 @@ test "if the main line leaves a choice of turn, a variation decides" with scenar
   })
 }
 
+test "an empty label gives way to another on its point" with scenarios {
+  with_tool(() => {
+    expect run_command("", input: "(;B[qd]LB[aa:][bb:])(;B[qd]LB[aa:A])\n") == printed("""
+      (;FF[4]GM[1]CA[UTF-8]SZ[19]C[2 games: Black won 0, White won 0, no result 2]
+      ;B[qd]LB[aa:A][bb:]C[2 games: Black won 0, White won 0, no result 2
+
+      End of standard input #1
+      End of standard input #2])
+      """)
+  })
+}
+
 test "every bad record is listed, and nothing is written" with scenarios {
   with_tool(() => {
     write_file("cut.sgf", "(;B[pd]\n;W[d")
