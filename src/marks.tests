@@ -19,6 +19,23 @@ test "marks from several games are all kept, and each only once" {
   ]) == "CR[aa]TR[aa]LB[bb:A/B][cc:1]AR[aa:bb][bb:aa]LN[bb:aa]"
 }
 
+table Label | text: Str {
+  empty     | ""
+  first     | "A"
+  second    | "B"
+  slash     | "/"
+}
+
+test "a point shows each text that it was given, once, with a slash only between two" (
+  first: Label,
+  more: List<Label>,
+) {
+  labels = [first] + more
+  games = labels.map(label => "(;B[qd]LB[aa:{label.text}])")
+  texts = ["/", "A", "B"].filter(text => labels.any(label => label.text == text))
+  expect first_marks(games.map(game => game[..])) == "LB[aa:{texts.join("/")}]"
+}
+
 test "a label's text is left as it was" {
   expect first_marks([`(;B[qd]LB[aa:[x\]:\:dd])`]) == `LB[aa:[x\]:\:dd]`
 }

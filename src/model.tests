@@ -135,9 +135,12 @@ test "branches are in order of their counts, and then as they were read" (study:
 
 fn is_dimming(mark: Str) -> Bool { mark.starts_with("DD ") }
 
-// A new dimming stands for the end of an old one too.
+fn is_empty_label(mark: Str) -> Bool { mark.starts_with("LB ") and mark.size == "LB aa:".size }
+
+// A new dimming stands for the end of an old one too, and any label for an empty one on its point.
 fn Written.shows(self, mark: Str) -> Bool {
-  @marks.any(each => each == mark or (mark == "DD " and is_dimming(each)))
+  gives_way = mark == "DD " or is_empty_label(mark)
+  @marks.any(each => each == mark or (gives_way and each.starts_with(mark)))
 }
 
 // Whether this one view suits all of a line's stones, and the marks on its own nodes.
@@ -184,6 +187,11 @@ test "marks stay with their stones, and none is made up" (study: Study) {
   for node in written {
     drawn = sources.filter(source => source.path == node.path).flat_map(source => source.marks)
     expect Set.of(node.marks).size == node.marks.size
+
+    // No part of a joined label is empty.
+    for label in node.marks.filter(mark => is_empty_label(mark)) {
+      expect node.marks.count(mark => mark.starts_with(label)) == 1
+    }
 
     // A dimming may be repeated from an earlier position, so the next test checks those.
     expect node.marks.all(mark => is_dimming(mark) or drawn.has(mark))

@@ -54,6 +54,7 @@ pub table Label | text: Str {
   bracketed     | `[x\]`
   like_a_point  | `aa:\:\\`
   wide          | "碁"
+  empty         | ""
 }
 
 pub type Mark =
