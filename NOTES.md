@@ -48,8 +48,9 @@
 - Properties that aren't moves, setups, comments or marks are dropped. Those include komi, ranks,
   clocks, scores (`V`), the side to play (`PL`), the visible area (`VW`) and programs' own. The
   obsolete `RG`, `SC` and `SE` are dropped too, and so is a verdict's emphasis, as in `BM[2]`.
-- Marks at one position are pooled. Different labels on a point are joined, as in `A/B`. Different
-  shapes on a point are all written, though a viewer may show only one.
+- Marks at one position are pooled. Different labels on a point are joined, as in `A/B`. An empty
+  label is written only if it's alone on its point. Different shapes on a point are all written,
+  though a viewer may show only one.
 - A dimming (`DD`) lasts along its own line until that line changes it. A position that several
   lines share dims what any of them dims, and the output has a `DD` wherever that changes.
 - The output is UTF-8. A game that's valid UTF-8 is read as that, whatever its `CA` says. Otherwise

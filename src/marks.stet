@@ -130,11 +130,13 @@ fn joined(same_place: [Mark]) -> Mark {
     }
   }
 
-  Mark { ..same_place[0], text: join(same_place.map(mark => mark.text), "/") }
+  texts = same_place.map(mark => mark.text).filter(text => not text.bytes.is_empty())
+  Mark { ..same_place[0], text: join(texts, "/") }
 }
 
 // Puts together the marks that several records have at one position, sorted and without repeats.
-// A point can show only one label, so different ones there are joined, as in "A/B".
+// A point can show only one label, so different ones there are joined, as in "A/B". An empty one
+// adds nothing to that.
 pub fn combined(marks: [Mark]) -> List<Mark> {
   // No mark on a point is lost, and nor is any label's text.
   claim every mark in marks {
