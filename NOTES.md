@@ -1,18 +1,7 @@
 # Notes
 
 ## Open questions about the spec
-- **Should valid UTF-8 be trusted over `CA`?** Taken as yes, since converters leave `CA` as it was.
-  But a short text can be valid by chance: a GB2312 game whose only Chinese is 谢谢 comes out as лл.
-- **Is a variation with its own players and result a game?** SGF allows several games in one tree.
-  Taken as no: only the first counts, and the others' comments are headed by its players.
-- **Do side variations "add nothing" to the counts, or to the tree?** Taken as the counts. They stay
-  in the tree, where they count for no game, since dropping them would drop their comments and
-  marks.
-- **What if the records have different board sizes?** One SGF tree has one size, so a mix is
-  refused, and `--size` picks the games to merge.
-- **Is a position that's reached in another order the same opening?** Taken as no. A branch is a
-  sequence of moves.
-- **Can a "square grid" be an oblong board?** Taken as no. A size such as `SZ[19:13]` is refused.
+None.
 
 ## Rules that must always hold
 1. Games that differ only by turning or mirroring the board share one branch, and no others do.
@@ -33,8 +22,13 @@
   variations decide in the order that they're written, each by its stones and then its marks.
 - Handicap and other setup stones get a node of their own, and are part of the opening. A node with
   no move or setup is folded into the position before it.
+- A branch is a sequence of moves, so the same position in another move order is another branch.
+- Side variations stay in the tree, and count for nothing. One with its own players and result isn't
+  a game, and its comments are headed by the main line's players.
 - A game's board, result, players and date are the first that its main line gives. Any in a side
   variation are ignored.
+- Mixed board sizes are refused, unless `--size` picks one. An oblong board, such as `SZ[19:13]`, is
+  refused.
 - An empty comment, result, name, date or list of stones or marks is as good as none. The exception
   is `DD[]`, which ends a dimming.
 - Moves aren't checked for legality.

@@ -46,6 +46,10 @@ a line on standard error, and the exit code stays the same. If it was in another
 is garbled, and Shift JIS can even lose a move: `(;B[pd]C[表];W[dd]C[a])` loses `W[dd]`, because the
 second byte of 表 is a backslash, which escapes the bracket.
 
+A game that's valid UTF-8 is read as that whatever its `CA` says, since converters leave `CA` as it
+was. But a short text can be valid by chance: a GB2312 game whose only Chinese is 谢谢 comes out as
+лл, with no warning.
+
 A file that's named twice, even by another path or a link, is read once, in the place and under the
 name that it was first given. Two files with equal contents count twice, and so does a game that's
 repeated within a file.
@@ -54,6 +58,9 @@ A game counts once, along its main line. Side variations stay in the tree, and c
 One turn moves a whole record, so a label still points to its variation. A side variation joins a
 branch only where its moves, so turned, are that branch's. One that only mirrors a played branch
 stays separate, with 0 games.
+
+SGF allows several games in one tree, but a variation with its own players and result isn't counted
+as a game here. Split such a record into its games first.
 
 The words in a comment aren't turned, so "Q16" or "upper left" still means the board as it was
 recorded. NOTES.md has the finer rules. A thousand games of 250 moves take about 0.3 s and 80 MB.
@@ -105,10 +112,11 @@ Those start from a game as it was read, and end at the tree in memory.
 
 ## What's only tested
 Besides what's named above: parsing SGF's trees, reading boards, moves, setups and marks,
-choosing an encoding, Windows-1252, how far a dimming lasts, the titles and endings in comments, the
-order of branches, exit codes, and that the whole tree is saved, or nothing.
+choosing an encoding and warning of a guess, Windows-1252, how labels are joined, how far a dimming
+lasts, the titles and endings in comments, the order of branches, exit codes, and that the whole tree
+is saved, or nothing.
 
-- src/model.tests checks the written tree against a model that tries all eight copies of each game.
+- src/model.tests checks the written tree against a model that tries all eight copies of each record.
   Its generated games have nested variations, every kind of setup and mark, comments full of
   escapes, and boards of 1 to 52 lines. It reads the output with a reader of its own.
 - src/main.tests follows generated text through the command, in UTF-8 and Latin-1.
@@ -117,7 +125,8 @@ order of branches, exit codes, and that the whole tree is saved, or nothing.
   two runs save to one file at once.
 - src/damage.tests damages generated records at random. Each has to be merged or listed.
 - test/large.sh runs the built program on a thousand games, and on variations 100,000 deep.
-- test/growth.sh repeats each part of the input 100,000 times, under a time limit.
+- test/growth.sh repeats each part of the input 100,000 times, and names 20,000 files twice each,
+  under a time limit.
 
 Checked at run time, by a panic that no test reaches: a fork or a note is within its line, a point
 that's written is on the board, and the text that's written is UTF-8.

@@ -32,6 +32,11 @@ test "the result is read from the main line" {
     == :unknown
 }
 
+test "a variation's own board, players and result are ignored" {
+  expect sample("(;B[qd](;W[dd])(;SZ[9]PB[Cy]PW[Di]RE[W+R]W[pp]))")
+    == sample("(;B[qd](;W[dd])(;W[pp]))")
+}
+
 test "a result may have an escape or a soft line break" {
   expect sample(each(`(;RE[B\+R])`, "(;RE[B\\\n+R])")).outcome() == :black_won
 }
