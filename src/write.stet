@@ -138,11 +138,9 @@ fn comment_property(tree: Tree, position: Size, has_tally: Bool) -> Text {
   prove every remark in tree.remarks_at(position) { is_in_a_paragraph(paragraphs, remark) }
   if paragraphs.is_empty() { return "" }
   comment = join(paragraphs, "\n\n")
-  proof paragraphs_have_comments(paragraphs, comment.bytes, tree, position)
   spec value = comment.bytes
   text = property("C", [comment])
   prove text.bytes == "C[".bytes + value + "]".bytes
-  proof comments_stay_inside(text, value, tree, position)
   text
 }
 

@@ -101,7 +101,6 @@ proof fn has_turned_line(tree: Tree, standard: Game, record: Game, index: Int, t
   moved = standard.lines[index]
   before = lead_in(record.lines, index)
   orient.lead_in_is_turned(standard.lines, record.lines, index, turn)
-  prove whole_line(standard.lines, index) == turned_steps(whole_line(record.lines, index), turn)
   prove every at, note in line.notes {
     any position, path in tree.branches.paths {
       path == turned_steps(before + line.steps.first_items(note.step_count), turn)

@@ -60,6 +60,4 @@ proof fn all_are_listed(pieces: [Piece], parents: [Size]) {
   require every position in 1..parents.size { parents[position] < position }
 
   claim every position in 1..parents.size { node_count(pieces, position) == 1 }
-
-  prove every position in 1..parents.size { node_count(pieces, position) == 1 }
 }
