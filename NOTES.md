@@ -55,9 +55,11 @@ None.
   out gets none, and nor does any if a record can't be read. It's printed before the tree.
 - Go and Gomoku can't be mixed, and other games are refused. With no `SZ`, their boards have 19 and
   15 lines. An empty file is refused, and so is text before, between or after a file's games.
-- Hard links are paths to one file. A name that leads to no file is listed each time that it's given.
+- Hard links are paths to one file. A name that leads to no file is listed each time that it's
+  given.
 - `-o` is checked before any record is read, and again as the tree is saved. A file that's filled in
   between is refused in the same way.
-- The file on standard input is refused as `-o` even when files are named, and it isn't read.
-- `/dev/stdout`, `/dev/stderr` and `/dev/fd/N`, or a link straight to one, count as devices even when
-  the shell has redirected them to a file.
+- The file on standard input is refused as `-o` even when files are named, though it isn't read
+  then.
+- `/dev/stdout`, `/dev/stderr` and `/dev/fd/N`, or a link straight to one, count as devices even
+  when the shell has redirected them to a file.

@@ -41,10 +41,10 @@ wrong command line or a refused `-o`, and with 3 if the tree can't be written. I
 pipe's contents came from, so `cat a.sgf | sgf-merge --force -o a.sgf` does replace a.sgf.
 
 Convert records in Shift JIS, GB2312 or the like to UTF-8 first, as by `iconv`. A game that isn't
-UTF-8 and has no `CA` is read as Windows-1252, since its bytes can't settle what it is. Its file gets
-a line on standard error, and the exit code stays the same. If it was in another encoding, its text
-is garbled, and Shift JIS can even lose a move: `(;B[pd]C[表];W[dd]C[a])` loses `W[dd]`, because the
-second byte of 表 is a backslash, which escapes the bracket.
+UTF-8 and has no `CA` is read as Windows-1252, since its bytes can't settle what it is. Its file
+gets a line on standard error, and the exit code stays the same. If it was in another encoding, its
+text is garbled, and Shift JIS can even lose a move: `(;B[pd]C[表];W[dd]C[a])` loses `W[dd]`, because
+the second byte of 表 is a backslash, which escapes the bracket.
 
 A game that's valid UTF-8 is read as that whatever its `CA` says, since converters leave `CA` as it
 was. But a short text can be valid by chance: a GB2312 game whose only Chinese is 谢谢 comes out as
@@ -107,22 +107,23 @@ Those start from a game as it was read, and end at the tree in memory.
   none of the named files. The program changes files in no other way. Printing the problems, and the
   same check on standard input, are only tested.
 - Without `--force`, it saves to an ordinary file only by a call that first checks that the file is
-  still missing or empty. Two runs take turns at that, but another program that writes in the instant
-  after the check isn't seen. Telling a stream such as `/dev/stdout` from a file is only tested.
+  still missing or empty. Two runs take turns at that, but another program that writes in the
+  instant after the check isn't seen. Telling a stream such as `/dev/stdout` from a file is only
+  tested.
 
 ## What's only tested
-Besides what's named above: parsing SGF's trees, reading boards, moves, setups and marks,
-choosing an encoding and warning of a guess, Windows-1252, how labels are joined, how far a dimming
-lasts, the titles and endings in comments, the order of branches, exit codes, and that the whole tree
-is saved, or nothing.
+Besides what's named above: parsing SGF's trees, reading boards, moves, setups and marks, choosing
+an encoding and warning of a guess, Windows-1252, how labels are joined, how far a dimming lasts,
+the titles and endings in comments, the order of branches, exit codes, and that the whole tree is
+saved, or nothing.
 
-- src/model.tests checks the written tree against a model that tries all eight copies of each record.
-  Its generated games have nested variations, every kind of setup and mark, comments full of
+- src/model.tests checks the written tree against a model that tries all eight copies of each
+  record. Its generated games have nested variations, every kind of setup and mark, comments full of
   escapes, and boards of 1 to 52 lines. It reads the output with a reader of its own.
 - src/main.tests follows generated text through the command, in UTF-8 and Latin-1.
   src/encoding.tests mixes the two in one game.
-- src/main.tests also draws runs with and without `--force`, and checks every file after each. It has
-  two runs save to one file at once.
+- src/main.tests also draws runs with and without `--force`, and checks every file after each. It
+  has two runs save to one file at once.
 - src/damage.tests damages generated records at random. Each has to be merged or listed.
 - test/large.sh runs the built program on a thousand games, and on variations 100,000 deep.
 - test/growth.sh repeats each part of the input 100,000 times, and names 20,000 files twice each,

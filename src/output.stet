@@ -25,7 +25,7 @@ fn is_stream(out: Path) -> Bool {
 }
 
 pub fn look_at(out: Path) -> Target {
-  // An ordinary file is never taken for something else.
+  // Except behind a stream, an ordinary file is never taken for something else.
   claim if succeeds and result is :other {
     is_stream(out) returned true
       or (last io.stat(path) returned some(stat) and path == out and stat.kind is not :file)
@@ -57,6 +57,7 @@ pub fn write(out: Path?, text: Str, may_replace: Bool) {
   }
 
   claim never uses files except [files.read, io.save_or_print, Snapshot.replace_if_unchanged]
+  claim never uses Stdout except [io.save_or_print]
 
   if not may_replace and out is some(path) {
     match look_at(path) {
