@@ -10,11 +10,18 @@ None.
    marks keep their places relative to each other, side variations included.
 3. Each game counts once, with its result, at each position on its main line and nowhere else. Side
    variations count for nothing.
-4. No comment or mark is lost, and each stays at the position that it was written for.
+4. No comment or mark is lost, and each stays at the position that it was written for. The one
+   exception is a position that `--depth` or `--min-games` leaves out. Its notes go with it, and
+   each record that loses one is marked `(notes cut)`.
 5. A comment comes out as it went in, escaped brackets included, and can't break the tree around it.
 6. A record that can't be read is never left out quietly.
 7. Without `--force`, no file's contents are ever replaced. A named input, or the file on standard
    input, never is.
+8. Every position that stays after a cut has the same stones, counts, marks and players' comments as
+   in the uncut tree.
+9. Every merged game is named in exactly one "End of" or "Goes on in" line. At each position, the
+   games that end there, are cut there or go on in its branches add up to its count, result by
+   result.
 
 ## Other rules
 - The standard orientation puts the first move as far right as it can go, and then as high. If that
@@ -47,6 +54,17 @@ None.
   though a viewer may show only one.
 - A dimming (`DD`) lasts along its own line until that line changes it. A position that several
   lines share dims what any of them dims, and the output has a `DD` wherever that changes.
+- Records are read, checked, turned and counted whole before the tree is cut. So a bad move beyond
+  the cut stops the run, and a move beyond it may decide a record's turn. Parentheses and counts are
+  then written for the branches that stay.
+- `--depth` counts moves and passes from the root, in side variations too. A setup isn't a move, so
+  one that follows the last move allowed still stays.
+- A note is a comment, a name, a verdict, a mark, or a move or setup of a side variation, even one
+  that a game also played. A dimming is a note only where the record writes `DD`, and `DD[]` is one.
+- `--keep-notes` spares a position from `--min-games` if it has a note or leads to one. A note
+  beyond `--depth` spares nothing.
+- A game whose main line is cut is named at the last position of that line that stays, in a final
+  paragraph that begins "Cut here" and counts just those games. They're in the order read.
 - The output is UTF-8. A game that's valid UTF-8 is read as that, whatever its `CA` says. Otherwise
   it's read as Windows-1252 if `CA` names that or Latin-1, and refused if `CA` names another. With
   no `CA` it's read as Windows-1252 too, unless some other value in it is UTF-8 beyond ASCII. Such a
