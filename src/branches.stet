@@ -12,9 +12,14 @@ pub type Branches {
   // The steps to each position.
   pub readonly paths: ProofOnly<List<List<Step>>> = proof_only([[]]),
   // The position before each one.
-  pub readonly parents: ProofOnly<List<Size>> = proof_only([root]),
+  pub readonly parents: List<Size> = [root],
+  // How many of the steps to each position are moves.
+  pub readonly depths: List<Size> = [0],
 }
   claim @paths.size == @next.size + 1 and @parents.size == @paths.size
+  claim @depths.size == @paths.size and every position, path in @paths {
+    @depths[position] == path.count(step => step is :play(_, _) | :pass(_))
+  }
   claim @paths[root].size == 0
   // No two positions are reached by the same steps.
   claim every a in 0..@paths.size {
@@ -44,7 +49,8 @@ fn Branches.advance(edit self, from: Size, step: Step) -> Size {
   position = @position_count()
   @next[(from, step)] = position
   @paths = proof_only(@paths + [@paths[from] + [step]])
-  @parents = proof_only(@parents + [from])
+  @parents.push(from)
+  @depths.push(@depths[from] + if step.is_move() { 1 } else { 0 })
   position
 }
 
@@ -124,4 +130,12 @@ test "lines share positions until they differ, and never join again" {
   expect branches.follow(1, [:pass(:white)]) == [1, 2]
   expect branches.by_position().map(leaving => leaving.map(branch => branch.position))
     == [[1, 4], [2, 3], [], [], [5], []]
+}
+
+test "a pass adds to a position's depth, and a setup doesn't" {
+  setup = Step.set_up(steps.Setup { black: [], white: [], cleared: [] })
+  var branches = Branches.new()
+  expect branches.follow(root, [setup, :pass(:white), setup]) == [0, 1, 2, 3]
+  expect branches.follow(2, [:pass(:black)]) == [2, 4]
+  expect branches.depths == [0, 0, 1, 1, 2] and branches.parents == [0, 0, 1, 2, 2]
 }
