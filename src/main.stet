@@ -1,9 +1,10 @@
-// sgf-merge [--size N] [-o FILE] [--force] [FILE]...
+// sgf-merge [--size N] [--depth N] [-o FILE] [--force] [FILE]...
 import cli
 import io
 import system
 import ./board { BoardSize }
 import ./collection { Collection }
+import ./cut { Depth, Limits }
 import ./output
 import ./write
 
@@ -14,9 +15,12 @@ data Options {
   out: cli.File?,         // write the tree here and not to standard output
   force: Bool,            // let --out replace a file that isn't empty
   size: BoardSize?,       // merge only the games on boards of this size
+  depth: Depth?,          // leave out the positions after more than this many moves
 }
 
-Options is cli.Cli { files as "FILE", out as "-o --out", size as "--size N" }
+Options is cli.Cli {
+  files as "FILE", out as "-o --out", size as "--size N", depth as "--depth N"
+}
 
 // The tree is only written if --out isn't an input, and no record had a problem. Only --force lets
 // it replace a file.
@@ -110,7 +114,8 @@ fn write_tree(games: Collection, options: Options) -> u8 {
     _ = report(0, "{name}: a game isn't UTF-8 and has no CA, so it was read as Windows-1252")
   }
 
-  output.write(options.out?.path(), write.to_sgf(tree), options.force) catch e {
+  limits = Limits { depth: options.depth }
+  output.write(options.out?.path(), write.to_sgf(tree, limits), options.force) catch e {
     return match e {
       output.Occupied(_) => refuse_to_replace()
       io.Error(error) => report(lost_output, "can't write the tree: {error.unquoted()}")

@@ -520,3 +520,36 @@ test "each bad game is listed with its own line" (games: List<Spaced>) with scen
     expect run_command("a.sgf") == refused(1, messages_and_verdict)
   })
 }
+
+test "--depth counts a pass and not a setup" with scenarios {
+  records = "(;RE[W+R]AB[dp][pd];W[];AB[jj];B[qq])\n(;RE[B+R];B[pd]TR[qf];W[nc])\n"
+  with_tool(() => {
+    expect run_command("--depth 1", input: records) == printed("""
+      (;FF[4]GM[1]CA[UTF-8]SZ[19]C[2 games: Black won 1, White won 1]
+      (;AB[dp][pd]C[1 game: Black won 0, White won 1]
+      ;W[]
+      ;AB[jj]C[Cut here, 1 game: Black won 0, White won 1
+      Goes on in standard input #1: W+R])
+      (;B[pd]TR[nc]C[1 game: Black won 1, White won 0
+
+      Cut here, 1 game: Black won 1, White won 0
+      Goes on in standard input #2: B+R]))
+      """)
+  })
+}
+
+test "a bad move beyond the cut still stops the run" with scenarios {
+  with_tool(() => {
+    write_file("a.sgf", "(;B[qd];W[dd]\n;B[zz])\n")
+    expect run_command("--depth 1 a.sgf")
+      == refused(1, ["a.sgf:2: B[zz] isn't on a 19x19 board", "nothing was written"])
+  })
+}
+
+test "--depth takes a whole number from 0 up" with scenarios {
+  with_tool(() => {
+    expect_refusal(run_command("a.sgf --depth {each("-1", "1.5", "two", "''", "")}"), "--depth")
+    expect run_command("a.sgf b.sgf --depth 9223372036854775807")
+      == CommandResult { stdout: both_merged }
+  })
+}

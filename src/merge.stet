@@ -22,7 +22,7 @@ pub spec fn Tally.with_outcome(self, outcome: Outcome) -> Int {
   }
 }
 
-fn Tally.add(edit self, outcome: Outcome) {
+pub fn Tally.add(edit self, outcome: Outcome) {
   match outcome {
     :black_won => @black_won += 1
     :white_won => @white_won += 1
@@ -34,15 +34,19 @@ fn Tally.add(edit self, outcome: Outcome) {
 // What one record says at a position.
 pub data Remark { title: Escaped, note: Note }
 
-// A game whose main line stops at a position.
-pub data Ending { title: Escaped, result: Escaped? }
+pub data MergedGame {
+  title: Escaped,
+  result: Escaped?,
+  outcome: Outcome,
+  end: Size,  // The position where its main line stops.
+}
 
 pub type Tree {
   pub readonly board: Board,
   pub readonly branches: Branches,
   pub readonly tallies: List<Tally>,
   pub readonly remarks: Map<Size, List<Remark>> = Map(),
-  pub readonly endings: Map<Size, List<Ending>> = Map(),
+  pub readonly games: List<MergedGame> = [],  // In the order that they were read.
   pub readonly dimming: Dimming = Dimming.new(),
 }
   claim @tallies.size == @branches.paths.size
@@ -205,8 +209,8 @@ fn Tree.add_standard(edit self, record: Game, outcome: Outcome) {
   proof visits_each_prefix_once(@branches, main_line, record.lines[0].steps)
   proof orient.starts_are_standard(record.lines[0].steps, record.lines[0].steps)
   count_game(edit @tallies, main_line, outcome)
-  ending = Ending { title: record.title, result: record.result }
-  @endings.get_or_insert(main_line[main_line.size - 1], []).push(ending)
+  end = main_line[main_line.size - 1]
+  @games.push(MergedGame { title: record.title, result: record.result, outcome, end })
 }
 
 pub fn Tree.add(edit self, record: Game) {

@@ -1,5 +1,6 @@
 // Puts the merged tree's positions in the order that SGF writes them, with its parentheses.
 import ./branches { Branch, root }
+import ./cut { Cut }
 import ./merge { Tree }
 import ./steps { Step }
 
@@ -75,13 +76,20 @@ fn push_branches(edit pending: List<Piece>, tree: Tree, from: Size, take leaving
   }
 }
 
+fn staying(take leaving: List<Branch>, cut: Cut) -> List<Branch> {
+  leaving.retain(branch => cut.stays[branch.position])
+  leaving
+}
+
 // Lists all that comes after the root node.
-pub fn outline(tree: Tree) -> List<Piece> {
+pub fn outline(tree: Tree, cut: Cut) -> List<Piece> {
   // The parentheses balance, and a reader reaches each node by its position's own steps.
   claim read_back(result, tree.branches.paths) is some(end) and end.forks.is_empty()
 
-  // Every position has a node, and only one.
-  claim every position in 1..tree.tallies.size { node_count(result, position) == 1 }
+  // Every position that stays has a node, and only one. No other has any.
+  claim every position in 1..tree.tallies.size {
+    node_count(result, position) == if cut.stays[position] { 1 } else { 0 }
+  }
 
   leaving = tree.branches.by_position()
   var pieces = List<Piece>()
@@ -89,14 +97,14 @@ pub fn outline(tree: Tree) -> List<Piece> {
   // What's left to list is kept on a stack, since a tree may be too deep for recursion.
   var pending: List<Piece> = [:closing_parenthesis]
   proof starts_well(tree.branches.paths)
-  push_branches(edit pending, tree, root, leaving[root])
+  push_branches(edit pending, tree, root, staying(leaving[root], cut))
   while pending.pop() is some(next) {
     invariant read_back(pieces, tree.branches.paths) is some(cursor)
       and completes(pending, cursor, tree.branches.paths)
     invariant are_listed_after_parents(pieces, pending, tree.branches.parents)
 
     if next is :node(_, branch, _) {
-      push_branches(edit pending, tree, branch.position, leaving[branch.position])
+      push_branches(edit pending, tree, branch.position, staying(leaving[branch.position], cut))
     }
 
     pieces.push(next)

@@ -1,5 +1,6 @@
 // Helpers that let tests write games, and what they expect of them, as short texts.
 import ./board { BoardSize, Point }
+import ./cut { Limits }
 import ./game { Game }
 import ./merge { Tree }
 import ./sgf
@@ -31,8 +32,8 @@ pub fn describe_lines(record: Game) -> Text {
     .join(" | ")
 }
 
-pub fn merged(texts: [Str]) -> Text {
+pub fn merged(texts: [Str], limits: Limits = Limits {}) -> Text {
   var tree = Tree.new(sample(texts[0]).board)
   for text in texts { tree.add(sample(text)) }
-  write.to_sgf(tree).trim_end()
+  write.to_sgf(tree, limits).trim_end()
 }

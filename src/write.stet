@@ -1,8 +1,9 @@
 // Writes the merged tree as SGF, with a node on each line.
 import ./board { BoardSize, Point }
 import ./branches { root }
+import ./cut { Cut, Limits }
 import ./marks { Mark }
-import ./merge { Ending, Remark, Tally, Tree }
+import ./merge { MergedGame, Remark, Tally, Tree }
 import ./outline { Piece, outline }
 import ./sgf_text { Escaped, escape, is_escaped, join }
 import ./steps { Step }
@@ -99,13 +100,34 @@ fn describe_remark(remark: Remark) -> Escaped {
   join([remark.title, join(remark.note.comments, "\n")], ":\n")
 }
 
-fn describe_ending(ending: Ending) -> Escaped {
-  start = join([escape("End of"), ending.title], " ")
-  if ending.result is some(result) { join([start, result], ": ") } else { start }
+fn describe_game(lead: Str, game: MergedGame) -> Escaped {
+  start = join([escape(lead), game.title], " ")
+  if game.result is some(result) { join([start, result], ": ") } else { start }
+}
+
+// Has a paragraph for the games that end at a position, and then one for those that are cut there.
+fn describe_games(tree: Tree, cut: Cut, position: Size) -> List<Escaped> {
+  numbers = cut.named.get(position) else return []
+  var ended = List<Escaped>(), going_on = List<Escaped>(), tally = Tally {}
+  for number in numbers {
+    game = tree.games[number]
+    if game.end == position {
+      ended.push(describe_game("End of", game))
+    } else {
+      going_on.push(describe_game("Goes on in", game))
+      tally.add(game.outcome)
+    }
+  }
+
+  if not going_on.is_empty() {
+    going_on.insert(0, escape("Cut here, {describe_tally(tally)}"))
+  }
+
+  [ended, going_on].filter(lines => not lines.is_empty()).map(lines => join(lines, "\n"))
 }
 
 // A node can have only one comment, so everything goes in that, a paragraph at a time.
-fn comment_property(tree: Tree, position: Size, has_tally: Bool) -> Text {
+fn comment_property(tree: Tree, cut: Cut, position: Size, has_tally: Bool) -> Text {
   claim has_comments(result, tree, position)
   claim if has_tally {
     result.starts_with("C[" + describe_tally(tree.tallies[position]))
@@ -131,10 +153,7 @@ fn comment_property(tree: Tree, position: Size, has_tally: Bool) -> Text {
     }
   }
 
-  if tree.endings.get(position) is some(endings) {
-    paragraphs.push(join(endings.map(ending => describe_ending(ending)), "\n"))
-  }
-
+  paragraphs.append(describe_games(tree, cut, position))
   prove every remark in tree.remarks_at(position) { is_in_a_paragraph(paragraphs, remark) }
   if paragraphs.is_empty() { return "" }
   comment = join(paragraphs, "\n\n")
@@ -144,25 +163,25 @@ fn comment_property(tree: Tree, position: Size, has_tally: Bool) -> Text {
   text
 }
 
-fn annotations(tree: Tree, from: Size, position: Size, has_tally: Bool) -> Text {
+fn annotations(tree: Tree, cut: Cut, from: Size, position: Size, has_tally: Bool) -> Text {
   claim has_comments(result, tree, position)
   claim if has_tally {
     result.contains("C[" + describe_tally(tree.tallies[position]))
   }
 
-  comment = comment_property(tree, position, has_tally)
+  comment = comment_property(tree, cut, position, has_tally)
   mark_properties(marks_at(tree, from, position), tree.board.size) + comment
 }
 
-fn root_text(tree: Tree) -> Text {
+fn root_text(tree: Tree, cut: Cut) -> Text {
   claim result.starts_with("(;") and has_comments(result, tree, root)
   claim result.contains("C[" + describe_tally(tree.tallies[root]))
 
   header = "(;FF[4]GM[{tree.board.kind.code}]CA[UTF-8]SZ[{tree.board.size}]"
-  header + annotations(tree, root, root, true)
+  header + annotations(tree, cut, root, root, true)
 }
 
-fn piece_text(tree: Tree, piece: Piece) -> Text {
+fn piece_text(tree: Tree, cut: Cut, piece: Piece) -> Text {
   claim if piece is :closing_parenthesis { result == ")" }
 
   // A node has its own step and comments. It has its own count too, unless it's the only branch and
@@ -180,18 +199,21 @@ fn piece_text(tree: Tree, piece: Piece) -> Text {
   :node(from, branch, is_choice) = piece else return ")"
   has_tally = shows_tally(tree.tallies[branch.position], tree.tallies[from], is_choice)
   start = if is_choice { "\n(;" } else { "\n;" }
-  notes = annotations(tree, from, branch.position, has_tally)
+  notes = annotations(tree, cut, from, branch.position, has_tally)
   "{start}{step_properties(branch.step, tree.board.size)}{notes}"
 }
 
-pub fn to_sgf(tree: Tree) -> Text {
+pub fn to_sgf(tree: Tree, limits: Limits = Limits {}) -> Text {
   // The text is the root node and then each piece of the outline, with nothing left out or added.
-  claim result.bytes
-    == root_text(tree).bytes
-      + outline(tree).flat_map(piece => piece_text(tree, piece).bytes)
-      + ['\n']
+  claim if Cut.new(tree, limits) returns chosen {
+    result.bytes
+      == root_text(tree, chosen).bytes
+        + outline(tree, chosen).flat_map(piece => piece_text(tree, chosen, piece).bytes)
+        + ['\n']
+  }
 
-  var output = root_text(tree)
-  for piece in outline(tree) { output.add(piece_text(tree, piece)) }
+  cut = Cut.new(tree, limits)
+  var output = root_text(tree, cut)
+  for piece in outline(tree, cut) { output.add(piece_text(tree, cut, piece)) }
   output + "\n"
 }

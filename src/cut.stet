@@ -1,0 +1,39 @@
+// Chooses the part of the merged tree that's written, and where each game is named in it. The tree
+// itself isn't changed, so a position that stays has all that it had.
+import ./branches { root }
+import ./merge { MergedGame, Tree }
+
+pub type Depth = Int where it >= 0
+
+pub data Limits { depth: Depth? = none }
+
+pub type Cut {
+  pub readonly stays: List<Bool>,  // For each position.
+  // Each game's number, under the last position of its main line that stays.
+  pub readonly named: Map<Size, List<Size>>,
+}
+
+fn is_within_depth(tree: Tree, limits: Limits, position: Size) -> Bool {
+  depth = limits.depth else return true
+  tree.branches.depths[position] <= depth
+}
+
+fn find_staying(tree: Tree, limits: Limits) -> List<Bool> {
+  List.filled_by(tree.tallies.size, position => is_within_depth(tree, limits, position))
+}
+
+fn last_staying(tree: Tree, stays: [Bool], end: Size) -> Size {
+  var position = end
+  while not stays[position] { position = tree.branches.parents[position] }
+  position
+}
+
+pub fn Cut.new(tree: Tree, limits: Limits) -> Cut {
+  stays = find_staying(tree, limits)
+  var named = Map<Size, List<Size>>()
+  for number, game in tree.games {
+    named.get_or_insert(last_staying(tree, stays, game.end), []).push(number)
+  }
+
+  Cut { stays, named }
+}
