@@ -37,3 +37,7 @@ pub fn Cut.new(tree: Tree, limits: Limits) -> Cut {
 
   Cut { stays, named }
 }
+
+pub fn Cut.loses_a_note(self, game: MergedGame) -> Bool {
+  game.noted.any(position => not @stays[position])
+}

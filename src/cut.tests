@@ -6,7 +6,7 @@ test "a side variation is cut at the same depth, and adds no paragraph" {
     ;B[qd]
     (;W[dd]C[1 game: Black won 0, White won 0, drawn 1
 
-    End of game: 0])
+    End of game: 0 (notes cut)])
     (;W[dp]C[0 games (side variation)]))
     """
 }
@@ -16,7 +16,7 @@ test "a branch that's left alone has no parentheses" {
     (;FF[4]GM[1]CA[UTF-8]SZ[19]C[1 game: Black won 0, White won 0, drawn 1
 
     Cut here, 1 game: Black won 0, White won 0, drawn 1
-    Goes on in game: 0]
+    Goes on in game: 0 (notes cut)]
     ;AB[dp][pd]C[0 games (side variation)])
     """
 }
@@ -36,4 +36,34 @@ test "cut games are in the order read, whichever branches they go on in" {
 
 test "a move beyond the cut still decides a record's turn" {
   expect merged(["(;B[pd]TR[qf];W[nc])"], Limits { depth: 1 }).contains(";B[pd]TR[nc]")
+}
+
+fn loses_a_note(record: Str, depth: Depth) -> Bool {
+  merged([record], Limits { depth }).contains(" (notes cut)]")
+}
+
+test "a comment, a name, a verdict or a mark beyond the cut is a lost note" {
+  note = each("C[a]", "GC[a]", "N[a]", "BM[1]", "TR[aa]", "LB[aa:]", "L[aa]", "DD[aa]", "DD[]")
+  expect loses_a_note("(;B[qd];W[dd]{note})", 1) and loses_a_note("(;B[qd];W[dd];{note})", 1)
+  expect not loses_a_note("(;B[qd];{note};W[dd])", 1)
+}
+
+test "what's empty or dropped isn't a note" {
+  expect not loses_a_note("(;B[qd];W[dd]{each("C[]", "N[]", "TR[]", "BL[30]", "V[1]", "")})", 1)
+}
+
+test "a side variation's step is a note, even if the main line has it too" {
+  step = each("B[dp]", "B[pp]", "B[]", "AB[aa]")
+  expect loses_a_note("(;B[qd];W[dd](;B[pp])(;{step}))", 1)
+  expect not loses_a_note("(;B[qd](;W[dd];B[pp])(;W[dd]))", 2)
+}
+
+test "a dimming that only lasts beyond the cut isn't a lost note" {
+  expect not loses_a_note("(;B[qd]DD[aa];W[dd](;B[pp])(;))", 1)
+  expect loses_a_note("(;B[qd]DD[aa];W[dd](;B[pp])(;{each("DD[aa]", "C[a]")}))", 1)
+}
+
+test "only the record that loses a note is marked, though another has its title and moves" {
+  expect merged(["(;B[qd])", "(;B[qd]C[a])", "(;B[qd])"], Limits { depth: 0 })
+    .ends_with("Goes on in game\nGoes on in game (notes cut)\nGoes on in game])")
 }

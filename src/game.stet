@@ -22,7 +22,12 @@ pub type Outcome = black_won | white_won | drawn | unknown
 pub data Fork { line: Size, step_count: Size }
 
 // What a record says about the position after that many of a line's steps.
-pub data Note { step_count: Size, comments: List<Escaped>, marks: List<Mark> }
+pub data Note {
+  step_count: Size,
+  comments: List<Escaped>,
+  marks: List<Mark>,
+  is_inherited: Bool = false,  // It only repeats the dimming at a fork, and nobody wrote it here.
+}
 
 // The marks by which a note sets or ends a dimming.
 pub fn Note.dimming(self) -> List<Mark> { @marks.filter(mark => mark.kind is :dimmed) }
@@ -190,7 +195,8 @@ fn read_lines(tree: sgf.Tree, size: BoardSize, encoding: Encoding) -> List<Line>
       } else if at == 0 and inherited.any(mark => not mark.points.is_empty()) {
         // A side variation begins with the dimming at its fork.
         dimming_note = line.notes.size
-        line.notes.push(Note { step_count: line.steps.size, comments: [], marks: inherited })
+        step_count = line.steps.size
+        line.notes.push(Note { step_count, comments: [], marks: inherited, is_inherited: true })
       }
 
       after_nodes.push(Progress { step_count: line.steps.size, dimming_note })

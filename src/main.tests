@@ -553,3 +553,36 @@ test "--depth takes a whole number from 0 up" with scenarios {
       == CommandResult { stdout: both_merged }
   })
 }
+
+fn write_four_games() {
+  write_file(
+    "a.sgf",
+    `(;PB[Ann]PW[Bo]RE[B+R];B[qd];W[dd]C[Bo [2k\]: solid];B[pq];W[dp]C[Too slow])`,
+  )
+  write_file("b.sgf", "(;RE[W+2.5];B[dc];W[dp];B[pp])\n")
+  write_file("c.sgf", "(;RE[0];B[qd];W[dd])\n")
+  write_file("d.sgf", "(;RE[W+R];B[dd]TR[dd];W[pp];B[pd])\n")
+}
+
+test "--depth names the games that it cuts, and marks those that lose notes" with scenarios {
+  with_tool(() => {
+    write_four_games()
+    expect run_command("--depth 2 a.sgf b.sgf c.sgf d.sgf") == printed("""
+      (;FF[4]GM[1]CA[UTF-8]SZ[19]C[4 games: Black won 1, White won 2, drawn 1]
+      (;B[qd]C[3 games: Black won 1, White won 1, drawn 1]
+      ;W[dd]C[3 games: Black won 1, White won 1, drawn 1
+
+      a.sgf, Ann vs Bo:
+      Bo [2k\\]: solid
+
+      End of c.sgf: 0
+
+      Cut here, 2 games: Black won 1, White won 1
+      Goes on in a.sgf, Ann vs Bo: B+R (notes cut)
+      Goes on in b.sgf: W+2.5])
+      (;B[pd]TR[pd]C[1 game: Black won 0, White won 1]
+      ;W[dp]C[Cut here, 1 game: Black won 0, White won 1
+      Goes on in d.sgf: W+R]))
+      """)
+  })
+}

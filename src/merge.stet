@@ -38,7 +38,8 @@ pub data MergedGame {
   title: Escaped,
   result: Escaped?,
   outcome: Outcome,
-  end: Size,  // The position where its main line stops.
+  end: Size,          // The position where its main line stops.
+  noted: List<Size>,  // The positions where its record has a note.
 }
 
 pub type Tree {
@@ -158,6 +159,19 @@ fn count_game(edit tallies: List<Tally>, positions: [Size], outcome: Outcome) {
   for visited in positions { tallies[visited].add(outcome) }
 }
 
+// Each step of a side variation counts as a note too. `visited` has the positions along each line.
+fn noted_positions(lines: [Line], visited: [List<Size>]) -> List<Size> {
+  var noted = List<Size>()
+  for index, line in lines {
+    if index > 0 { noted.extend(visited[index][1..]) }
+    for note in line.notes {
+      if not note.is_inherited { noted.push(visited[index][note.step_count]) }
+    }
+  }
+
+  noted
+}
+
 // Adds a game that's already in its standard orientation.
 fn Tree.add_standard(edit self, record: Game, outcome: Outcome) {
   proved require is_standard(record.lines[0].steps)
@@ -209,8 +223,13 @@ fn Tree.add_standard(edit self, record: Game, outcome: Outcome) {
   proof visits_each_prefix_once(@branches, main_line, record.lines[0].steps)
   proof orient.starts_are_standard(record.lines[0].steps, record.lines[0].steps)
   count_game(edit @tallies, main_line, outcome)
-  end = main_line[main_line.size - 1]
-  @games.push(MergedGame { title: record.title, result: record.result, outcome, end })
+  @games.push(MergedGame {
+    title: record.title,
+    result: record.result,
+    outcome,
+    end: main_line[main_line.size - 1],
+    noted: noted_positions(record.lines, visited),
+  })
 }
 
 pub fn Tree.add(edit self, record: Game) {

@@ -100,9 +100,11 @@ fn describe_remark(remark: Remark) -> Escaped {
   join([remark.title, join(remark.note.comments, "\n")], ":\n")
 }
 
-fn describe_game(lead: Str, game: MergedGame) -> Escaped {
-  start = join([escape(lead), game.title], " ")
-  if game.result is some(result) { join([start, result], ": ") } else { start }
+fn describe_game(lead: Str, game: MergedGame, cut: Cut) -> Escaped {
+  var line = join([escape(lead), game.title], " ")
+  if game.result is some(result) { line = join([line, result], ": ") }
+  if cut.loses_a_note(game) { line.add(escape(" (notes cut)")) }
+  line
 }
 
 // Has a paragraph for the games that end at a position, and then one for those that are cut there.
@@ -112,9 +114,9 @@ fn describe_games(tree: Tree, cut: Cut, position: Size) -> List<Escaped> {
   for number in numbers {
     game = tree.games[number]
     if game.end == position {
-      ended.push(describe_game("End of", game))
+      ended.push(describe_game("End of", game, cut))
     } else {
-      going_on.push(describe_game("Goes on in", game))
+      going_on.push(describe_game("Goes on in", game, cut))
       tally.add(game.outcome)
     }
   }
