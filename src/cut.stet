@@ -4,8 +4,9 @@ import ./branches { root }
 import ./merge { MergedGame, Tree }
 
 pub type Depth = Int where it >= 0
+pub type MinGames = Int where it >= 1
 
-pub data Limits { depth: Depth? = none }
+pub data Limits { depth: Depth? = none, min_games: MinGames? = none }
 
 pub type Cut {
   pub readonly stays: List<Bool>,  // For each position.
@@ -18,8 +19,18 @@ fn is_within_depth(tree: Tree, limits: Limits, position: Size) -> Bool {
   tree.branches.depths[position] <= depth
 }
 
+fn has_enough_games(tree: Tree, limits: Limits, position: Size) -> Bool {
+  min_games = limits.min_games else return true
+  tree.tallies[position].games() >= min_games
+}
+
 fn find_staying(tree: Tree, limits: Limits) -> List<Bool> {
-  List.filled_by(tree.tallies.size, position => is_within_depth(tree, limits, position))
+  var stays = List.filled_by(tree.tallies.size, position => {
+    is_within_depth(tree, limits, position) and has_enough_games(tree, limits, position)
+  })
+
+  stays[root] = true
+  stays
 }
 
 fn last_staying(tree: Tree, stays: [Bool], end: Size) -> Size {

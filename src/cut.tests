@@ -67,3 +67,11 @@ test "only the record that loses a note is marked, though another has its title 
   expect merged(["(;B[qd])", "(;B[qd]C[a])", "(;B[qd])"], Limits { depth: 0 })
     .ends_with("Goes on in game\nGoes on in game (notes cut)\nGoes on in game])")
 }
+
+test "once its rival is cut, a game's branch doesn't repeat the count" {
+  expect merged(["(;RE[0];B[qd](;W[dd])(;W[dp]))"], Limits { min_games: 1 }) == """
+    (;FF[4]GM[1]CA[UTF-8]SZ[19]C[1 game: Black won 0, White won 0, drawn 1]
+    ;B[qd]
+    ;W[dd]C[End of game: 0 (notes cut)])
+    """
+}

@@ -1,10 +1,10 @@
-// sgf-merge [--size N] [--depth N] [-o FILE] [--force] [FILE]...
+// sgf-merge [--size N] [--depth N] [--min-games N] [-o FILE] [--force] [FILE]...
 import cli
 import io
 import system
 import ./board { BoardSize }
 import ./collection { Collection }
-import ./cut { Depth, Limits }
+import ./cut { Depth, Limits, MinGames }
 import ./output
 import ./write
 
@@ -16,10 +16,15 @@ data Options {
   force: Bool,            // let --out replace a file that isn't empty
   size: BoardSize?,       // merge only the games on boards of this size
   depth: Depth?,          // leave out the positions after more than this many moves
+  min_games: MinGames?,   // leave out the positions that fewer games than this reach
 }
 
 Options is cli.Cli {
-  files as "FILE", out as "-o --out", size as "--size N", depth as "--depth N"
+  files as "FILE",
+  out as "-o --out",
+  size as "--size N",
+  depth as "--depth N",
+  min_games as "--min-games N"
 }
 
 // The tree is only written if --out isn't an input, and no record had a problem. Only --force lets
@@ -114,7 +119,7 @@ fn write_tree(games: Collection, options: Options) -> u8 {
     _ = report(0, "{name}: a game isn't UTF-8 and has no CA, so it was read as Windows-1252")
   }
 
-  limits = Limits { depth: options.depth }
+  limits = Limits { depth: options.depth, min_games: options.min_games }
   output.write(options.out?.path(), write.to_sgf(tree, limits), options.force) catch e {
     return match e {
       output.Occupied(_) => refuse_to_replace()

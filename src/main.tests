@@ -586,3 +586,72 @@ test "--depth names the games that it cuts, and marks those that lose notes" wit
       """)
   })
 }
+
+test "--min-games leaves out the positions that too few games reach" with scenarios {
+  with_tool(() => {
+    write_four_games()
+    expect run_command("--min-games 2 a.sgf b.sgf c.sgf d.sgf") == printed("""
+      (;FF[4]GM[1]CA[UTF-8]SZ[19]C[4 games: Black won 1, White won 2, drawn 1
+
+      Cut here, 1 game: Black won 0, White won 1
+      Goes on in d.sgf: W+R (notes cut)]
+      ;B[qd]C[3 games: Black won 1, White won 1, drawn 1]
+      ;W[dd]C[3 games: Black won 1, White won 1, drawn 1
+
+      a.sgf, Ann vs Bo:
+      Bo [2k\\]: solid
+
+      End of c.sgf: 0
+
+      Cut here, 2 games: Black won 1, White won 1
+      Goes on in a.sgf, Ann vs Bo: B+R (notes cut)
+      Goes on in b.sgf: W+2.5])
+      """)
+  })
+}
+
+test "--min-games 1 leaves out just the positions that no game played" with scenarios {
+  with_tool(() => {
+    write_file("a.sgf", "(;RE[B+R];B[qd](;W[dd])(;W[dp]C[Or here]))\n")
+    write_file("b.sgf", "(;RE[W+R];B[qd];W[dp](;B[pp])(;B[dd]))\n")
+    expect run_command("--min-games 1 a.sgf b.sgf") == printed("""
+      (;FF[4]GM[1]CA[UTF-8]SZ[19]C[2 games: Black won 1, White won 1]
+      ;B[qd]C[2 games: Black won 1, White won 1]
+      (;W[dd]C[1 game: Black won 1, White won 0
+
+      End of a.sgf: B+R])
+      (;W[dp]C[1 game: Black won 0, White won 1
+
+      a.sgf:
+      Or here]
+      ;B[pp]C[End of b.sgf: W+R (notes cut)]))
+      """)
+  })
+}
+
+test "the root stays, and a game that's left out or repeated doesn't count" with scenarios {
+  with_tool(() => {
+    write_file("a.sgf", "(;SZ[9]C[Lesson 1];B[ee];W[eg])\n")
+    write_file("b.sgf", "(;SZ[19]RE[B+R];B[ee])\n")
+    expect run_command("--size 9 --min-games 2 a.sgf b.sgf ./a.sgf") == CommandResult {
+      stdout: """
+        (;FF[4]GM[1]CA[UTF-8]SZ[9]C[1 game: Black won 0, White won 0, no result 1
+
+        a.sgf:
+        Lesson 1
+
+        Cut here, 1 game: Black won 0, White won 0, no result 1
+        Goes on in a.sgf])
+
+        """,
+      stderr: "sgf-merge: left out 1 game of another size\n",
+    }
+  })
+}
+
+test "--min-games takes a whole number from 1 up" with scenarios {
+  with_tool(() => {
+    number = each("0", "-1", "1.5", "two", "''", "")
+    expect_refusal(run_command("a.sgf --min-games {number}"), "--min-games")
+  })
+}
