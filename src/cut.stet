@@ -6,7 +6,7 @@ import ./merge { MergedGame, Tree }
 pub type Depth = Int where it >= 0
 pub type MinGames = Int where it >= 1
 
-pub data Limits { depth: Depth? = none, min_games: MinGames? = none }
+pub data Limits { depth: Depth? = none, min_games: MinGames? = none, keeps_notes: Bool = false }
 
 pub type Cut {
   pub readonly stays: List<Bool>,  // For each position.
@@ -24,12 +24,28 @@ fn has_enough_games(tree: Tree, limits: Limits, position: Size) -> Bool {
   tree.tallies[position].games() >= min_games
 }
 
+// Makes a position stay, along with those that lead to it.
+fn spare(edit stays: List<Bool>, tree: Tree, noted: Size) {
+  var position = noted
+  while not stays[position] {
+    stays[position] = true
+    position = tree.branches.parents[position]
+  }
+}
+
 fn find_staying(tree: Tree, limits: Limits) -> List<Bool> {
   var stays = List.filled_by(tree.tallies.size, position => {
     is_within_depth(tree, limits, position) and has_enough_games(tree, limits, position)
   })
 
   stays[root] = true
+  if not limits.keeps_notes { return stays }
+  for game in tree.games {
+    for position in game.noted {
+      if is_within_depth(tree, limits, position) { spare(edit stays, tree, position) }
+    }
+  }
+
   stays
 }
 

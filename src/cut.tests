@@ -75,3 +75,23 @@ test "once its rival is cut, a game's branch doesn't repeat the count" {
     ;W[dd]C[End of game: 0 (notes cut)])
     """
 }
+
+// Returns the moves that stay of a record that's too rare to stay but for its notes.
+fn spared_moves(record: Str) -> Text {
+  tree = merged([record], Limits { depth: 3, min_games: 2, keeps_notes: true })
+  tree.lines().filter_map(line => line.trim_prefix("(").strip_prefix(";")?.cut('[').0).join(" ")
+}
+
+test "a dimming spares a position only where the record writes it" {
+  expect spared_moves("(;B[qd]DD[aa];W[dd];B[pp](;W[dp])(;))") == "FF B"
+  expect spared_moves("(;B[qd]DD[aa];W[dd]DD[];B[pp])") == "FF B W"
+}
+
+test "a side variation spares a position that a game played too" {
+  expect spared_moves("(;B[qd](;W[dd];B[pp])(;W[dd]))") == "FF B W"
+}
+
+test "a side variation that begins beyond the depth spares nothing" {
+  expect spared_moves("(;B[qd];W[dd];B[pp](;W[dp])(;W[dq]))") == "FF"
+  expect spared_moves("(;B[qd];W[dd];B[pp](;W[dp])(;AW[dq]))") == "FF B W B AW"
+}

@@ -1,4 +1,4 @@
-// sgf-merge [--size N] [--depth N] [--min-games N] [-o FILE] [--force] [FILE]...
+// sgf-merge [--size N] [--depth N] [--min-games N] [--keep-notes] [-o FILE] [--force] [FILE]...
 import cli
 import io
 import system
@@ -17,6 +17,7 @@ data Options {
   size: BoardSize?,       // merge only the games on boards of this size
   depth: Depth?,          // leave out the positions after more than this many moves
   min_games: MinGames?,   // leave out the positions that fewer games than this reach
+  keep_notes: Bool,       // spare comments, marks and side variations from --min-games
 }
 
 Options is cli.Cli {
@@ -119,7 +120,12 @@ fn write_tree(games: Collection, options: Options) -> u8 {
     _ = report(0, "{name}: a game isn't UTF-8 and has no CA, so it was read as Windows-1252")
   }
 
-  limits = Limits { depth: options.depth, min_games: options.min_games }
+  limits = Limits {
+    depth: options.depth,
+    min_games: options.min_games,
+    keeps_notes: options.keep_notes,
+  }
+
   output.write(options.out?.path(), write.to_sgf(tree, limits), options.force) catch e {
     return match e {
       output.Occupied(_) => refuse_to_replace()

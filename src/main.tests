@@ -655,3 +655,45 @@ test "--min-games takes a whole number from 1 up" with scenarios {
     expect_refusal(run_command("a.sgf --min-games {number}"), "--min-games")
   })
 }
+
+test "--keep-notes spares the notes within the depth, and what leads to them" with scenarios {
+  with_tool(() => {
+    write_file("a.sgf", "(;RE[B+R];B[qd];W[dd];B[pq]C[Good];W[dp];B[cn]C[Beyond the depth])\n")
+    write_file("b.sgf", "(;RE[W+R];B[qd];W[dd]LB[oc:A](;B[dp];W[pp])(;B[oc];W[pp];B[dp]))\n")
+    write_file("c.sgf", "(;RE[B+T];B[qd]DD[aa];W[dp];B[pp];W[dc]C[]BL[30])\n")
+    expect run_command("--depth 4 --min-games 2 --keep-notes a.sgf b.sgf c.sgf") == printed("""
+      (;FF[4]GM[1]CA[UTF-8]SZ[19]C[3 games: Black won 2, White won 1]
+      ;B[qd]DD[aa]C[3 games: Black won 2, White won 1
+
+      Cut here, 1 game: Black won 1, White won 0
+      Goes on in c.sgf: B+T]
+      ;W[dd]DD[]LB[oc:A]C[2 games: Black won 1, White won 1
+
+      Cut here, 1 game: Black won 0, White won 1
+      Goes on in b.sgf: W+R (notes cut)]
+      (;B[pq]C[1 game: Black won 1, White won 0
+
+      a.sgf:
+      Good
+
+      Cut here, 1 game: Black won 1, White won 0
+      Goes on in a.sgf: B+R (notes cut)])
+      (;B[oc]C[0 games (side variation)]
+      ;W[pp]))
+      """)
+  })
+}
+
+test "--keep-notes does nothing without --min-games" with scenarios {
+  with_tool(() => {
+    write_four_games()
+    others = "{each("", "--depth 0", "--depth 2")} a.sgf b.sgf c.sgf d.sgf"
+    expect run_command("--keep-notes {others}") == run_command(others)
+  })
+}
+
+test "--help describes the options that cut the tree" with scenarios {
+  with_tool(() => {
+    expect run_command("--help").stdout.contains(each("--depth N", "--min-games N", "--keep-notes"))
+  })
+}
