@@ -1,5 +1,6 @@
 // Checks the written tree against the spec's rules, on generated games. The model tries all eight
 // copies of each record. It only asks which is the standard one to find where a line should be.
+import ./cut { Depth, Limits, MinGames }
 import ./plain_sgf
 import ./records { Line, Node, Record, Result, Study, Symmetry, View, property }
 import ./samples { merged }
@@ -258,10 +259,11 @@ fn texts_at(placed: [Placed], path: [Text]) -> List<Text> {
   placed.filter(each => each.path == path).map(each => each.text)
 }
 
-test "each node has just the comments that were written for it, byte for byte" (study: Study) {
-  var remarks = List<Placed>(), endings = List<Placed>()
+fn title_of(number: Int) -> Text { "game, {number} vs ?" }
+
+fn remarks_of(study: Study) -> List<Placed> {
+  var remarks = List<Placed>()
   for number, record in study.records {
-    title = "game, {number} vs ?"
     view = study.standard_view(record)
     for line in record.lines() {
       for depth in line.shared_count..line.nodes.size {
@@ -269,13 +271,24 @@ test "each node has just the comments that were written for it, byte for byte" (
           line.nodes[depth].comments.map(each => spelled(each.pieces)).filter(each => each != "")
         if said.is_empty() { continue }
         path = view.path(line.nodes[..depth + 1])
-        remarks.push(Placed { path, text: "{title}:\n{said.join("\n")}" })
+        remarks.push(Placed { path, text: "{title_of(number)}:\n{said.join("\n")}" })
       }
     }
+  }
 
-    result = if record.result is :unknown { "" } else { ": {record.result.text}" }
-    path = view.path(record.lines()[0].nodes)
-    endings.push(Placed { path, text: "End of {title}{result}" })
+  remarks
+}
+
+fn name_of(number: Int, record: Record) -> Text {
+  title_of(number) + if record.result is :unknown { "" } else { ": {record.result.text}" }
+}
+
+test "each node has just the comments that were written for it, byte for byte" (study: Study) {
+  remarks = remarks_of(study)
+  var endings = List<Placed>()
+  for number, record in study.records {
+    path = paths_of(study, record)[0]
+    endings.push(Placed { path, text: "End of {name_of(number, record)}" })
   }
 
   for node in read_back(merge_study(study)) {
@@ -293,4 +306,142 @@ test "turning the records doesn't change the output at all" (
   var turned = copy study
   for index, edit record in turned.records { record.symmetry = symmetries[index] }
   expect merge_study(turned) == merge_study(study)
+}
+
+type SmallDepth = Int where 0 <= it <= 7
+type FewGames = Int where 1 <= it <= 4
+data Options { depth: SmallDepth?, min_games: FewGames?, keeps_notes: Bool }
+
+fn cut_study(study: Study, options: Options) -> Text {
+  merged(study.texts().map(text => text[..]), Limits {
+    depth: options.depth.map(depth => Depth(depth)),
+    min_games: options.min_games.map(count => MinGames(count)),
+    keeps_notes: options.keeps_notes,
+  })
+}
+
+// The positions where a record has a comment, a mark, or a move or setup of a side variation.
+fn notes_of(study: Study, record: Record) -> List<List<Text>> {
+  view = study.standard_view(record)
+  var noted = List<List<Text>>()
+  for index, line in record.lines() {
+    for at in line.shared_count..line.nodes.size {
+      node = line.nodes[at]
+      path = view.path(line.nodes[..at + 1])
+      if not node.marks.is_empty() or node.comments.any(each => spelled(each.pieces) != "") {
+        noted.push(path)
+      }
+
+      if index == 0 { continue }
+      for size in view.path(line.nodes[..at]).size + 1..=path.size { noted.push(path[..size]) }
+    }
+  }
+
+  noted
+}
+
+// Each game's main line, and the positions of all the records' notes.
+data Cutting { options: Options, games: List<List<Text>>, noted: List<List<Text>> }
+
+fn cutting_of(study: Study, options: Options) -> Cutting {
+  Cutting {
+    options,
+    games: study.records.map(record => paths_of(study, record)[0]),
+    noted: study.records.flat_map(record => notes_of(study, record)),
+  }
+}
+
+fn Cutting.is_too_deep(self, path: [Text]) -> Bool {
+  move_count = path.count(step => step.starts_with("B[") or step.starts_with("W["))
+  @options.depth is some(depth) and move_count > depth
+}
+
+fn Cutting.game_count(self, path: [Text]) -> Int { @games.count(game => game.starts_with(path)) }
+
+fn Cutting.keeps(self, path: [Text]) -> Bool {
+  is_rare = @options.min_games is some(least) and @game_count(path) < least
+  is_spared =
+    @options.keeps_notes and @noted.any(note => note.starts_with(path) and not @is_too_deep(note))
+  path.is_empty() or (not @is_too_deep(path) and (is_spared or not is_rare))
+}
+
+test "just the chosen positions stay, in their order, with their counts and marks" (
+  study: Study,
+  options: Options,
+) {
+  cutting = cutting_of(study, options)
+  whole = read_back(merge_study(study))
+  written = read_back(cut_study(study, options))
+  expect written.map(node => (node.path, node.marks, shown_count(written, node.path)))
+    == whole
+      .filter(node => cutting.keeps(node.path))
+      .map(node => (node.path, node.marks, shown_count(whole, node.path)))
+
+  for node in written[1..] {
+    before = node.path[..node.path.size - 1]
+    choices =
+      written.count(each => each.path.size == node.path.size and each.path.starts_with(before))
+    count = cutting.game_count(node.path)
+    expect (node.own_count() is not none)
+      == (choices > 1 or count > 1 or count != cutting.game_count(before))
+  }
+
+  if written.size == whole.size { expect cut_study(study, options) == merge_study(study) }
+}
+
+test "a position that stays has its comments, and names the games that stop there" (
+  study: Study,
+  options: Options,
+) {
+  cutting = cutting_of(study, options)
+  remarks = remarks_of(study)
+  is_whole = study.records.map(record => notes_of(study, record).all(path => cutting.keeps(path)))
+  for node in read_back(cut_study(study, options)) {
+    var ended = List<Text>(), going_on = List<Text>(), results = List<Result>()
+    for number, record in study.records {
+      game = cutting.games[number]
+      name = name_of(number, record) + if is_whole[number] { "" } else { " (notes cut)" }
+      if game == node.path {
+        ended.push("End of {name}")
+      } else if game.starts_with(node.path) and not cutting.keeps(game[..node.path.size + 1]) {
+        going_on.push("Goes on in {name}")
+        results.push(record.result)
+      }
+    }
+
+    if not results.is_empty() { going_on.insert(0, "Cut here, {expected_count(results)}") }
+    paragraphs = [node.own_count() else ""]
+      + texts_at(remarks, node.path)
+      + [ended.join("\n"), going_on.join("\n")]
+    expect node.comment == paragraphs.filter(each => each != "").join("\n\n")
+  }
+}
+
+// The result of a game for each time that one of these nodes names it.
+fn named_results(study: Study, nodes: [Written]) -> List<Result> {
+  var results = List<Result>()
+  for number, record in study.records {
+    times = nodes.sum(node => {
+      node.comment.count("End of {title_of(number)}")
+        + node.comment.count("Goes on in {title_of(number)}")
+    })
+
+    expect times <= 1
+    if times == 1 { results.push(record.result) }
+  }
+
+  results
+}
+
+// This reads only the output, and doesn't ask which positions should have stayed.
+test "each game is named once, and a count is that of the games named at or below it" (
+  study: Study,
+  options: Options,
+) {
+  written = read_back(cut_study(study, options))
+  expect named_results(study, written).size == study.records.size
+  for node in written {
+    below = written.filter(each => each.path.starts_with(node.path))
+    expect shown_count(written, node.path) == expected_count(named_results(study, below))
+  }
 }
