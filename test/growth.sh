@@ -44,6 +44,12 @@ try '(;B[qd]' 'C[said %d]TR[aa]' ')' 0 said $count
 try '(;B[qd]C' '[said %d]' ')' 0 said $count
 try '(;B[qd]C[' 'said %d' '])' 0 said $count
 
+# Many games are cut at one position, and many notes are lost or spared along one line.
+try '' '(;B[qd];W[dd]C[said %d])' '' 0 '(notes cut)' $count --depth 1
+try '(;B[qd]' ';W[dd]C[said %d]' ')' 0 said $count --min-games 2 --keep-notes
+try '(;B[qd]' ';W[dd]C[said %d]' ')' 0 said 9 --min-games 2 --keep-notes --depth 10
+try '(;B[qd]' '(;W[dd]C[said %d])' ')' 0 '(notes cut)' 1 --min-games 2
+
 # Many files, each named twice. Their names have to fit on one command line.
 mkdir many
 cd many

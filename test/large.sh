@@ -1,5 +1,5 @@
 #!/bin/sh
-# Merges a large collection, and a very deep record, with the built program.
+# Merges and cuts a large collection, and a very deep record, with the built program.
 set -eu
 
 # Writes 125 games of 250 moves, with comments and marks, in each of the eight orientations.
@@ -32,6 +32,18 @@ awk '
 [ "$(grep -cF 'Ann [2k\]: hm' tree.out)" = 24000 ]
 [ "$(grep -c '^;B\[\(..\)\]TR\[\1\]C' tree.out)" = 3000 ]
 
+# Eight games reach each position after the first move, and each game's last note is on move 241.
+"$PROGRAM" game-*.sgf --depth 250 --min-games 8 | cmp - tree.out
+"$PROGRAM" game-*.sgf --depth 20 > cut.out
+[ "$(grep -cE '^\(?;[BW]\[' cut.out)" = $((1 + 125 * 19)) ]
+[ "$(grep -c '^Goes on in .* (notes cut)' cut.out)" = 1000 ]
+"$PROGRAM" game-*.sgf --min-games 9 | grep -cx 'Cut here, 1000 games: Black won 600, White won 400' |
+  grep -qx 1
+"$PROGRAM" game-*.sgf --min-games 9 --keep-notes > noted.out
+[ "$(grep -cE '^\(?;[BW]\[' noted.out)" = $((1 + 125 * 240)) ]
+[ "$(grep -cF 'Ann [2k\]: hm' noted.out)" = 24000 ]
+[ "$(grep -c '^Goes on in .*+R[])]*$' noted.out)" = 1000 ]
+
 # Each of these moves has a side variation, so the output nests as deeply as the input.
 awk 'BEGIN {
   for (move = 0; move < 100000; move++) printf "(;B[qd]"
@@ -42,3 +54,5 @@ awk 'BEGIN {
 "$PROGRAM" deep.sgf -o deep.out
 [ "$(grep -c 'side variation' deep.out)" = 99999 ]
 "$PROGRAM" deep.out | grep -cF 'B[qd]' | grep -qx 100000
+"$PROGRAM" deep.sgf --min-games 2 --keep-notes | grep -c 'side variation' | grep -qx 99999
+"$PROGRAM" deep.sgf --depth 50000 | grep -c 'side variation' | grep -qx 49999
