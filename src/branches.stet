@@ -1,5 +1,5 @@
 // Gives a number to each position, so that the same steps always lead to the same number.
-import ./steps { Step }
+import ./steps { Step, move_count }
 
 // The empty board. Other positions are numbered in the order that they're first reached.
 pub const root: Size = 0
@@ -17,9 +17,8 @@ pub type Branches {
   pub readonly depths: List<Size> = [0],
 }
   claim @paths.size == @next.size + 1 and @parents.size == @paths.size
-  claim @depths.size == @paths.size and every position, path in @paths {
-    @depths[position] == path.count(step => step is :play(_, _) | :pass(_))
-  }
+  claim @depths.size == @paths.size
+    and every position, path in @paths { @depths[position] == move_count(path) }
   claim @paths[root].size == 0
   // No two positions are reached by the same steps.
   claim every a in 0..@paths.size {
@@ -72,6 +71,39 @@ pub fn Branches.follow(edit self, start: Size, steps: [Step]) -> List<Size> {
   for index, step in steps { visited.push(@advance(visited[index], step)) }
 
   visited
+}
+
+// Whether the line to `later` goes through `earlier`, which may be the same position.
+pub spec fn Branches.is_on_way(self, earlier: Int, later: Int) -> Bool {
+  0 <= earlier < @paths.size
+    and 0 <= later < @paths.size
+    and @paths[earlier].is_prefix_of(@paths[later])
+}
+
+// The way to a position is the way to its parent, and then the position itself.
+pub proof fn way_goes_through_parent(known: Branches, later: Size) {
+  require root < later < known.paths.size
+
+  claim known.parents[later] < later and not known.is_on_way(later, known.parents[later])
+  claim every earlier in 0..known.paths.size {
+    known.is_on_way(earlier, later)
+      == (earlier == later or known.is_on_way(earlier, known.parents[later]))
+  }
+}
+
+// So a position that's added is never on the way to one that was there already.
+pub proof fn way_has_lower_numbers(known: Branches, later: Size) {
+  require later < known.paths.size
+  decreases later
+
+  claim every earlier in 0..known.paths.size {
+    if known.is_on_way(earlier, later) { earlier <= later }
+  }
+
+  if later > root {
+    way_goes_through_parent(known, later)
+    way_has_lower_numbers(known, known.parents[later])
+  }
 }
 
 pub spec fn Branches.leads(self, from: Size, branch: Branch) -> Bool {

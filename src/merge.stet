@@ -42,6 +42,15 @@ pub data MergedGame {
   noted: List<Size>,  // The positions where its record has a note.
 }
 
+pub spec fn count_through(
+  games: [MergedGame],
+  known: Branches,
+  position: Int,
+  outcome: Outcome,
+) -> Int {
+  games.count(game => game.outcome == outcome and known.is_on_way(position, game.end))
+}
+
 pub type Tree {
   pub readonly board: Board,
   pub readonly branches: Branches,
@@ -51,6 +60,13 @@ pub type Tree {
   pub readonly dimming: Dimming = Dimming.new(),
 }
   claim @tallies.size == @branches.paths.size
+  claim every game in @games { game.end < @tallies.size }
+  // A position counts just the games whose main lines go through it.
+  claim every position, tally in @tallies {
+    every each: Outcome {
+      tally.with_outcome(each) == count_through(@games, @branches, position, each)
+    }
+  }
   // Only a side variation can be in another orientation.
   claim every position, path in @branches.paths {
     @tallies[position].games() == 0 or is_standard(path)
@@ -77,6 +93,13 @@ pub spec fn Tree.counts_one_more(self, before: Tree, played: [Step], outcome: Ou
           + if each == outcome and is_standard(path) and opens_with(played, path) { 1 } else { 0 }
     }
   }
+}
+
+// Whether this lists the games of `before`, and then one with a record's title and result.
+pub spec fn Tree.lists_one_more(self, before: Tree, record: Game, outcome: Outcome) -> Bool {
+  @games.last() is some(game)
+    and @games == before.games + [game]
+    and (game.title, game.result, game.outcome) == (record.title, record.result, outcome)
 }
 
 // Whether a standard position is reached by the first `count` steps of `played`, turned some way.
@@ -121,6 +144,7 @@ pub spec fn Tree.has_record(self, record: Game) -> Bool {
 fn Tree.add_line(edit self, start: Size, line: Line, title: Escaped) -> List<Size> {
   require start < @tallies.size
 
+  claim @games == old @games
   claim @board == old @board and (old @branches).paths.is_prefix_of(@branches.paths)
   claim are_along(@branches.paths, result, (old @branches).paths[start], line.steps)
   claim @keeps_remarks(old self) and are_noted(self, result, line.notes, title)
@@ -132,6 +156,7 @@ fn Tree.add_line(edit self, start: Size, line: Line, title: Escaped) -> List<Siz
 
   positions = @branches.follow(start, line.steps)
   @tallies.grow_to(@branches.position_count(), Tally {})
+  proof counts_survive_growth(@games, old @branches, @branches)
   @dimming.add_line(positions, line.notes)
   for index, note in line.notes {
     invariant @keeps_remarks(old self) and are_noted(self, positions, line.notes[..index], title)
@@ -177,6 +202,8 @@ fn Tree.add_standard(edit self, record: Game, outcome: Outcome) {
   proved require is_standard(record.lines[0].steps)
 
   claim @board == old @board
+  claim @lists_one_more(old self, record, outcome)
+    and @branches.paths[@games[@games.size - 1].end] == record.lines[0].steps
   claim @keeps_remarks(old self)
   claim every index in 0..record.lines.size { has_standard_line(self, record, index) }
   claim (old @branches).paths.is_prefix_of(@branches.paths)
@@ -201,7 +228,7 @@ fn Tree.add_standard(edit self, record: Game, outcome: Outcome) {
   for index in 1..record.lines.size {
     // Each line so far is at the positions of its own steps, with its notes.
     invariant visited.size == index and are_visited(self, visited, record)
-    invariant @board == old @board and @keeps_remarks(old self)
+    invariant @board == old @board and @games == old @games and @keeps_remarks(old self)
 
     invariant every position in 0..@tallies.size {
       every each: Outcome {
@@ -239,6 +266,10 @@ pub fn Tree.add(edit self, record: Game) {
   claim @counts_one_more(old self, record.lines[0].steps, record.outcome())
   claim @tallies[root].games() == (old @tallies)[root].games() + 1
   claim every count in 0..=record.lines[0].steps.size { @has_opening(record.lines[0].steps, count) }
+
+  // It's listed once, with the position where its main line ends.
+  claim @lists_one_more(old self, record, record.outcome())
+    and orient.is_standard_copy(@branches.paths[@games[@games.size - 1].end], record.lines[0].steps)
 
   // All its lines are in the tree, with their comments and marks, and no earlier ones are lost.
   claim @has_record(record)

@@ -1,6 +1,6 @@
 // Puts the merged tree's positions in the order that SGF writes them, with its parentheses.
 import ./branches { Branch, root }
-import ./cut { Cut }
+import ./cut { Cut, is_connected }
 import ./merge { Tree }
 import ./steps { Step }
 
@@ -77,12 +77,20 @@ fn push_branches(edit pending: List<Piece>, tree: Tree, from: Size, take leaving
 }
 
 fn staying(take leaving: List<Branch>, cut: Cut) -> List<Branch> {
+  claim every branch in result { (old leaving).has(branch) }
+  claim every position, does_stay in cut.stays {
+    result.count(each => each.position == position)
+      == if does_stay { (old leaving).count(each => each.position == position) } else { 0 }
+  }
+
   leaving.retain(branch => cut.stays[branch.position])
   leaving
 }
 
 // Lists all that comes after the root node.
 pub fn outline(tree: Tree, cut: Cut) -> List<Piece> {
+  proved require is_connected(cut.stays, tree)
+
   // The parentheses balance, and a reader reaches each node by its position's own steps.
   claim read_back(result, tree.branches.paths) is some(end) and end.forks.is_empty()
 
@@ -101,7 +109,7 @@ pub fn outline(tree: Tree, cut: Cut) -> List<Piece> {
   while pending.pop() is some(next) {
     invariant read_back(pieces, tree.branches.paths) is some(cursor)
       and completes(pending, cursor, tree.branches.paths)
-    invariant are_listed_after_parents(pieces, pending, tree.branches.parents)
+    invariant are_listed_after_parents(pieces, pending, tree.branches.parents, cut.stays)
 
     if next is :node(_, branch, _) {
       push_branches(edit pending, tree, branch.position, staying(leaving[branch.position], cut))
@@ -110,6 +118,6 @@ pub fn outline(tree: Tree, cut: Cut) -> List<Piece> {
     pieces.push(next)
   }
 
-  proof all_are_listed(pieces, tree.branches.parents)
+  proof all_are_listed(pieces, tree.branches.parents, cut.stays)
   pieces
 }

@@ -14,6 +14,10 @@ pub data Setup { black: List<Point>, white: List<Point>, cleared: List<Point> }
 pub type Step = play(Color, Point) | pass(Color) | set_up(Setup)
 
 // A pass is a move, and a setup isn't.
+pub spec fn move_count(played: [Step]) -> Int {
+  played.count(step => step is :play(_, _) | :pass(_))
+}
+
 pub fn Step.is_move(self) -> Bool { self is not :set_up(_) }
 
 fn turned_points(points: [Point], turn: Turn) -> List<Point> {

@@ -216,6 +216,14 @@ pub fn to_sgf(tree: Tree, limits: Limits = Limits {}) -> Text {
 
   cut = Cut.new(tree, limits)
   var output = root_text(tree, cut)
-  for piece in outline(tree, cut) { output.add(piece_text(tree, cut, piece)) }
+  pieces = outline(tree, cut)
+  for index, piece in pieces {
+    invariant output.bytes
+      == root_text(tree, cut).bytes
+        + pieces[..index].flat_map(done => piece_text(tree, cut, done).bytes)
+
+    output.add(piece_text(tree, cut, piece))
+  }
+
   output + "\n"
 }

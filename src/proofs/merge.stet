@@ -131,3 +131,24 @@ proof fn visits_each_prefix_once(known: Branches, visited: [Size], steps: [Step]
     if known.paths[position].is_prefix_of(steps) { visited[known.paths[position].size] == position }
   }
 }
+
+proof fn counts_survive_growth(games: [MergedGame], before: Branches, after: Branches) {
+  require before.paths.is_prefix_of(after.paths),
+    every game in games { game.end < before.paths.size }
+
+  claim every position in 0..after.paths.size {
+    every each: Outcome {
+      count_through(games, after, position, each)
+        == if position < before.paths.size {
+          count_through(games, before, position, each)
+        } else {
+          0
+        }
+    }
+  }
+
+  if games.last() is some(game) {
+    counts_survive_growth(games[..games.size - 1], before, after)
+    branches.way_has_lower_numbers(after, game.end)
+  }
+}

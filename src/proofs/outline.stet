@@ -1,4 +1,4 @@
-// Why the outline has each position once, and reads back as the tree.
+// Why the outline has each position that stays once, and reads back as the tree.
 part of outline
 
 // Whether the stack would finish the tree from `cursor`, if none of its nodes had branches.
@@ -10,12 +10,21 @@ spec fn completes(pending: [Piece], cursor: Cursor, paths: [List<Step>]) -> Bool
     and completes(rest, moved, paths)
 }
 
-// A position is listed or pending once its parent is listed, and not before.
-spec fn are_listed_after_parents(pieces: [Piece], pending: [Piece], parents: [Size]) -> Bool {
+// A position that stays is listed or pending once its parent is listed, and not before.
+spec fn are_listed_after_parents(
+  pieces: [Piece],
+  pending: [Piece],
+  parents: [Size],
+  stays: [Bool],
+) -> Bool {
   every position in 1..parents.size {
     parent = parents[position]
     node_count(pieces, position) + node_count(pending, position)
-      == if parent == root or node_count(pieces, parent) > 0 { 1 } else { 0 }
+      == if stays.get(position) == true and (parent == root or node_count(pieces, parent) > 0) {
+        1
+      } else {
+        0
+      }
   }
 }
 
@@ -55,9 +64,13 @@ proof fn branch_fits(
   }
 }
 
-proof fn all_are_listed(pieces: [Piece], parents: [Size]) {
-  require are_listed_after_parents(pieces, [], parents)
-  require every position in 1..parents.size { parents[position] < position }
+proof fn all_are_listed(pieces: [Piece], parents: [Size], stays: [Bool]) {
+  require are_listed_after_parents(pieces, [], parents, stays), stays.size == parents.size
+  require every position in 1..parents.size {
+    parents[position] < position and (stays[parents[position]] or not stays[position])
+  }
 
-  claim every position in 1..parents.size { node_count(pieces, position) == 1 }
+  claim every position in 1..parents.size {
+    node_count(pieces, position) == if stays[position] { 1 } else { 0 }
+  }
 }

@@ -1,0 +1,54 @@
+// Why the limits never leave out a position on the way to one that they keep.
+part of cut
+
+proof fn later_is_deeper_and_rarer(tree: Tree, limits: Limits) {
+  claim every later in 0..tree.tallies.size {
+    every earlier in 0..tree.tallies.size {
+      if tree.branches.is_on_way(earlier, later) {
+        (is_too_deep(tree, limits, later) or not is_too_deep(tree, limits, earlier))
+          and tree.tallies[later].games() <= tree.tallies[earlier].games()
+      }
+    }
+  } by {
+    if tree.branches.is_on_way(earlier, later) {
+      prefix_has_no_more_moves(tree.branches.paths[earlier], tree.branches.paths[later])
+      earlier_has_no_fewer_games(tree.games, tree.branches, earlier, later)
+      prove every each: Outcome {
+        tree.tallies[later].with_outcome(each) <= tree.tallies[earlier].with_outcome(each)
+      }
+
+      prove tree.tallies[later].with_outcome(:black_won)
+        <= tree.tallies[earlier].with_outcome(:black_won)
+      prove tree.tallies[later].with_outcome(:white_won)
+        <= tree.tallies[earlier].with_outcome(:white_won)
+      prove tree.tallies[later].with_outcome(:drawn) <= tree.tallies[earlier].with_outcome(:drawn)
+      prove tree.tallies[later].with_outcome(:unknown)
+        <= tree.tallies[earlier].with_outcome(:unknown)
+    }
+  }
+}
+
+proof fn prefix_has_no_more_moves(prefix: [Step], path: [Step]) {
+  require prefix.is_prefix_of(path)
+
+  claim move_count(prefix) <= move_count(path)
+
+  prove path == prefix + path[prefix.size..]
+}
+
+proof fn earlier_has_no_fewer_games(
+  games: [MergedGame],
+  known: Branches,
+  earlier: Int,
+  later: Int,
+) {
+  require known.is_on_way(earlier, later)
+
+  claim every each: Outcome {
+    count_through(games, known, later, each) <= count_through(games, known, earlier, each)
+  }
+
+  if games.size > 0 {
+    earlier_has_no_fewer_games(games[..games.size - 1], known, earlier, later)
+  }
+}
