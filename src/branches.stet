@@ -80,18 +80,7 @@ pub spec fn Branches.is_on_way(self, earlier: Int, later: Int) -> Bool {
     and @paths[earlier].is_prefix_of(@paths[later])
 }
 
-// The way to a position is the way to its parent, and then the position itself.
-pub proof fn way_goes_through_parent(known: Branches, later: Size) {
-  require root < later < known.paths.size
-
-  claim known.parents[later] < later and not known.is_on_way(later, known.parents[later])
-  claim every earlier in 0..known.paths.size {
-    known.is_on_way(earlier, later)
-      == (earlier == later or known.is_on_way(earlier, known.parents[later]))
-  }
-}
-
-// So a position that's added is never on the way to one that was there already.
+// A position that's added is never on the way to one that was there already.
 pub proof fn way_has_lower_numbers(known: Branches, later: Size) {
   require later < known.paths.size
   decreases later
@@ -100,10 +89,7 @@ pub proof fn way_has_lower_numbers(known: Branches, later: Size) {
     if known.is_on_way(earlier, later) { earlier <= later }
   }
 
-  if later > root {
-    way_goes_through_parent(known, later)
-    way_has_lower_numbers(known, known.parents[later])
-  }
+  if later > root { way_has_lower_numbers(known, known.parents[later]) }
 }
 
 pub spec fn Branches.leads(self, from: Size, branch: Branch) -> Bool {

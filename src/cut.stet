@@ -86,7 +86,7 @@ fn spare(edit stays: List<Bool>, tree: Tree, noted: Size) {
 
   var position = noted
   while not stays[position] {
-    invariant stays.size == old stays.size
+    // The part of the way that comes after `position` has been spared.
     invariant position == noted or tree.branches.is_on_way(position, noted)
     invariant every each in 0..stays.size {
       stays[each]
@@ -94,7 +94,6 @@ fn spare(edit stays: List<Bool>, tree: Tree, noted: Size) {
           or (tree.branches.is_on_way(each, noted) and not tree.branches.is_on_way(each, position)))
     }
 
-    proof branches.way_goes_through_parent(tree.branches, position)
     stays[position] = true
     position = tree.branches.parents[position]
   }
@@ -141,6 +140,7 @@ fn last_staying(tree: Tree, stays: [Bool], end: Size) -> Size {
 
   var position = end
   while not stays[position] {
+    // Nothing stays between `position` and the end.
     invariant tree.branches.is_on_way(position, end)
     invariant every other, does_stay in stays {
       if does_stay and tree.branches.is_on_way(other, end) {
@@ -148,7 +148,6 @@ fn last_staying(tree: Tree, stays: [Bool], end: Size) -> Size {
       }
     }
 
-    proof branches.way_goes_through_parent(tree.branches, position)
     position = tree.branches.parents[position]
   }
 

@@ -13,17 +13,6 @@ proof fn later_is_deeper_and_rarer(tree: Tree, limits: Limits) {
     if tree.branches.is_on_way(earlier, later) {
       prefix_has_no_more_moves(tree.branches.paths[earlier], tree.branches.paths[later])
       earlier_has_no_fewer_games(tree.games, tree.branches, earlier, later)
-      prove every each: Outcome {
-        tree.tallies[later].with_outcome(each) <= tree.tallies[earlier].with_outcome(each)
-      }
-
-      prove tree.tallies[later].with_outcome(:black_won)
-        <= tree.tallies[earlier].with_outcome(:black_won)
-      prove tree.tallies[later].with_outcome(:white_won)
-        <= tree.tallies[earlier].with_outcome(:white_won)
-      prove tree.tallies[later].with_outcome(:drawn) <= tree.tallies[earlier].with_outcome(:drawn)
-      prove tree.tallies[later].with_outcome(:unknown)
-        <= tree.tallies[earlier].with_outcome(:unknown)
     }
   }
 }
@@ -32,8 +21,6 @@ proof fn prefix_has_no_more_moves(prefix: [Step], path: [Step]) {
   require prefix.is_prefix_of(path)
 
   claim move_count(prefix) <= move_count(path)
-
-  prove path == prefix + path[prefix.size..]
 }
 
 proof fn earlier_has_no_fewer_games(
