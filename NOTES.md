@@ -54,17 +54,14 @@ None.
   though a viewer may show only one.
 - A dimming (`DD`) lasts along its own line until that line changes it. A position that several
   lines share dims what any of them dims, and the output has a `DD` wherever that changes.
-- Records are read, checked, turned and counted whole before the tree is cut. So a bad move beyond
-  the cut stops the run, and a move beyond it may decide a record's turn. Parentheses and counts are
-  then written for the branches that stay.
-- `--depth` counts moves and passes from the root, in side variations too. A setup isn't a move, so
-  one that follows the last move allowed still stays.
-- A note is a comment, a name, a verdict, a mark, or a move or setup of a side variation, even one
-  that a game also played. A dimming is a note only where the record writes `DD`, and `DD[]` is one.
-- `--keep-notes` spares a position from `--min-games` if it has a note or leads to one. A note
-  beyond `--depth` spares nothing.
-- A game whose main line is cut is named at the last position of that line that stays, in a final
-  paragraph that begins "Cut here" and counts just those games. They're in the order read.
+- A setup that follows the last move that `--depth` allows still stays.
+- After a cut, parentheses and counts are written for the branches that stay. So a branch whose
+  rivals were all cut has no parentheses, and may show no count.
+- A side variation's move or setup is a note even where a game played it too. `DD[]` is a note, and
+  so is an empty label.
+- "Cut here" is a comment's last paragraph. It counts just the games cut there, and names them in
+  the order read. Cutting only a side variation adds no such paragraph.
+- An N that's too large for 64 bits is a wrong command line.
 - The output is UTF-8. A game that's valid UTF-8 is read as that, whatever its `CA` says. Otherwise
   it's read as Windows-1252 if `CA` names that or Latin-1, and refused if `CA` names another. With
   no `CA` it's read as Windows-1252 too, unless some other value in it is UTF-8 beyond ASCII. Such a

@@ -34,6 +34,9 @@ The second game was recorded a quarter turn away from the first, so this prints:
 | `-o FILE` | Save the tree there, all or nothing. A file that isn't empty, or a link to one, is refused. |
 | `--force` | Let `-o` replace such a file. A named input, or the file on standard input, is still refused. |
 | `--size N` | Merge only the games on N×N boards. Without it, mixed sizes are refused. |
+| `--depth N` | Leave out each position after more than N moves, in side variations too. N is at least 0. |
+| `--min-games N` | Leave out each position that fewer than N games reach. N is at least 1. |
+| `--keep-notes` | Spare from `--min-games` each position that has a note, and those that lead to it. |
 
 If any record can't be read, it lists each by file and line, writes nothing and exits with 1. Broken
 syntax is listed once for its file, and hides that file's other problems. It exits with 2 for a
@@ -65,6 +68,33 @@ as a game here. Split such a record into its games first.
 The words in a comment aren't turned, so "Q16" or "upper left" still means the board as it was
 recorded. NOTES.md has the finer rules. A thousand games of 250 moves take about 0.3 s and 80 MB.
 
+## Cutting the tree down to the opening
+`--depth` and `--min-games` choose which positions stay, and can be combined. The root always stays.
+A pass is a move and a setup isn't, so `--depth 0` still shows handicap stones. Side variations
+count for nothing, so `--min-games 1` removes just the positions that no game played. Records are
+still read, checked, turned and counted whole, and a position that stays keeps all that it had.
+
+A game whose main line is cut is named at the last position of that line that stays. With the two
+games above, `tmp/sgf-merge --min-games 2 tmp/games/*.sgf` prints:
+
+    (;FF[4]GM[1]CA[UTF-8]SZ[19]C[2 games: Black won 1, White won 1]
+    ;B[qd]C[2 games: Black won 1, White won 1]
+    ;W[dd]C[2 games: Black won 1, White won 1
+
+    tmp/games/a.sgf, Ann vs Bo:
+    Bo [2k\]: solid
+
+    Cut here, 2 games: Black won 1, White won 1
+    Goes on in tmp/games/a.sgf, Ann vs Bo: B+R
+    Goes on in tmp/games/b.sgf: W+2.5 (notes cut)])
+
+A note is a comment (names and verdicts included), a mark, or a move or setup of a side variation.
+A dimming is a note only where the record writes `DD`. A note goes with its position, as b.sgf's
+triangle did here, and its record's "Goes on in" or "End of" line then ends with `(notes cut)`.
+
+`--keep-notes` keeps those positions, however few games reach them. It never overrides `--depth`,
+and a note beyond the depth spares nothing. Without `--min-games` it does nothing.
+
 ## What's proved
 These hold for every input on which the code returns. That it never panics is only tested.
 
@@ -88,6 +118,16 @@ These hold for every input on which the code returns. That it never panics is on
   no later game removes one. That they appear nowhere else is only tested.
 - Pooling a position's marks loses no mark on a point and no label's text, and adds no mark.
 
+**Cutting**
+- Just the positions that the three options choose stay, along with the root, and the whole way to
+  each of them stays. Without `--depth` or `--min-games`, all do.
+- With `--keep-notes`, each note that was found within the depth stays. Finding a record's notes is
+  only tested.
+- Each game is listed once, under the last position of its main line that stays, in the order read.
+  Each position's count is that of the games whose main lines go through it, result by result.
+  Writing that list as "End of", "Cut here" and "Goes on in" lines, and `(notes cut)`, are only
+  tested.
+
 Those start from a game as it was read, and end at the tree in memory.
 
 **Reading**
@@ -99,7 +139,8 @@ Those start from a game as it was read, and end at the tree in memory.
   once, and that a good record is merged and not listed, are only tested.
 
 **Writing**
-- Each position is written once, in balanced parentheses, below the position that leads to it.
+- Each position that stays is written once, in balanced parentheses, below the position that leads
+  to it. No other is written.
 - Its node has its own count, unless it's the only branch and the count hasn't changed. It has each
   of its comments, byte for byte, and they can't close the node's comment early or escape its
   closing bracket. How moves and marks are spelled, and that the marks are written, are only tested.
@@ -114,18 +155,21 @@ Those start from a game as it was read, and end at the tree in memory.
 ## What's only tested
 Besides what's named above: parsing SGF's trees, reading boards, moves, setups and marks, choosing
 an encoding and warning of a guess, Windows-1252, how labels are joined, how far a dimming lasts,
-the titles and endings in comments, the order of branches, exit codes, and that the whole tree is
-saved, or nothing.
+the titles and endings in comments, the order of branches, reading the options, exit codes, and that
+the whole tree is saved, or nothing.
 
 - src/model.tests checks the written tree against a model that tries all eight copies of each
   record. Its generated games have nested variations, every kind of setup and mark, comments full of
-  escapes, and boards of 1 to 52 lines. It reads the output with a reader of its own.
+  escapes, and boards of 1 to 52 lines. It reads the output with a reader of its own. It also cuts
+  each tree by drawn options, compares what stays with the uncut tree, and adds up the games that
+  are named at and below each position.
 - src/main.tests follows generated text through the command, in UTF-8 and Latin-1.
   src/encoding.tests mixes the two in one game.
 - src/main.tests also draws runs with and without `--force`, and checks every file after each. It
   has two runs save to one file at once.
 - src/damage.tests damages generated records at random. Each has to be merged or listed.
-- test/large.sh runs the built program on a thousand games, and on variations 100,000 deep.
+- test/large.sh runs the built program on a thousand games, and on variations 100,000 deep, whole
+  and cut.
 - test/growth.sh repeats each part of the input 100,000 times, and names 20,000 files twice each,
   under a time limit.
 
