@@ -15,13 +15,15 @@ None.
    each record that loses one is marked `(notes cut)`.
 5. A comment comes out as it went in, escaped brackets included, and can't break the tree around it.
 6. A record that can't be read is never left out quietly.
-7. Without `--force`, no file's contents are ever replaced. A named input, or the file on standard
-   input, never is.
+7. Without `--force`, no file's contents are ever replaced. A named input, a record in a given
+   folder, or the file on standard input, never is.
 8. Every position that stays after a cut has the same stones, counts, marks and players' comments as
    in the uncut tree.
 9. Every merged game is named in exactly one "End of" or "Goes on in" line. At each position, the
    games that end there, are cut there or go on in its branches add up to its count, result by
    result.
+10. A folder gives exactly the tree that naming its records one by one, in the order of their paths'
+    bytes, would give.
 
 ## Other rules
 - The standard orientation puts the first move as far right as it can go, and then as high. If that
@@ -72,6 +74,12 @@ None.
   15 lines. An empty file is refused, and so is text before, between or after a file's games.
 - Hard links are paths to one file. A name that leads to no file is listed each time that it's
   given.
+- In a folder, a link goes by its own name, and its file may be anywhere. One that ends in `.sgf`
+  and leads nowhere is listed as a problem. So is a pipe, a socket or a device with such a name,
+  since reading it might never end.
+- A folder that can't be read is listed, at any depth, where its path sorts. The given folder then
+  isn't also said to have no `.sgf` files. Nor is one whose records were all read before.
+- A tree that was saved in a given folder as `.sgf` is one of its records from then on.
 - `-o` is checked before any record is read, and again as the tree is saved. A file that's filled in
   between is refused in the same way.
 - The file on standard input is refused as `-o` even when files are named, though it isn't read
