@@ -6,6 +6,7 @@ import ./board { BoardSize }
 import ./collection { Collection }
 import ./cut { Depth, Limits, MinGames }
 import ./output
+import ./sources { Source }
 import ./write
 
 // Merges SGF game records into one tree of variations. Openings that are the same after turning or
@@ -31,11 +32,12 @@ Options is cli.Cli {
 // The tree is only written if --out isn't an input, and no record had a problem. Only --force lets
 // it replace a file.
 claim before output.write(out, _, may_replace) {
-  last overwrites_an_input(checked) returned false
+  last overwrites_an_input(checked, compared) returned false
     and out == checked.out?.path()
     and may_replace == checked.force
-    and last read_games(options) returned games
+    and last read_games(options, inputs) returned games
     and options == checked
+    and inputs == compared
     and games.problems.is_empty()
 }
 
@@ -57,7 +59,7 @@ fn add_input(edit games: Collection, name: Str, path: Path?) {
   games.add_file(name, contents)
 }
 
-fn read_games(options: Options) -> Collection {
+fn read_games(options: Options, inputs: [Source]) -> Collection {
   claim if io.Reader.read_all failed _ or io.reader_or_stdin failed _ or io.stat failed _ {
     not result.problems.is_empty()
   }
@@ -67,25 +69,27 @@ fn read_games(options: Options) -> Collection {
 
   // Several names may lead to one file, which is known by its device and inode.
   var seen = Set<(Int, Int)>()
-  for file in options.files {
-    found = io.stat(file.path()) catch e {
-      games.add_unreadable_file(file.text(), "{e.reason}")
+  for input in inputs {
+    if input.kind is :problem(reason) { games.add_unreadable_file(input.name, reason) }
+    if input.kind is not :file { continue }
+    found = io.stat(input.path) catch e {
+      games.add_unreadable_file(input.name, "{e.reason}")
       continue
     }
 
     if found is some(stat) and not seen.add((stat.device, stat.inode)) { continue }
-    add_input(edit games, file.text(), file.path())
+    add_input(edit games, input.name, input.path)
   }
 
   games
 }
 
-fn overwrites_an_input(options: Options) -> Bool {
-  // It only answers no once the system has said that each named file is another one.
+fn overwrites_an_input(options: Options, inputs: [Source]) -> Bool {
+  // It only answers no once the system has said that each input is another one.
   claim if succeeds and not result and options.out is some(out) {
-    every file in options.files {
+    every source in inputs {
       any io.is_same_file(input, output) returned is_same {
-        not is_same and input == file.path() and output == out.path()
+        not is_same and input == source.path and output == out.path()
       }
     }
   }
@@ -96,7 +100,7 @@ fn overwrites_an_input(options: Options) -> Bool {
     if options.files.is_empty() or io.stat("/dev/stdin")?.kind == :file { return true }
   }
 
-  options.files.any(file => io.is_same_file(file.path(), out.path()))
+  inputs.any(input => io.is_same_file(input.path, out.path()))
 }
 
 fn needs_force(options: Options) -> Bool {
@@ -139,7 +143,8 @@ fn write_tree(games: Collection, options: Options) -> u8 {
 
 fn main() -> u8 {
   options = cli.read<Options>("sgf-merge") catch e { return cli.report(e) }
-  is_clash = overwrites_an_input(options) catch e {
+  inputs = sources.find(options.files)
+  is_clash = overwrites_an_input(options, inputs) catch e {
     return report(bad_input, "can't compare --out with the inputs: {e.unquoted()}")
   }
 
@@ -155,5 +160,5 @@ fn main() -> u8 {
   }
 
   if is_occupied { return refuse_to_replace() }
-  write_tree(read_games(options), options)
+  write_tree(read_games(options, inputs), options)
 }

@@ -697,3 +697,212 @@ test "--help describes the options that cut the tree" with scenarios {
     expect run_command("--help").stdout.contains(each("--depth N", "--min-games N", "--keep-notes"))
   })
 }
+
+// Runs the scene on a machine that has no other files.
+fn with_files(files: [(Str, [u8])], scene: fn()) {
+  scenarios.run(main, autostart: false, files: files, scene)
+}
+
+test "a folder stands for the records in it and below it, in capitals or not" with scenarios {
+  with_files(
+    [
+      ("games/2026/spring/a.sgf", "(;PB[Ann]PW[Bo]RE[B+R];B[qd];W[dd]C[Bo [2k\\]: solid];B[pq])\n"),
+      ("games/2027/b.SGF", "(;RE[W+2.5];B[dc];W[dp];B[pp]TR[pp])\n"),
+      ("games/pairings.txt", "Ann plays Bo\n"),
+    ],
+    () => {
+      expect run_command("games") == printed("""
+        (;FF[4]GM[1]CA[UTF-8]SZ[19]C[2 games: Black won 1, White won 1]
+        ;B[qd]C[2 games: Black won 1, White won 1]
+        ;W[dd]C[2 games: Black won 1, White won 1
+
+        games/2026/spring/a.sgf, Ann vs Bo:
+        Bo [2k\\]: solid]
+        (;B[pq]C[1 game: Black won 1, White won 0
+
+        End of games/2026/spring/a.sgf, Ann vs Bo: B+R])
+        (;B[dp]TR[dp]C[1 game: Black won 0, White won 1
+
+        End of games/2027/b.SGF: W+2.5]))
+        """)
+    },
+  )
+}
+
+test "a folder's records are in the order of their whole paths" with scenarios {
+  with_files(
+    [
+      ("games/a/z.sgf", "(;RE[B+1];B[qd])\n"),
+      ("games/a.sgf", "(;RE[B+2];B[qd])\n"),
+      ("games/B.sgf", "(;RE[W+3];B[qd])\n"),
+      ("games/a-b/c.Sgf", "(;RE[W+4];B[qd])\n"),
+      ("games/old.sgf/d.sgf", "(;RE[0];B[qd])\n"),
+      ("games/a0.sgf", "(;RE[B+5];B[qd])\n"),
+    ],
+    () => {
+      expect run_command("games/") == printed("""
+        (;FF[4]GM[1]CA[UTF-8]SZ[19]C[6 games: Black won 3, White won 2, drawn 1]
+        ;B[qd]C[6 games: Black won 3, White won 2, drawn 1
+
+        End of games/B.sgf: W+3
+        End of games/a-b/c.Sgf: W+4
+        End of games/a.sgf: B+2
+        End of games/a/z.sgf: B+1
+        End of games/a0.sgf: B+5
+        End of games/old.sgf/d.sgf: 0])
+        """)
+    },
+  )
+}
+
+test "hidden names and other files in a folder are passed over" with scenarios {
+  with_files(
+    [
+      ("a.sgf", "(;RE[B+R];B[qd])\n"),
+      ("._a.sgf", "not a record\n"),
+      (".trash/b.sgf", "(;RE[W+R];B[qd])\n"),
+      ("a.sgf.bak", "(;RE[B+R];B[qd])\n"),
+      ("club/.draft.sgf", "(;B["),
+      ("club/c.sgf", "(;RE[W+T];B[qd])\n"),
+      ("photos/list.txt", "none yet\n"),
+    ],
+    () => {
+      expect run_command(".") == printed("""
+        (;FF[4]GM[1]CA[UTF-8]SZ[19]C[2 games: Black won 1, White won 1]
+        ;B[qd]C[2 games: Black won 1, White won 1
+
+        End of ./a.sgf: B+R
+        End of ./club/c.sgf: W+T])
+        """)
+    },
+  )
+}
+
+test "files and folders are mixed, and a file that's reached twice is read once" with scenarios {
+  with_files(
+    [
+      ("games/2026/a.sgf", "(;RE[B+R];B[qd])\n"),
+      ("games/2027/b.sgf", "(;RE[W+R];B[qd])\n(;RE[B+T];B[qd])\n"),
+      ("games/2027/c.sgf", "(;RE[0];B[qd])\n"),
+      (".kept/d.sgf", "(;RE[W+0.5];B[qd])\n"),
+      ("extra.txt", "(;RE[B+7];B[qd])\n"),
+    ],
+    () => {
+      expect run_command("games/2027/c.sgf .kept extra.txt games ./games/2026") == printed("""
+        (;FF[4]GM[1]CA[UTF-8]SZ[19]C[6 games: Black won 3, White won 2, drawn 1]
+        ;B[qd]C[6 games: Black won 3, White won 2, drawn 1
+
+        End of games/2027/c.sgf: 0
+        End of .kept/d.sgf: W+0.5
+        End of extra.txt: B+7
+        End of games/2026/a.sgf: B+R
+        End of games/2027/b.sgf #1: W+R
+        End of games/2027/b.sgf #2: B+T])
+        """)
+    },
+  )
+}
+
+test "the options work with a folder" with scenarios {
+  with_files(
+    [
+      ("games/a.sgf", "(;PB[Ann]PW[Bo]RE[B+R];B[qd];W[dd]C[Bo [2k\\]: solid];B[pq])\n"),
+      ("games/lessons/small.sgf", "(;SZ[9]RE[B+R];B[ee])\n"),
+      ("games/league/b.sgf", "(;RE[W+2.5];B[dc];W[dp];B[pp]TR[pp])\n"),
+    ],
+    () => {
+      expect run_command("--size 19 --min-games 2 games") == CommandResult {
+        stdout: """
+          (;FF[4]GM[1]CA[UTF-8]SZ[19]C[2 games: Black won 1, White won 1]
+          ;B[qd]C[2 games: Black won 1, White won 1]
+          ;W[dd]C[2 games: Black won 1, White won 1
+
+          games/a.sgf, Ann vs Bo:
+          Bo [2k\\]: solid
+
+          Cut here, 2 games: Black won 1, White won 1
+          Goes on in games/a.sgf, Ann vs Bo: B+R
+          Goes on in games/league/b.sgf: W+2.5 (notes cut)])
+
+          """,
+        stderr: "sgf-merge: left out 1 game of another size\n",
+      }
+    },
+  )
+}
+
+test "a bad record in a folder is listed by its whole path" with scenarios {
+  with_files(
+    [
+      ("games/a.sgf", "(;PB[Ann]PW[Bo]RE[B+R];B[qd];W[dd]C[Bo [2k\\]: solid];B[pq])\n"),
+      ("games/2026/b.sgf", "(;B[qd];W[dd]\n;B[zz])\n"),
+    ],
+    () => {
+      expect run_command("games")
+        == refused(1, ["games/2026/b.sgf:2: B[zz] isn't on a 19x19 board", "nothing was written"])
+    },
+  )
+}
+
+test "a given folder with no records is listed, and nothing is written" with scenarios {
+  with_files(
+    [
+      ("a.sgf", "(;PB[Ann]PW[Bo]RE[B+R];B[qd];W[dd]C[Bo [2k\\]: solid];B[pq])\n"),
+      ("photos/list.txt", "none yet\n"),
+      ("photos/._a.sgf", "not a record\n"),
+    ],
+    () => {
+      expect run_command("a.sgf photos", input: "(;RE[B+R];B[qd])\n")
+        == refused(1, ["photos: no .sgf files", "nothing was written"])
+    },
+  )
+}
+
+test "a folder's problems are listed in their places among the others" with scenarios {
+  with_tool(() => {
+    write_file("games/a.sgf", "(;B[zz])")
+    write_file("games/.trash/b.sgf", by_ann)
+    write_file("games/locked/b.sgf", by_ann)
+    write_file("games/photos/list.txt", "")
+    write_file("games/z.sgf", "(;B[zz])")
+    write_file("club/locked/b.sgf", by_ann)
+    write_file("shut/b.sgf", by_ann)
+    scenarios.main_host().edit_disk(disk => {
+      disk.denied = ["games/.trash", "games/locked", "club/locked", "shut"]
+    })
+
+    expect run_command("games/photos gone.sgf games club/ shut") == refused(1, [
+      "games/photos: no .sgf files",
+      "gone.sgf: no such file or folder",
+      "games/a.sgf:1: B[zz] isn't on a 19x19 board",
+      "games/locked: access is denied",
+      "games/z.sgf:1: B[zz] isn't on a 19x19 board",
+      "club/locked: access is denied",
+      "shut: access is denied",
+      "nothing was written",
+    ])
+  })
+}
+
+test "a record in a given folder is never overwritten" with scenarios {
+  with_tool(() => {
+    write_file("games/2026/a.SGF", by_ann)
+    out = each("games/2026/a.SGF", "/here/games/2026/a.SGF", "games")
+    result = run_command("games -o {out} {each("", "--force")}")
+    expect_refusal(result, "--out is one of the inputs")
+    expect read_file("games/2026/a.SGF") == by_ann
+  })
+}
+
+test "a tree can be saved in a given folder, and as .sgf it's then an input" with scenarios {
+  with_tool(() => {
+    write_file("games/a.sgf", by_ann)
+    tree = run_command("games").stdout
+    for out in ["games/.tree.sgf", "games/.tree.sgf", "games/tree.sgf"] {
+      expect run_command("games --force -o {out}") == CommandResult {}
+      expect read_file(out) == tree
+    }
+
+    expect_refusal(run_command("games --force -o games/tree.sgf"), "--out is one of the inputs")
+  })
+}

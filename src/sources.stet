@@ -1,0 +1,71 @@
+// Finds the files that the command line stands for, by putting each folder's records in its place.
+import cli
+import io
+import system
+
+// A folder has nothing to read, since its records are sources of their own.
+pub type Kind = file | folder | problem(Text)
+
+// The name is what the tree and the messages call it.
+pub data Source { name: Text, path: Path, kind: Kind }
+
+fn is_hidden(name: Str) -> Bool { name.starts_with(".") }
+
+fn is_record_name(name: Str) -> Bool { name.lower_ascii().ends_with(".sgf") }
+
+// Returns none for what's passed over.
+fn entry_kind(name: Str, path: Path) -> Kind? {
+  if is_hidden(name) { return none }
+  entry = io.stat_no_follow(path) catch e { return :problem("{e.reason}") }
+  if entry?.kind == :folder { return :folder }
+  if is_record_name(name) { :file } else { none }
+}
+
+fn Source.entry(self, name: Str) -> Source? {
+  path: Path = "{@path}/{name}"
+  kind = try entry_kind(name, path)
+  slash = if @name.ends_with("/") { "" } else { "/" }
+  Source { name: "{@name}{slash}{name}", path, kind }
+}
+
+// Returns the folder's records and its problems, in the order of their paths. This doesn't use
+// `io.walk`, which gives up on a folder if any entry can't be looked up, even a hidden one.
+fn search(top: Source) -> List<Source> {
+  var found = List<Source>(), waiting: List<Source> = [top]
+  while waiting.pop() is some(folder) {
+    names = io.list_names(folder.path) catch e {
+      found.push(Source { ..folder, kind: :problem("{e.reason}") })
+      continue
+    }
+
+    for name in names {
+      entry = folder.entry(name) else continue
+      if entry.kind is :folder { waiting.push(entry) } else { found.push(entry) }
+    }
+  }
+
+  if found.is_empty() { return [Source { ..top, kind: :problem("no .sgf files") }] }
+
+  // A name that isn't UTF-8 has stand-ins for its bytes, which would sort elsewhere.
+  found.sorted_by(source => system.raw_name_bytes(source.name))
+}
+
+fn argument_kind(path: Path) -> Kind {
+  target = io.stat(path) catch e { return :problem("{e.reason}") }
+  if target?.kind == :folder { :folder } else { :file }
+}
+
+pub fn find(arguments: [cli.File]) -> List<Source> {
+  var sources = List<Source>()
+  for argument in arguments {
+    path = argument.path()
+    given = Source { name: argument.text(), path, kind: argument_kind(path) }
+    sources.push(given)
+    if given.kind is :folder { sources.append(search(given)) }
+  }
+
+  sources
+}
+
+expect is_record_name(each("a.sgf", "a.SGF", "a.b.sGf", "a..sgf"))
+expect not is_record_name(each("sgf", "asgf", "a.sgf.bak", "a.sgfx"))
