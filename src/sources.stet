@@ -18,11 +18,20 @@ fn entry_kind(name: Str, path: Path) -> Kind? {
   if is_hidden(name) { return none }
   entry = io.stat_no_follow(path) catch e { return :problem("{e.reason}") }
   if entry?.kind == :folder { return :folder }
-  if is_record_name(name) { :file } else { none }
+  if not is_record_name(name) { return none }
+
+  target = io.stat(path) catch e { return :problem("{e.reason}") }
+  match target?.kind {
+    some(:file) | none => :file  // If it's missing, reading it will say so.
+    some(:folder) => none        // This is a link to one.
+    else => :problem("it's a pipe, a socket or a device")
+  }
 }
 
 fn Source.entry(self, name: Str) -> Source? {
-  path: Path = "{@path}/{name}"
+  // A link's file may be outside the folder, as it may be if the link is named.
+  inside: Path = "{@path}/{name}"
+  path = inside.any_links()
   kind = try entry_kind(name, path)
   slash = if @name.ends_with("/") { "" } else { "/" }
   Source { name: "{@name}{slash}{name}", path, kind }
