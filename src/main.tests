@@ -906,3 +906,76 @@ test "a tree can be saved in a given folder, and as .sgf it's then an input" wit
     expect_refusal(run_command("games --force -o games/tree.sgf"), "--out is one of the inputs")
   })
 }
+
+// Some of these sort differently as whole paths than name by name.
+table Subfolder | text: Str  | is_searched: Bool {
+  hidden        | ".trash/"  | false
+  capital       | "B/"       | true
+  dashed        | "a-b/"     | true
+  like_a_record | "a.sgf.d/" | true
+  plain         | "a/"       | true
+  accented      | "é.sgf/"   | true
+}
+
+table FileName | text: Str   | is_record: Bool {
+  hidden       | "._a.sgf"   | false
+  only_ending  | ".sgf"      | false
+  capital      | "B.SGF"     | true
+  plain        | "a.sgf"     | true
+  backup       | "a.sgf.bak" | false
+  numbered     | "a0.Sgf"    | true
+  no_dot       | "asgf"      | false
+  accented     | "ü.sgf"     | true
+}
+
+table Contents | text: Str {
+  black_won    | "(;RE[B+R];B[pd];W[dp]C[Solid])"
+  white_won    | "(;RE[W+R];B[dd];W[pp])"
+  pair         | "(;B[qd])(;RE[0];B[pd];W[dd])"
+  small        | "(;SZ[9];B[ee])"
+  bad          | "(;B[zz])"
+}
+
+data Filed { folders: Subfolders, name: FileName, contents: Contents }
+type Subfolders = List<Subfolder> where it.size <= 3
+type Filing = List<Filed> where it.size <= 8
+
+table Typed | text: Str     | prefix: Str {
+  plain     | "games"       | "games/"
+  slashed   | "games/"      | "games/"
+  dotted    | "./games/."   | "./games/./"
+  absolute  | "/here/games" | "/here/games/"
+}
+
+table Choice | options: Str {
+  whole      | ""
+  sized      | "--size 19"
+  cut        | "--size 19 --depth 1"
+  pruned     | "--size 19 --min-games 2 --keep-notes"
+}
+
+test "a folder does just what naming its records in order does" (
+  filing: Filing,
+  typed: Typed,
+  choice: Choice,
+) with scenarios {
+  with_tool(() => {
+    write_file("games/list.txt", "")
+    var records = Set<Text>()
+    for file in filing {
+      below = file.folders.map(folder => folder.text).join("") + file.name.text
+      write_file("games/{below}", file.contents.text)
+      if file.name.is_record and file.folders.all(folder => folder.is_searched) {
+        _ = records.add("{typed.prefix}{below}")
+      }
+    }
+
+    result = run_command("{choice.options} b.sgf {typed.text} a.sgf")
+    if records.is_empty() {
+      expect result == refused(1, ["{typed.text}: no .sgf files", "nothing was written"])
+    } else {
+      names = records.keys().sorted().join(" ")
+      expect result == run_command("{choice.options} b.sgf {names} a.sgf")
+    }
+  })
+}

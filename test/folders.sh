@@ -80,3 +80,16 @@ set -- 'bytes/ .sgf' 'bytes/-.sgf' 'bytes/a\..sgf' "$(printf 'bytes/b\n.sgf')" \
 record "$@"
 "$PROGRAM" "$@" > named.out
 "$PROGRAM" bytes | cmp - named.out
+
+# Folders may be nested as deeply as the system lets a path be. Beyond that, they're listed.
+deep=$(awk 'BEGIN { for (level = 0; level < 450; level++) printf "d/" }')
+mkdir -p "deep/$deep"
+record "deep/${deep}a.sgf"
+expect_games "deep/${deep}a.sgf," deep
+for _ in 1 2 3 4; do
+  mv deep lower
+  mkdir -p "deep/$deep"
+  mv lower "deep/$deep"
+done
+expect_refusal 1 'nothing was written' games deep
+rm -r deep

@@ -56,4 +56,16 @@ cd many
 awk 'BEGIN { for (file = 0; file < 20000; file++) { print "(;B[qd])" > file; close(file) } }'
 "$PROGRAM" * ./* | grep -F 'SZ[19]C[20000 games' > /dev/null || has_failed=true
 
+# As many records in a folder each, and as many again beside those. Every one is reached twice.
+mkdir ../wide
+cd ../wide
+awk 'BEGIN { for (folder = 0; folder < 20000; folder++) print folder }' | xargs mkdir
+awk 'BEGIN { for (number = 0; number < 40000; number++) {
+  file = int(number / 2) (number % 2 ? "/a.sgf" : ".sgf")
+  print "(;B[qd])" > file
+  close(file)
+} }'
+"$PROGRAM" . ../wide -o ../wide.out || has_failed=true
+grep -qF 'SZ[19]C[40000 games' ../wide.out || has_failed=true
+
 [ $has_failed = false ]

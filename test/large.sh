@@ -32,6 +32,10 @@ awk '
 [ "$(grep -cF 'Ann [2k\]: hm' tree.out)" = 24000 ]
 [ "$(grep -c '^;B\[\(..\)\]TR\[\1\]C' tree.out)" = 3000 ]
 
+# The folder that they're in gives the same tree as their names do, in the order of their bytes.
+"$PROGRAM" $(ls ./game-*.sgf | LC_ALL=C sort) > named.out
+"$PROGRAM" . | cmp - named.out
+
 # Eight games reach each position after the first move, and each game's last note is on move 241.
 "$PROGRAM" game-*.sgf --depth 250 --min-games 8 | cmp - tree.out
 "$PROGRAM" game-*.sgf --depth 20 > cut.out
