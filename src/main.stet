@@ -38,6 +38,9 @@ claim before output.write(out, _, may_replace) {
     and last read_games(options, inputs) returned games
     and options == checked
     and inputs == compared
+    and last sources.find(arguments) returned found
+    and arguments == options.files
+    and found == inputs
     and games.problems.is_empty()
 }
 
@@ -63,6 +66,8 @@ fn read_games(options: Options, inputs: [Source]) -> Collection {
   claim if io.Reader.read_all failed _ or io.reader_or_stdin failed _ or io.stat failed _ {
     not result.problems.is_empty()
   }
+
+  claim if inputs.any(input => input.kind is :problem(_)) { not result.problems.is_empty() }
 
   var games = Collection.new(options.size)
   if options.files.is_empty() { add_input(edit games, "standard input", none) }

@@ -40,6 +40,11 @@ fn Source.entry(self, name: Str) -> Source? {
 // Returns the folder's records and its problems, in the order of their paths. This doesn't use
 // `io.walk`, which gives up on a folder if any entry can't be looked up, even a hidden one.
 fn search(top: Source) -> List<Source> {
+  // A folder never stands for nothing in silence, and nor does one below it that can't be read.
+  claim not result.is_empty()
+  claim every source in result { source.kind is not :folder }
+  claim if io.list_names failed _ { result.any(source => source.kind is :problem(_)) }
+
   var found = List<Source>(), waiting: List<Source> = [top]
   while waiting.pop() is some(folder) {
     names = io.list_names(folder.path) catch e {
@@ -65,6 +70,14 @@ fn argument_kind(path: Path) -> Kind {
 }
 
 pub fn find(arguments: [cli.File]) -> List<Source> {
+  // What's given is always used, whatever its name.
+  claim every argument in arguments { result.any(source => source.path == argument.path()) }
+
+  // No record or problem that's found in a folder is dropped.
+  claim every search(_) returned found {
+    every source in found { result.has(source) }
+  }
+
   var sources = List<Source>()
   for argument in arguments {
     path = argument.path()
