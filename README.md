@@ -11,7 +11,7 @@ Build it with `stet build -o tmp/sgf-merge`, and then:
     mkdir tmp/games
     echo '(;PB[Ann]PW[Bo]RE[B+R];B[qd];W[dd]C[Bo [2k\]: solid];B[pq])' > tmp/games/a.sgf
     echo '(;RE[W+2.5];B[dc];W[dp];B[pp]TR[pp])' > tmp/games/b.sgf
-    tmp/sgf-merge tmp/games/*.sgf
+    tmp/sgf-merge tmp/games
 
 The second game was recorded a quarter turn away from the first, so this prints:
 
@@ -30,9 +30,9 @@ The second game was recorded a quarter turn away from the first, so this prints:
 
 | Argument | Meaning |
 |-|-|
-| `FILE...` | The records. A file may hold several games. With no file, it reads standard input. |
+| `FILE...` | The records, or folders of them. A file may hold several games. With none, it reads standard input. |
 | `-o FILE` | Save the tree there, all or nothing. A file that isn't empty, or a link to one, is refused. |
-| `--force` | Let `-o` replace such a file. A named input, or the file on standard input, is still refused. |
+| `--force` | Let `-o` replace such a file. An input, even one in a given folder or on standard input, is still refused. |
 | `--size N` | Merge only the games on N×N boards. Without it, mixed sizes are refused. |
 | `--depth N` | Leave out each position after more than N moves, in side variations too. N is at least 0. |
 | `--min-games N` | Leave out each position that fewer than N games reach. N is at least 1. |
@@ -67,6 +67,24 @@ as a game here. Split such a record into its games first.
 
 The words in a comment aren't turned, so "Q16" or "upper left" still means the board as it was
 recorded. NOTES.md has the finer rules. A thousand games of 250 moves take about 0.3 s and 80 MB.
+
+## Giving a folder
+A folder stands for each file in it or below it whose name ends in `.sgf`, in capitals or not. Other
+files are passed over without a word. So are files and folders whose names begin with a dot, and
+links to other folders. A link to a file counts as a file, wherever that file is. What's given on
+the command line is always used, whatever its name and even if it's a link, so `sgf-merge .` works.
+
+The records take the folder's place among the arguments, in the order of their whole paths, byte by
+byte: `B.sgf`, `a.sgf`, `a/z.sgf`. Each is named by the folder as it was typed and its path below
+that, as in `games/2026/a.sgf`. The tree is the one that naming them in that order would give, so
+files and folders can be mixed, every option works, and a file that's reached twice is read once.
+
+A given folder with no records is listed as a problem, `games: no .sgf files`, but an empty one
+further down isn't. A folder that can't be read is listed too, as is a path that's longer than the
+system allows (4,095 bytes on Linux).
+
+Save the tree outside the folder, or under a name that's passed over. Otherwise the next run takes
+it for a record, and even `--force` won't replace it.
 
 ## Cutting the tree down to the opening
 `--depth` and `--min-games` choose which positions stay, and can be combined. The root always stays.
@@ -137,6 +155,9 @@ Those start from a game as it was read, and end at the tree in memory.
 - Each record that's parsed is merged, listed as a problem, or counted as left out by `--size`. A
   file that can't be read or parsed is listed as a problem. That every named file is read, and just
   once, and that a good record is merged and not listed, are only tested.
+- If a folder's names can't be read, a problem is listed. A folder's search always gives a file or a
+  problem, and none of those is dropped on the way to reading. Which files it gives, their names and
+  order, and so that the tree is the one that naming them would give, are only tested.
 
 **Writing**
 - Each position that stays is written once, in balanced parentheses, below the position that leads
@@ -145,8 +166,8 @@ Those start from a game as it was read, and end at the tree in memory.
   of its comments, byte for byte, and they can't close the node's comment early or escape its
   closing bracket. How moves and marks are spelled, and that the marks are written, are only tested.
 - No tree is saved or printed if a problem was listed, or before the system has said that `--out` is
-  none of the named files. The program changes files in no other way. Printing the problems, and the
-  same check on standard input, are only tested.
+  none of the named files, and none of those found in a folder. The program changes files in no
+  other way. Printing the problems, and the same check on standard input, are only tested.
 - Without `--force`, it saves to an ordinary file only by a call that first checks that the file is
   still missing or empty. Two runs take turns at that, but another program that writes in the
   instant after the check isn't seen. Telling a stream such as `/dev/stdout` from a file is only
@@ -167,11 +188,13 @@ the whole tree is saved, or nothing.
   src/encoding.tests mixes the two in one game.
 - src/main.tests also draws runs with and without `--force`, and checks every file after each. It
   has two runs save to one file at once.
+- src/main.tests draws folders too, and compares each run with one that names their records.
+  test/folders.sh tries real links, pipes, deep folders and names that aren't UTF-8.
 - src/damage.tests damages generated records at random. Each has to be merged or listed.
 - test/large.sh runs the built program on a thousand games, and on variations 100,000 deep, whole
   and cut.
-- test/growth.sh repeats each part of the input 100,000 times, and names 20,000 files twice each,
-  under a time limit.
+- test/growth.sh repeats each part of the input 100,000 times, and names 20,000 files twice each and
+  gives a folder of 40,000, under a time limit.
 
 Checked at run time, by a panic that no test reaches: a fork or a note is within its line, a point
 that's written is on the board, and the text that's written is UTF-8.

@@ -11,8 +11,10 @@ import ./write
 
 // Merges SGF game records into one tree of variations. Openings that are the same after turning or
 // mirroring the board share a branch.
+// A folder stands for the .sgf files in it and below it, in capitals or not, in the order of their
+// paths. Names in it that begin with a dot are passed over, and so are its links to other folders.
 data Options {
-  files: List<cli.File>,  // the records, or standard input if there are none
+  files: List<cli.File>,  // the records or their folders, or standard input if there are none
   out: cli.File?,         // write the tree here and not to standard output
   force: Bool,            // let --out replace a file that isn't empty
   size: BoardSize?,       // merge only the games on boards of this size

@@ -979,3 +979,9 @@ test "a folder does just what naming its records in order does" (
     }
   })
 }
+
+test "--help describes folders" with scenarios {
+  with_tool(() => {
+    expect run_command("--help").stdout.contains("A folder stands for the .sgf files")
+  })
+}
