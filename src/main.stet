@@ -65,7 +65,7 @@ fn add_input(edit games: Collection, name: Str, path: Path?) {
 }
 
 fn read_games(options: Options, inputs: [Source]) -> Collection {
-  claim if io.Reader.read_all failed _ or io.reader_or_stdin failed _ or io.stat failed _ {
+  claim if io.Reader.read_all failed _ or io.reader_or_stdin failed _ {
     not result.problems.is_empty()
   }
 
@@ -78,12 +78,7 @@ fn read_games(options: Options, inputs: [Source]) -> Collection {
   var seen = Set<(Int, Int)>()
   for input in inputs {
     if input.kind is :problem(reason) { games.add_unreadable_file(input.name, reason) }
-    if input.kind is not :file { continue }
-    found = io.stat(input.path) catch e {
-      games.add_unreadable_file(input.name, "{e.reason}")
-      continue
-    }
-
+    :file(found) = input.kind else continue
     if found is some(stat) and not seen.add((stat.device, stat.inode)) { continue }
     add_input(edit games, input.name, input.path)
   }

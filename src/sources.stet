@@ -3,8 +3,9 @@ import cli
 import io
 import system
 
-// A folder has nothing to read, since its records are sources of their own.
-pub type Kind = file | folder | problem(Text)
+// A file has no Stat if it's missing, and reading it will say so. A folder has nothing to read,
+// since its records are sources of their own.
+pub type Kind = file(system.Stat?) | folder | problem(Text)
 
 // The name is what the tree and the messages call it.
 pub data Source { name: Text, path: Path, kind: Kind }
@@ -15,6 +16,8 @@ fn is_record_name(name: Str) -> Bool { name.lower_ascii().ends_with(".sgf") }
 
 // Returns none for what's passed over.
 fn entry_kind(name: Str, path: Path) -> Kind? {
+  claim if io.stat failed _ or io.stat_no_follow failed _ { result is some(:problem(_)) }
+
   if is_hidden(name) { return none }
   entry = io.stat_no_follow(path) catch e { return :problem("{e.reason}") }
   if entry?.kind == :folder { return :folder }
@@ -22,8 +25,8 @@ fn entry_kind(name: Str, path: Path) -> Kind? {
 
   target = io.stat(path) catch e { return :problem("{e.reason}") }
   match target?.kind {
-    some(:file) | none => :file  // If it's missing, reading it will say so.
-    some(:folder) => none        // This is a link to one.
+    some(:file) | none => :file(target)
+    some(:folder) => none  // This is a link to one.
     else => :problem("it's a pipe, a socket or a device")
   }
 }
@@ -43,7 +46,9 @@ fn search(top: Source) -> List<Source> {
   // A folder never stands for nothing in silence, and nor does one below it that can't be read.
   claim not result.is_empty()
   claim every source in result { source.kind is not :folder }
-  claim if io.list_names failed _ { result.any(source => source.kind is :problem(_)) }
+  claim if io.stat failed _ or io.stat_no_follow failed _ or io.list_names failed _ {
+    result.any(source => source.kind is :problem(_))
+  }
 
   var found = List<Source>(), waiting: List<Source> = [top]
   while waiting.pop() is some(folder) {
@@ -65,8 +70,10 @@ fn search(top: Source) -> List<Source> {
 }
 
 fn argument_kind(path: Path) -> Kind {
+  claim if io.stat failed _ { result is :problem(_) }
+
   target = io.stat(path) catch e { return :problem("{e.reason}") }
-  if target?.kind == :folder { :folder } else { :file }
+  if target?.kind == :folder { :folder } else { :file(target) }
 }
 
 pub fn find(arguments: [cli.File]) -> List<Source> {
@@ -76,6 +83,11 @@ pub fn find(arguments: [cli.File]) -> List<Source> {
   // No record or problem that's found in a folder is dropped.
   claim every search(_) returned found {
     every source in found { result.has(source) }
+  }
+
+  // If anything can't be looked at, there's a problem to list.
+  claim if io.stat failed _ or io.stat_no_follow failed _ or io.list_names failed _ {
+    result.any(source => source.kind is :problem(_))
   }
 
   var sources = List<Source>()
