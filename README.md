@@ -114,7 +114,11 @@ triangle did here, and its record's "Goes on in" or "End of" line then ends with
 and a note beyond the depth spares nothing. Without `--min-games` it does nothing.
 
 ## What's proved
-These hold for every input on which the code returns. That it never panics is only tested.
+These hold for every input, unless the program crashes or hangs. That it doesn't is only tested.
+
+A position here is the moves and setups that lead to it, in order. The same stones played in another
+order are another position, with a count of its own. The rules for turning, merging and cutting
+start from a game as it was read, and end at the tree in memory.
 
 **Turning**
 - The eight turns are the square's eight symmetries. Each keeps every point on the board, and keeps
@@ -122,13 +126,12 @@ These hold for every input on which the code returns. That it never panics is on
 - A turn moves each stone and mark to its turned point. Stones keep their colors, marks their kinds
   and labels, and arrows their directions.
 - One turn moves all of a record's stones and marks, in its main line and its side variations,
-  however they're nested. Which turn that is when the main line's stones leave a choice, and so that
-  turning a record first never changes the tree, is only tested.
+  however they're nested. If the main line is symmetric, several turns fit it. That the tree is then
+  the same whichever way the game was recorded is only tested.
 
 **Merging**
-- Two main lines begin with the same moves and setups, once turned, exactly when some turning or
-  mirroring of the originals makes those the same. No position that a game played is a turned copy
-  of another that a game played.
+- Two games share an opening exactly when turning or mirroring makes its moves and setups the same,
+  in the same order. So no opening that was played is counted on two branches.
 - A game that's merged adds one to its result's count at each position on its main line, and changes
   no other count, whatever its side variations are. `B+…`, `W+…`, `0` and `Draw` count as what they
   say, and `?`, `Void` or none as no result. Other spellings are only tested.
@@ -146,18 +149,17 @@ These hold for every input on which the code returns. That it never panics is on
   Writing that list as "End of", "Cut here" and "Goes on in" lines, and `(notes cut)`, are only
   tested.
 
-Those start from a game as it was read, and end at the tree in memory.
-
 **Reading**
 - A value in brackets is read up to its first `]` that isn't escaped.
 - Once a record is parsed and found to be UTF-8, each of its comments is kept in its line, byte for
   byte. Which of the line's positions a node or a fork belongs to is only tested.
-- Each record that's parsed is merged, listed as a problem, or counted as left out by `--size`. A
-  file that can't be read or parsed is listed as a problem. That every named file is read, and just
-  once, and that a good record is merged and not listed, are only tested.
-- If a folder's names can't be read, a problem is listed. A folder's search always gives a file or a
-  problem, and none of those is dropped on the way to reading. Which files it gives, their names and
-  order, and so that the tree is the one that naming them would give, are only tested.
+- Each record that's parsed is merged, noted as a problem, or counted as left out by `--size`. That
+  a good record is merged, and not taken for a problem, is only tested.
+- If a file can't be read or parsed, or a folder can't be read, a problem is noted. That the user is
+  told of every problem is only tested.
+- A search of a folder finds at least one file, or notes a problem. The rest is only tested: that
+  every file that's named or in a given folder is read, just once, in order and under the right
+  name. So it isn't proved that a folder gives the same tree as naming its records.
 
 **Writing**
 - Each position that stays is written once, in balanced parentheses, below the position that leads
@@ -165,13 +167,12 @@ Those start from a game as it was read, and end at the tree in memory.
 - Its node has its own count, unless it's the only branch and the count hasn't changed. It has each
   of its comments, byte for byte, and they can't close the node's comment early or escape its
   closing bracket. How moves and marks are spelled, and that the marks are written, are only tested.
-- No tree is saved or printed if a problem was listed, or before the system has said that `--out` is
-  none of the named files, and none of those found in a folder. The program changes files in no
-  other way. Printing the problems, and the same check on standard input, are only tested.
-- Without `--force`, it saves to an ordinary file only by a call that first checks that the file is
-  still missing or empty. Two runs take turns at that, but another program that writes in the
-  instant after the check isn't seen. Telling a stream such as `/dev/stdout` from a file is only
-  tested.
+- No tree is saved or printed if a problem was noted.
+- The program changes no file but `--out`. Before it saves, it checks that `--out` isn't a named
+  file, or one that it found in a folder. The same check on standard input is only tested.
+- Without `--force`, it saves to an ordinary file only if that's still missing or empty just before
+  the save. Two runs take turns, but another program that writes in that last instant isn't seen.
+  Telling a stream such as `/dev/stdout` from a file is only tested.
 
 ## What's only tested
 Besides what's named above: parsing SGF's trees, reading boards, moves, setups and marks, choosing
