@@ -71,3 +71,76 @@ README.md or NOTES.md allows each of these. I saw each, and each could hurt a us
 
 Also seen: a whole-board `DD[aa:ss]` above 20,000 side variations (280 KB) takes 4 s and 1.7 GB, against
 0.05 s and 22 MB without the dimming. I know of no real record like that, so it isn't listed as a bug.
+
+## 2027-01-07, second review, at 24cb9c2
+The code hasn't changed since the review above, and its bugs aren't repeated here. Three more small
+bugs, and a likelier way to meet its first. None loses a game, a comment or a file, or gives a wrong
+count.
+
+### What I tried
+- Files and folders that can't be read, entered or written, as inputs and as `-o`. I ran as root,
+  without the two capabilities that override permissions.
+- `-o` as a descriptor, a pipe, a terminal, a link, a hard link and a 255-byte name; closed,
+  non-blocking and socket streams; `<(…)` inputs; a file size limit; a failing sync, rename or folder
+  listing. No file was damaged or left half written.
+- 793 names, with every byte first and last, for files, subfolders and links. Each folder gave the
+  same tree as its named records. File dates from 1901 to 2446 work too.
+- 3,000 drawn collections against a model of how long a dimming lasts, whole and cut. All 42
+  differences were bug 3. Each was also respelled, with long property names, `tt`, rectangles, extra
+  parentheses, idle nodes and other line ends, and gave the same tree.
+- 15,000 records with odd values in 23 properties, without a panic; 361 tied branches, which keep
+  their order; repeated and extreme options; 300 games with 750 variations each (18 MB, 2 s, 860 MB).
+
+### Bugs, worst first
+**1. In a record whose lines end in a carriage return alone, every problem is put on line 1.**
+
+    printf '(;B[pd]\r;W[dd]\r;B[zz])\r' | sgf-merge
+
+It should say `standard input:3`, as it does with `\r\n`. README.md says that a problem is listed by
+file and line, and SGF counts a lone CR as a line break, as old Mac programs wrote it. It says
+`standard input:1`.
+
+**2. A folder that can be listed but not entered is reported as its files, records or not.** As a user
+whom permissions bind:
+
+    mkdir -p g/photos
+    echo '(;B[qd])' > g/a.sgf
+    touch g/photos/1.jpg g/photos/2.jpg g/photos/3.jpg
+    chmod 644 g/photos
+    sgf-merge g
+
+It should list `g/photos` once. NOTES.md says that a folder that can't be read is listed, and the
+ticket that other files are passed over without a word. It rightly exits with 1, but prints
+`g/photos/1.jpg: access is denied`, and such a line for every other photo. None is for the folder,
+which is what has to be mended. `chmod -R 644` leaves folders like this.
+
+**3. A dimming goes off for one node, where the first branch begins by changing it without a move.**
+
+    echo '(;B[qd]DD[aa];W[dd](;DD[];B[pp])(;B[dp]))' | sgf-merge
+
+`aa` should be dimmed at `W[dd]`. The line to `B[dp]` never changes it, and NOTES.md says that a
+shared position dims what any of its lines dims. It is dimmed there if the branches are swapped, or if
+the second is `(;C[x];B[dp])`. But this prints `;W[dd]DD[]` and then `(;B[dp]DD[aa]`. Unlike the
+earlier dimming bug, this record is valid FF[4].
+
+**The earlier review's bug 1 needs no looping link.** A folder that the user may not enter is enough.
+With good records in `g`, `mkdir o; chmod 0 o; sgf-merge g -o o/t` should exit with 3, as it does
+after `chmod 555 o`. It says `can't compare --out with the inputs` and exits with 1. And with `-o t`,
+bug 2's folder gives only that message, for `g/photos/1.jpg`.
+
+### For the owner to decide
+I saw each of these. README.md or NOTES.md allows them, or doesn't say.
+- **A verdict is written whatever its value, even where there's no move.**
+  `(;TE[9th Samsung Cup]PB[Ann]PW[Bo];B[qd])` gets "Good move." on the empty board, under Ann's and
+  Bo's names, and the text is dropped. That isn't SGF's use of `TE`, but as I recall some Asian servers
+  put the event's title there. I had no such file to check.
+- **Equal handicaps are counted apart if their stones are split over nodes differently.**
+  `(;AB[pd][dp];W[dd])` and `(;AB[pd];AB[dp];W[dd])` give two branches of one game each.
+- **`sgf-merge g > g/tree.sgf` fails, and so does each later run on `g`.** The shell leaves an empty
+  file, which is taken for a broken record: `expected ( to start a game, but the file ends`.
+- **A file name that isn't UTF-8 is unreadable in the tree, with no warning.** Latin-1 `Jörg.sgf` has
+  the private-use character U+10FEF6 for its `ö`, and a Shift JIS name is mostly such characters.
+- **ISO-2022-JP is garbled with no warning, even when `CA` names it,** since it's always valid UTF-8.
+  README.md speaks only of short texts that are valid by chance.
+- **Cutting saves little memory.** 20,000 games of 220 moves (25 MB) take 1.5 GB with
+  `--depth 20 --min-games 2`. That's far beyond the spec's hundreds, but a game database is that large.
