@@ -985,3 +985,68 @@ test "--help describes folders" with scenarios {
     expect run_command("--help").stdout.contains("A folder stands for the .sgf files")
   })
 }
+
+const commented = "(;PB[Ann]PW[Bo]RE[B+R];B[qd];W[dd]C[solid])\n"
+const uncommented = "(;RE[W+2.5];B[dc];W[dp];B[pp])\n"
+
+const last_week = """
+  (;FF[4]GM[1]CA[UTF-8]SZ[19]C[1 game: Black won 1, White won 0]
+  ;B[qd]
+  ;W[dd]C[games/a.sgf, Ann vs Bo:
+  solid
+
+  End of games/a.sgf, Ann vs Bo: B+R])
+
+  """
+
+const this_week = """
+  (;FF[4]GM[1]CA[UTF-8]SZ[19]C[2 games: Black won 1, White won 1]
+  ;B[qd]C[2 games: Black won 1, White won 1]
+  ;W[dd]C[2 games: Black won 1, White won 1
+
+  games/a.sgf, Ann vs Bo:
+  solid
+
+  End of games/a.sgf, Ann vs Bo: B+R]
+  ;B[dp]C[1 game: Black won 0, White won 1
+
+  End of games/b.sgf: W+2.5])
+
+  """
+
+const small_tree = "(;FF[4]GM[1]CA[UTF-8]SZ[9]C[1 game: Black won 0, White won 0, drawn 1]\n;B[ee]C[End of s.sgf: 0])\n"
+
+fn with_saved_trees(scene: fn()) {
+  with_files(
+    [
+      ("games/9x9.sgf", small_tree),
+      ("games/a.sgf", commented),
+      ("games/b.sgf", uncommented),
+      ("games/tree.sgf", last_week),
+    ],
+    scene,
+  )
+}
+
+fn left_out(names: [Str]) -> Text {
+  names.map(name => "sgf-merge: {name}: left out a saved tree\n").join("")
+}
+
+test "a saved tree is left out with a word, whatever its board" with scenarios {
+  with_saved_trees(() => {
+    expect run_command("games {each("", "--size 19")}")
+      == CommandResult { stdout: this_week, stderr: left_out(["games/9x9.sgf", "games/tree.sgf"]) }
+  })
+}
+
+test "if only saved trees are given, nothing is written" with scenarios {
+  with_saved_trees(() => {
+    expect run_command("games/tree.sgf {each("", "--size 9", "-o new.sgf")}")
+      == refused(1, ["games/tree.sgf: left out a saved tree", no_game_is_left])
+    expect run_command("", input: last_week + small_tree)
+      == refused(1, ["standard input: left out a saved tree", no_game_is_left])
+    expect read_file("new.sgf") is none
+  })
+}
+
+const no_game_is_left = "no game is left, so nothing was written"
