@@ -14,7 +14,7 @@ None.
    exception is a position that `--depth` or `--min-games` leaves out. Its notes go with it, and
    each record that loses one is marked `(notes cut)`.
 5. A comment comes out as it went in, escaped brackets included, and can't break the tree around it.
-6. A record that can't be read is never left out quietly.
+6. No record is left out quietly, whether it can't be read or is taken for a saved tree.
 7. Without `--force`, no file's contents are ever replaced. A named input, a record in a given
    folder, or the file on standard input, never is.
 8. Every position that stays after a cut has the same stones, counts, marks and players' comments as
@@ -24,6 +24,7 @@ None.
    result.
 10. A folder gives exactly the tree that naming its records one by one, in the order of their paths'
     bytes, would give.
+11. Saving a tree among its records never changes the next run's tree.
 
 ## Other rules
 - The standard orientation puts the first move as far right as it can go, and then as high. If that
@@ -79,7 +80,11 @@ None.
   since reading it might never end.
 - A folder that can't be read is listed, at any depth, where its path sorts. The given folder then
   isn't also said to have no `.sgf` files. Nor is one whose records were all read before.
-- A tree that was saved in a given folder as `.sgf` is one of its records from then on.
+- A saved tree is known by its first node's `C`, read without escapes and soft line breaks. The noun
+  has to fit, as in `1 game` and `2 games`, but the numbers needn't add up.
+- A saved tree takes no number among a file's games, so the one after it in `cat *.sgf` keeps its
+  `#N`. Nothing in it is checked but its syntax, and `--size` doesn't count it as left out.
+- The line about a saved tree comes first, and is printed even if a record can't be read.
 - `-o` is checked before any record is read, and again as the tree is saved. A file that's filled in
   between is refused in the same way.
 - The file on standard input is refused as `-o` even when files are named, though it isn't read

@@ -68,6 +68,16 @@ as a game here. Split such a record into its games first.
 The words in a comment aren't turned, so "Q16" or "upper left" still means the board as it was
 recorded. NOTES.md has the finer rules. A thousand games of 250 moves take about 0.3 s and 80 MB.
 
+## Saved trees
+A game is taken for a saved tree if the comment on its first node begins with a count in this
+program's form, as in `2 games: Black won 1, White won 1`. It's left out, whatever its board and
+however it's given. Its file gets a line on standard error, `./tree.sgf: left out a saved tree`, and
+the exit code stays the same. If no game is left, nothing is written and the exit code is 1.
+
+That comment is all that it goes by. A real game whose first comment begins that way is left out
+too, and so are any moves or notes that you add to a saved tree. A tree whose first count was
+removed, or has anything in front of it, counts as a game.
+
 ## Giving a folder
 A folder stands for each file in it or below it whose name ends in `.sgf`, in capitals or not. Other
 files are passed over without a word. So are files and folders whose names begin with a dot, and
@@ -82,9 +92,6 @@ files and folders can be mixed, every option works, and a file that's reached tw
 A given folder with no records is listed as a problem, `games: no .sgf files`, but an empty one
 further down isn't. A folder that can't be read is listed too, as is a path that's longer than the
 system allows (4,095 bytes on Linux).
-
-Save the tree outside the folder, or under a name that's passed over. Otherwise the next run takes
-it for a record, and even `--force` won't replace it.
 
 ## Cutting the tree down to the opening
 `--depth` and `--min-games` choose which positions stay, and can be combined. The root always stays.

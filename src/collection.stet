@@ -3,6 +3,7 @@ import ./board { BoardSize }
 import ./branches { root }
 import ./game { Board }
 import ./merge { Tree }
+import ./saved_trees { is_saved_tree }
 import ./sgf { Problem }
 
 pub type Collection {
@@ -10,7 +11,8 @@ pub type Collection {
   pub readonly tree: Tree? = none,  // The first game decides its board.
   pub readonly problems: List<Text> = [],
   pub readonly other_size_count: Size = 0,
-  pub readonly guessed_files: Set<Text> = Set(),  // Each has a merged game of unknown encoding.
+  pub readonly guessed_files: Set<Text> = Set(),     // Each has a merged game of unknown encoding.
+  pub readonly saved_tree_files: Set<Text> = Set(),  // Each has a saved tree, which was left out.
 }
 
 spec fn Collection.merged_count(self) -> Int {
@@ -35,6 +37,7 @@ fn describe_mismatch(found: Board, expected: Board) -> Text {
 
 fn Collection.add_game(edit self, source: sgf.Tree, name: Str, file_name: Str) {
   claim @problems == old @problems and @only_size == old @only_size
+  claim identical(@saved_tree_files, old @saved_tree_files)
   claim @accounted_count() == (old self).accounted_count() + if succeeds { 1 } else { 0 }
 
   // A game is only left out for its size if another size was asked for. Otherwise, unless it's
@@ -86,20 +89,32 @@ fn locate(problem: Problem, file_name: Str, line_ends: [Size]) -> Text {
 
 // This goes on after a problem, so that one run can list them all.
 pub fn Collection.add_file(edit self, name: Str, contents: [u8]) {
-  // Each of the file's records is accounted for once. If they can't be told apart, the file is
+  // Each of the file's games is accounted for once. If they can't be told apart, the file is
   // listed.
   claim if sgf.parse(contents) returns sources {
-    @accounted_count() == (old self).accounted_count() + sources.size
+    @accounted_count()
+      == (old self).accounted_count() + sources.count(source => not is_saved_tree(source))
+  }
+
+  // A saved tree is always noted, and a file of nothing else changes nothing else.
+  claim if sgf.parse(contents) returns sources {
+    (if sources.any(source => is_saved_tree(source)) { @saved_tree_files.has(name) })
+      and if sources.all(source => is_saved_tree(source)) {
+        identical(self, Collection { ..old self, saved_tree_files: @saved_tree_files })
+      }
   }
 
   claim if sgf.parse(contents) fails _ { @problems.size == old @problems.size + 1 }
   claim (old @problems).is_prefix_of(@problems)
 
   line_ends = find_line_ends(contents)
-  sources = sgf.parse(contents) catch problem {
+  var sources = sgf.parse(contents) catch problem {
     return @problems.push(locate(problem, name, line_ends))
   }
 
+  // A saved tree takes no number, since that would change the names of the games beside it.
+  if sources.any(source => is_saved_tree(source)) { @saved_tree_files.add(name) }
+  sources.retain(source => not is_saved_tree(source))
   for index, source in sources {
     game_name = if sources.size == 1 { "{name}" } else { "{name} #{index + 1}" }
     @add_game(source, game_name, name) catch problem {

@@ -114,12 +114,16 @@ fn refuse_to_replace() -> u8 {
 }
 
 fn write_tree(games: Collection, options: Options) -> u8 {
+  for name in games.saved_tree_files { _ = report(0, "{name}: left out a saved tree") }
   if not games.problems.is_empty() {
     for problem in games.problems { _ = report(bad_input, problem) }
     return report(bad_input, "nothing was written")
   }
 
-  tree = games.tree else return report(bad_input, "no game has that board size")
+  tree = games.tree else {
+    if games.other_size_count > 0 { return report(bad_input, "no game has that board size") }
+    return report(bad_input, "no game is left, so nothing was written")
+  }
 
   // These come first, since a reader that stops early, as `head` does, ends the program.
   for name in games.guessed_files {

@@ -258,8 +258,16 @@ test "a file's contents are replaced only by --force, and never an input's" (run
       force = if run.is_forced { "--force" } else { "" }
       result = run_command("{force} -o {run.out.path} {inputs}", input: by_ann)
       if (is_free or run.is_forced) and not inputs.contains(run.out.file) {
-        expect result == CommandResult {}
-        expected[run.out] = tree
+        // A record that an earlier run replaced is now a saved tree.
+        names = inputs.words().list()
+        trees = names.filter(name => (read_file(name) else "").starts_with("(;FF[4]"))
+        if not names.is_empty() and trees == names {
+          expect result.exit_code == 1
+          expect result.stderr == left_out(trees) + "sgf-merge: {no_game_is_left}\n"
+        } else {
+          expect result == CommandResult { stderr: left_out(trees) }
+          expected[run.out] = tree
+        }
       } else {
         expect_refusal(result, "--force")
       }
@@ -1050,3 +1058,18 @@ test "if only saved trees are given, nothing is written" with scenarios {
 }
 
 const no_game_is_left = "no game is left, so nothing was written"
+
+test "a file gets one line for its saved trees, and its games are still read" with scenarios {
+  with_tool(() => {
+    write_file("a.sgf", last_week + "(;RE[B+R];B[pd];W[dp])" + small_tree)
+    expect run_command("a.sgf b.sgf ./a.sgf")
+      == CommandResult { stdout: both_merged, stderr: left_out(["a.sgf"]) }
+
+    write_file("a.sgf", last_week + "(;B[zz])")
+    expect run_command("a.sgf") == refused(1, [
+      "a.sgf: left out a saved tree",
+      "a.sgf:7: B[zz] isn't on a 19x19 board",
+      "nothing was written",
+    ])
+  })
+}

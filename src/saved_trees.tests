@@ -29,3 +29,37 @@ test "no tree that the program writes changes the next, wherever it's put among 
   joined = texts[..at].join("") + saved + texts[at..].join("")
   expect tree_of([("a.sgf", joined)]) == expected
 }
+
+fn is_saved(text: Str) -> Bool { is_saved_tree(sgf.parse(text)[0]) }
+
+test "a first comment that begins with a count makes a saved tree" {
+  comment = each(
+    "1 game: Black won 0, White won 0, no result 1",
+    "1000 games: Black won 600, White won 400\n\na.sgf:\nA final",
+    "2 games: Black won 1, White won 1. This is the third.",
+    "2 games\\: Black won 1, Whi\\\r\nte won 1",
+  )
+
+  expect is_saved("(;{each("", "SZ[19:13]", "GM[3]", "B[zz]", "GC[a]C[]")}C[{comment}];B[qd])")
+}
+
+test "anything else is a game" {
+  count = "2 games: Black won 1, White won 1"
+  expect not is_saved(
+    each(
+      "(;)",
+      "(;C[Played as {count}])",
+      "(;C[ {count}])",
+      "(;GC[{count}]N[{count}])",
+      "(;C[a]C[{count}])",
+      "(;;C[{count}])",
+      "(;(;B[qd])(;C[{count}]))",
+      "(;C[2 games])",
+      "(;C[2 games: Black won both, White won 0])",
+      "(;C[2 games: Black won 1, White won one])",
+      "(;C[2 game: Black won 1, White won 1])",
+      "(;C[1 games: Black won 1, White won 0])",
+      "(;C[ games: Black won 1, White won 1])",
+    )
+  )
+}

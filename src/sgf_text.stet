@@ -1,5 +1,5 @@
 // The text between SGF's square brackets, in which a backslash escapes the byte after it. Text from
-// a record is never unescaped, so it's written back exactly as it was.
+// a record is kept with its escapes, so it's written back exactly as it was.
 
 // Whether this can stand between brackets: it neither closes them early nor escapes the closing
 // one.
@@ -58,6 +58,24 @@ pub fn escape(plain: [u8]) -> Escaped {
   Escaped { bytes }
 }
 
+// Returns a value's text as a viewer shows it. A line break after a backslash is dropped.
+pub fn unescape(value: [u8]) -> List<u8> {
+  var plain = List<u8>(), rest = value
+  loop {
+    (before, after) = rest.cut('\\')
+    plain.extend(before)
+    rest = after else return plain
+    match rest {
+      ['\r', '\n', ..] | ['\n', '\r', ..] => rest = rest[2..]
+      [byte, ..] => {
+        if byte is not '\r' | '\n' { plain.push(byte) }
+        rest = rest[1..]
+      }
+      [] => panic("a value doesn't escape its closing bracket")
+    }
+  }
+}
+
 pub fn Escaped.add(edit self, more: Escaped) {
   claim @bytes == old @bytes + more.bytes
 
@@ -105,5 +123,7 @@ expect find_closing_bracket(`a\\]b]`) == 3
 expect find_closing_bracket(each("", `a\]`, `a\`)) is none
 
 expect escape(`a[1]\b`).bytes == `a[1\]\\b`.bytes
+expect unescape(`a[1\]\\\b`) == `a[1]\b`.bytes
+expect unescape("a\\{each("\n", "\r", "\r\n", "\n\r")}b\nc") == "ab\nc".bytes
 expect Escaped.of(each(`a]`, `a\`, `a\\]`)) is none
 expect join([escape("a]"), escape(""), escape("b")], "]").bytes == `a\]\]\]b`.bytes

@@ -33,6 +33,7 @@ try '(;SZ[9])' '(;B[qd])' '' 1 'this game is 19x19 Go' $count
 grep -q "^sgf-merge: in.sgf:$((count + 1)): " out || has_failed=true
 try '' '(;B[zz])' '' 1 "isn't on a 19x19 board" $count
 try '(;SZ[9])' '(;B[qd])' '' 0 'left out 100,000 games' 1 --size 9
+try '(;B[qd])' '(;C[2 games: Black won 1, White won 1])' '' 0 'left out a saved tree' 1
 
 try '' '(;B[qd]C[said %d])' '' 0 said $count
 try '' '(;B[qd]LB[aa:%d])' '' 0 'End of' $count

@@ -57,6 +57,7 @@ awk 'BEGIN {
 
 "$PROGRAM" deep.sgf -o deep.out
 [ "$(grep -c 'side variation' deep.out)" = 99999 ]
-"$PROGRAM" deep.out | grep -cF 'B[qd]' | grep -qx 100000
+# Without its first count, the tree is read as a record.
+sed '1s/C\[1 game/C[One game/' deep.out | "$PROGRAM" | grep -cF 'B[qd]' | grep -qx 100000
 "$PROGRAM" deep.sgf --min-games 2 --keep-notes | grep -c 'side variation' | grep -qx 99999
 "$PROGRAM" deep.sgf --depth 50000 | grep -c 'side variation' | grep -qx 49999

@@ -1,0 +1,32 @@
+// Tells a tree that this program saved from a game, by the count that its first comment begins
+// with.
+import ./sgf
+import ./sgf_text
+
+const digits = ascii_set_where(byte => byte.is_digit())
+
+// Returns what follows a number and then these words.
+fn after_number(text: [u8], words: Str) -> [u8]? {
+  end = text.skip(0, digits)
+  if end == 0 { none } else { text[end..].strip_prefix(words) }
+}
+
+// The rest of a count, with its draws and unknown results, is optional.
+fn begins_with_count(text: [u8]) -> Bool {
+  noun = if text.starts_with("1 ") { " game" } else { " games" }
+  black = after_number(text, "{noun}: Black won ") else return false
+  white = after_number(black, ", White won ") else return false
+  after_number(white, "") is not none
+}
+
+pub fn is_saved_tree(tree: sgf.Tree) -> Bool {
+  for property in tree.lines[0].nodes[0].properties {
+    if property.name != "C" { continue }
+    comment = property.values.first_where(value => not value.is_empty()) else continue
+
+    // An editor that saves the tree again may escape its colons or wrap its lines.
+    return begins_with_count(sgf_text.unescape(comment))
+  }
+
+  false
+}
