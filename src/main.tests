@@ -902,7 +902,7 @@ test "a record in a given folder is never overwritten" with scenarios {
   })
 }
 
-test "a tree can be saved in a given folder, and as .sgf it's then an input" with scenarios {
+test "a tree can be saved in a given folder, and brought up to date" with scenarios {
   with_tool(() => {
     write_file("games/a.sgf", by_ann)
     tree = run_command("games").stdout
@@ -911,7 +911,11 @@ test "a tree can be saved in a given folder, and as .sgf it's then an input" wit
       expect read_file(out) == tree
     }
 
-    expect_refusal(run_command("games --force -o games/tree.sgf"), "--out is one of the inputs")
+    write_file("games/b.sgf", by_ann)
+    expect_refusal(run_command("games -o games/tree.sgf"), "--force replaces it")
+    expect run_command("games --force -o games/tree.sgf")
+      == CommandResult { stderr: left_out(["games/tree.sgf"]) }
+    expect read_file("games/tree.sgf") == run_command("games/a.sgf games/b.sgf").stdout
   })
 }
 
@@ -1071,5 +1075,20 @@ test "a file gets one line for its saved trees, and its games are still read" wi
       "a.sgf:7: B[zz] isn't on a 19x19 board",
       "nothing was written",
     ])
+  })
+}
+
+test "--force replaces last week's tree with what would have been printed" with scenarios {
+  with_saved_trees(() => {
+    expect run_command("games --force -o games/tree.sgf")
+      == CommandResult { stderr: left_out(["games/9x9.sgf", "games/tree.sgf"]) }
+    expect read_file("games/tree.sgf") == this_week
+  })
+}
+
+test "a file that has a game after its saved tree is kept" with scenarios {
+  with_files([("games/a.sgf", commented), ("games/mixed.sgf", last_week + uncommented)], () => {
+    expect_refusal(run_command("games --force -o games/mixed.sgf"), "one of the inputs")
+    expect read_file("games/mixed.sgf") == last_week + uncommented
   })
 }
