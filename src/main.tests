@@ -1,4 +1,5 @@
 // These tests run the real main on a simulated machine.
+import file_details
 import server/scenarios {
   CommandResult, check_all_or_nothing, check_concurrent, read_file, read_file_bytes, run_command,
   start_command, write_file,
@@ -1090,5 +1091,67 @@ test "a file that has a game after its saved tree is kept" with scenarios {
   with_files([("games/a.sgf", commented), ("games/mixed.sgf", last_week + uncommented)], () => {
     expect_refusal(run_command("games --force -o games/mixed.sgf"), "one of the inputs")
     expect read_file("games/mixed.sgf") == last_week + uncommented
+  })
+}
+
+// What a file in a given folder may be made of.
+type Part = tree | other_tree | game | other_game | bad_game | bad_syntax
+
+table Part.text(self) -> Str {
+  :tree       => last_week
+  :other_tree => small_tree
+  :game       => uncommented
+  :other_game => "(;SZ[9];B[ee])"
+  :bad_game   => "(;B[zz])"
+  :bad_syntax => "(;B["
+}
+
+type Parts = List<Part> where it.size <= 3
+
+table Given    | arguments: Str               | names_it: Bool {
+  folder       | "games"                      | false
+  folder_twice | "games ./games/"             | false
+  named_first  | "games/tree.sgf games"       | true
+  named_last   | "games /here/games/tree.sgf" | true
+}
+
+test "an input is replaced just if it's forced, only found in a folder, and all saved trees" (
+  parts: Parts,
+  given: Given,
+  is_forced: Bool,
+) with scenarios {
+  contents = parts.map(each => each.text()).join("")
+  is_all_trees = not parts.is_empty() and parts.all(each => each is :tree | :other_tree)
+  with_files([("games/a.sgf", commented), ("games/tree.sgf", contents)], () => {
+    force = if is_forced { "--force" } else { "" }
+    result = run_command("--size 19 {given.arguments} {force} -o ./games/tree.sgf")
+    if given.names_it or not is_all_trees {
+      expect_refusal(result, "--out is one of the inputs")
+    } else if is_forced {
+      expect result == CommandResult { stderr: left_out(["games/tree.sgf"]) }
+    } else {
+      expect_refusal(result, "--force replaces it")
+    }
+
+    expect read_file("games/tree.sgf") == if result.exit_code == 0 { last_week } else { contents }
+    expect read_file("games/a.sgf") == commented
+  })
+}
+
+test "a saved tree that can't be read is kept" with scenarios {
+  with_saved_trees(() => {
+    scenarios.main_host().run_function(() => file_details.chmod("games/tree.sgf", 0o200))
+    expect_refusal(run_command("games --force -o games/tree.sgf"), "one of the inputs")
+    expect read_file("games/tree.sgf") == last_week
+  })
+}
+
+test "whatever fails, a folder has its old tree or the new one" with scenarios {
+  with_saved_trees(() => check_all_or_nothing("games --force -o games/tree.sgf"))
+}
+
+test "two runs can bring one tree up to date at once" with scenarios {
+  with_saved_trees(() => {
+    check_concurrent("games --force -o games/tree.sgf", "games --depth 1 --force -o games/tree.sgf")
   })
 }

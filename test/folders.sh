@@ -59,6 +59,31 @@ expect_games 'games/more/c.sgf,games/more/d.sgf,games/more/e.sgf,games/a.sgf,gam
 expect_refusal 2 '--out is one of the inputs' games --force -o elsewhere/b.txt
 grep -qxF '(;B[qd])' elsewhere/b.txt
 
+# A saved tree in a folder is replaced, even behind a link, unless it's an input in another way too.
+mkdir week
+record week/a.sgf
+"$PROGRAM" week -o elsewhere/tree
+ln -s ../elsewhere/tree week/tree.sgf
+chmod 640 elsewhere/tree
+record week/b.sgf
+expect_refusal 2 '--out is one of the inputs' week --force -o week/tree.sgf < elsewhere/tree
+expect_refusal 2 '--out is one of the inputs' week elsewhere/tree --force -o week/tree.sgf
+expect_refusal 2 '--out is one of the inputs' week --force -o /dev/fd/3 3>> elsewhere/tree
+"$PROGRAM" week --force -o week/tree.sgf 2> err
+[ "$(cat err)" = 'sgf-merge: week/tree.sgf: left out a saved tree' ]
+"$PROGRAM" week/a.sgf week/b.sgf | cmp - elsewhere/tree
+ls -l elsewhere/tree | grep -q '^-rw-r-----'
+[ -L week/tree.sgf ]
+
+# A game that's added to it during a run is kept. The pipe opens once the folder has been read.
+mkfifo late
+{ echo '(;B[pp])' >> elsewhere/tree; echo '(;B[qd])'; } > late &
+trap "kill $! 2> /dev/null || true" EXIT
+expect_refusal 2 '--out is one of the inputs' week late --force -o week/tree.sgf
+wait
+trap - EXIT
+grep -qxF '(;B[pp])' elsewhere/tree
+
 mkdir odd
 ln -s ../games odd/games.sgf
 expect_refusal 1 'odd: no .sgf files' odd
