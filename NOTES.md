@@ -15,8 +15,8 @@ None.
    each record that loses one is marked `(notes cut)`.
 5. A comment comes out as it went in, escaped brackets included, and can't break the tree around it.
 6. No record is left out quietly, whether it can't be read or is taken for a saved tree.
-7. Without `--force`, no file's contents are ever replaced. A named input, a record in a given
-   folder, or the file on standard input, never is.
+7. Without `--force`, no file's contents are ever replaced. A named input, or the file on standard
+   input, never is. Nor is a record in a given folder, unless it holds nothing but saved trees.
 8. Every position that stays after a cut has the same stones, counts, marks and players' comments as
    in the uncut tree.
 9. Every merged game is named in exactly one "End of" or "Goes on in" line. At each position, the
@@ -86,7 +86,7 @@ None.
   `#N`. Nothing in it is checked but its syntax, and `--size` doesn't count it as left out.
 - The line about a saved tree comes first, and is printed even if a record can't be read.
 - `-o` is checked before any record is read, and again as the tree is saved. A file that's filled in
-  between is refused in the same way.
+  between, or a saved tree that gains a game, is refused in the same way.
 - The file on standard input is refused as `-o` even when files are named, though it isn't read
   then.
 - `/dev/stdout`, `/dev/stderr` and `/dev/fd/N`, or a link straight to one, count as devices even

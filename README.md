@@ -32,7 +32,7 @@ The second game was recorded a quarter turn away from the first, so this prints:
 |-|-|
 | `FILE...` | The records, or folders of them. A file may hold several games. With none, it reads standard input. |
 | `-o FILE` | Save the tree there, all or nothing. A file that isn't empty, or a link to one, is refused. |
-| `--force` | Let `-o` replace such a file. An input, even one in a given folder or on standard input, is still refused. |
+| `--force` | Let `-o` replace such a file. An input is still refused, unless it's a saved tree in a given folder. |
 | `--size N` | Merge only the games on N×N boards. Without it, mixed sizes are refused. |
 | `--depth N` | Leave out each position after more than N moves, in side variations too. N is at least 0. |
 | `--min-games N` | Leave out each position that fewer than N games reach. N is at least 1. |
@@ -74,9 +74,14 @@ program's form, as in `2 games: Black won 1, White won 1`. It's left out, whatev
 however it's given. Its file gets a line on standard error, `./tree.sgf: left out a saved tree`, and
 the exit code stays the same. If no game is left, nothing is written and the exit code is 1.
 
+So the tree can be kept among its records, and `sgf-merge . --force -o tree.sgf` brings it up to
+date. That's refused if the file is also named as an input or is on standard input, or if it holds a
+game or can't be read or parsed. Save it there by `-o` and not by `>`, since the shell first makes an
+empty file, which is taken for a broken record.
+
 That comment is all that it goes by. A real game whose first comment begins that way is left out
-too, and so are any moves or notes that you add to a saved tree. A tree whose first count was
-removed, or has anything in front of it, counts as a game.
+too, and so are any moves or notes that you add to a saved tree. `--force` may replace either. A tree
+whose first count was removed, or has anything in front of it, counts as a game.
 
 ## Giving a folder
 A folder stands for each file in it or below it whose name ends in `.sgf`, in capitals or not. Other

@@ -5,7 +5,7 @@ import system
 import ./board { BoardSize }
 import ./collection { Collection }
 import ./cut { Depth, Limits, MinGames }
-import ./output
+import ./output { Replaceable }
 import ./sources { Source }
 import ./write
 
@@ -13,6 +13,7 @@ import ./write
 // mirroring the board share a branch.
 // A folder stands for the .sgf files in it and below it, in capitals or not, in the order of their
 // paths. Names in it that begin with a dot are passed over, and so are its links to other folders.
+// A tree that this program saved is left out, and --force may replace one that's in a folder.
 data Options {
   files: List<cli.File>,  // the records or their folders, or standard input if there are none
   out: cli.File?,         // write the tree here and not to standard output
@@ -31,12 +32,12 @@ Options is cli.Cli {
   min_games as "--min-games N"
 }
 
-// The tree is only written if --out isn't an input, and no record had a problem. Only --force lets
-// it replace a file.
-claim before output.write(out, _, may_replace) {
-  last overwrites_an_input(checked, compared) returned false
+// The tree is only written if no record had a problem, and only over what may be replaced, given
+// the options and the inputs.
+claim before output.write(out, _, replaceable) {
+  last find_replaceable(checked, compared) returned some(allowed)
     and out == checked.out?.path()
-    and may_replace == checked.force
+    and replaceable == allowed
     and last read_games(options, inputs) returned games
     and options == checked
     and inputs == compared
@@ -86,23 +87,37 @@ fn read_games(options: Options, inputs: [Source]) -> Collection {
   games
 }
 
-fn overwrites_an_input(options: Options, inputs: [Source]) -> Bool {
-  // It only answers no once the system has said that each input is another one.
-  claim if succeeds and not result and options.out is some(out) {
+// Returns none if --out is an input that has to be kept.
+fn find_replaceable(options: Options, inputs: [Source]) -> Replaceable? {
+  // Only --force lets a file be replaced.
+  claim if succeeds and not options.force { result is none | some(:nothing) }
+
+  // Unless the system has said that an input is another file, it's only replaced if it was found in
+  // a folder, and then only as a saved tree.
+  claim if succeeds and result is some(replaceable) and options.out is some(out) {
     every source in inputs {
-      any io.is_same_file(input, output) returned is_same {
-        not is_same and input == source.path and output == out.path()
-      }
+      (not source.is_argument and replaceable is not :anything)
+        or any io.is_same_file(input, output) returned is_same {
+          not is_same and input == source.path and output == out.path()
+        }
     }
   }
 
-  out = options.out else return false
+  out = options.out else return :nothing
   if io.is_same_file("/dev/stdin", out.path()) {
     // If standard input isn't read, it may share a device with the output, as a terminal does.
-    if options.files.is_empty() or io.stat("/dev/stdin")?.kind == :file { return true }
+    if options.files.is_empty() or io.stat("/dev/stdin")?.kind == :file { return none }
   }
 
-  inputs.any(input => io.is_same_file(input.path, out.path()))
+  var is_input = false
+  for input in inputs {
+    if not io.is_same_file(input.path, out.path()) { continue }
+    if input.is_argument { return none }
+    is_input = true
+  }
+
+  if is_input and not output.has_only_saved_trees(out.path()) { return none }
+  if not options.force { :nothing } else if is_input { :saved_trees } else { :anything }
 }
 
 fn needs_force(options: Options) -> Bool {
@@ -113,7 +128,13 @@ fn refuse_to_replace() -> u8 {
   cli.report(cli.invalid("sgf-merge", "--out names a file that isn't empty; --force replaces it"))
 }
 
-fn write_tree(games: Collection, options: Options) -> u8 {
+fn refuse_an_input() -> u8 {
+  cli.report(
+    cli.invalid("sgf-merge", "--out is one of the inputs, so even --force won't replace it")
+  )
+}
+
+fn write_tree(games: Collection, options: Options, replaceable: Replaceable) -> u8 {
   for name in games.saved_tree_files { _ = report(0, "{name}: left out a saved tree") }
   if not games.problems.is_empty() {
     for problem in games.problems { _ = report(bad_input, problem) }
@@ -136,9 +157,9 @@ fn write_tree(games: Collection, options: Options) -> u8 {
     keeps_notes: options.keep_notes,
   }
 
-  output.write(options.out?.path(), write.to_sgf(tree, limits), options.force) catch e {
+  output.write(options.out?.path(), write.to_sgf(tree, limits), replaceable) catch e {
     return match e {
-      output.Occupied(_) => refuse_to_replace()
+      output.Occupied(_) => if options.force { refuse_an_input() } else { refuse_to_replace() }
       io.Error(error) => report(lost_output, "can't write the tree: {error.unquoted()}")
     }
   }
@@ -150,15 +171,11 @@ fn write_tree(games: Collection, options: Options) -> u8 {
 fn main() -> u8 {
   options = cli.read<Options>("sgf-merge") catch e { return cli.report(e) }
   inputs = sources.find(options.files)
-  is_clash = overwrites_an_input(options, inputs) catch e {
+  found = find_replaceable(options, inputs) catch e {
     return report(bad_input, "can't compare --out with the inputs: {e.unquoted()}")
   }
 
-  if is_clash {
-    return cli.report(
-      cli.invalid("sgf-merge", "--out is one of the inputs, so even --force won't replace it")
-    )
-  }
+  replaceable = found else return refuse_an_input()
 
   // The save checks this too, but by then the records have been read, perhaps from a terminal.
   is_occupied = needs_force(options) catch e {
@@ -166,5 +183,5 @@ fn main() -> u8 {
   }
 
   if is_occupied { return refuse_to_replace() }
-  write_tree(read_games(options, inputs), options)
+  write_tree(read_games(options, inputs), options, replaceable)
 }

@@ -1103,7 +1103,7 @@ table Part.text(self) -> Str {
   :game       => uncommented
   :other_game => "(;SZ[9];B[ee])"
   :bad_game   => "(;B[zz])"
-  :bad_syntax => "(;B["
+  :bad_syntax => "(;B[qd];W["
 }
 
 type Parts = List<Part> where it.size <= 3

@@ -2,9 +2,13 @@
 import file_changes { Snapshot }
 import file_details
 import io
+import ./saved_trees { are_only_saved_trees }
 
 // `other` is a stream, a pipe or a device, or else something that can't be saved to, like a folder.
 pub type Target = missing | empty_file | filled_file | other
+
+// What a file that isn't empty may hold, and still be replaced.
+pub type Replaceable = nothing | saved_trees | anything
 
 // The file has contents, and it mayn't be replaced.
 pub data Occupied {}
@@ -37,6 +41,13 @@ pub fn look_at(out: Path) -> Target {
   if stat.size == 0 { :empty_file } else { :filled_file }
 }
 
+// A file that can't be read may hold a game.
+pub fn has_only_saved_trees(out: Path) -> Bool {
+  if look_at(out) is not :filled_file { return false }
+  contents = io.read(out) catch _ { return false }
+  are_only_saved_trees(contents)
+}
+
 // Another program may have filled the file since it was looked at.
 fn save_in_place_of(expected: Snapshot, out: Path, text: Str) {
   expected.replace_if_unchanged(out, text, usual_mode) catch io.Error { reason: :changed, .. } {
@@ -44,22 +55,38 @@ fn save_in_place_of(expected: Snapshot, out: Path, text: Str) {
   }
 }
 
+// It looks again if the file changes, as when another run has just saved its own tree.
+fn save_in_place_of_saved_trees(out: Path, text: Str) {
+  loop {
+    found = file_changes.snapshot(out)
+    if found.bytes is some(contents) and not are_only_saved_trees(contents) { fail Occupied {} }
+    save_in_place_of(found, out, text) catch Occupied(_) { continue }
+    return
+  }
+}
+
 // Saves all of the text or none, or prints it if there's no `out`.
-pub fn write(out: Path?, text: Str, may_replace: Bool) {
-  // Unless it's allowed to, it only saves to an ordinary file if that's still missing or empty.
+pub fn write(out: Path?, text: Str, replaceable: Replaceable) {
+  // It only saves to an ordinary file if that's still missing, empty, or what may be replaced.
   claim before io.save_or_print(path, _) {
     path == out
-      and (may_replace or out is none or (last look_at(seen) returned :other and out == seen))
+      and (replaceable is :anything
+        or out is none
+        or (last look_at(seen) returned :other and out == seen))
   }
 
   claim before Snapshot.replace_if_unchanged(expected, path, _, _) {
-    path == out and (expected.bytes else []).is_empty()
+    path == out
+      and if expected.bytes is some(contents) and not contents.is_empty() {
+        replaceable is :saved_trees and are_only_saved_trees(contents)
+      }
   }
 
   claim never uses files except [files.read, io.save_or_print, Snapshot.replace_if_unchanged]
   claim never uses Stdout except [io.save_or_print]
 
-  if not may_replace and out is some(path) {
+  if replaceable is not :anything and out is some(path) {
+    if replaceable is :saved_trees { return save_in_place_of_saved_trees(path, text) }
     match look_at(path) {
       :missing => return save_in_place_of(Snapshot { bytes: none }, path, text)
       :empty_file => return save_in_place_of(Snapshot { bytes: [] }, path, text)

@@ -30,3 +30,12 @@ pub fn is_saved_tree(tree: sgf.Tree) -> Bool {
 
   false
 }
+
+// A file that can't be parsed may hold a damaged game.
+pub fn are_only_saved_trees(contents: [u8]) -> Bool {
+  claim if sgf.parse(contents) returns trees { result == trees.all(tree => is_saved_tree(tree)) }
+  claim if sgf.parse(contents) fails _ { not result }
+
+  trees = sgf.parse(contents) catch _ { return false }
+  trees.all(tree => is_saved_tree(tree))
+}

@@ -43,6 +43,12 @@ test "a first comment that begins with a count makes a saved tree" {
   expect is_saved("(;{each("", "SZ[19:13]", "GM[3]", "B[zz]", "GC[a]C[]")}C[{comment}];B[qd])")
 }
 
+// The open bracket takes in the start of the tree, whose count is then on the first node.
+test "a record that breaks off in its first node becomes part of a tree that follows it" {
+  expect are_only_saved_trees("(;B[" + merged(["(;B[qd])"]))
+  expect not are_only_saved_trees("(;B[qd];W[" + merged(["(;B[qd])"]))
+}
+
 test "anything else is a game" {
   count = "2 games: Black won 1, White won 1"
   expect not is_saved(

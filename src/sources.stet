@@ -7,8 +7,8 @@ import system
 // since its records are sources of their own.
 pub type Kind = file(system.Stat?) | folder | problem(Text)
 
-// The name is what the tree and the messages call it.
-pub data Source { name: Text, path: Path, kind: Kind }
+// The name is what the tree and the messages call it. What isn't an argument was found in a folder.
+pub data Source { name: Text, path: Path, kind: Kind, is_argument: Bool }
 
 fn is_hidden(name: Str) -> Bool { name.starts_with(".") }
 
@@ -37,7 +37,7 @@ fn Source.entry(self, name: Str) -> Source? {
   path = inside.any_links()
   kind = try entry_kind(name, path)
   slash = if @name.ends_with("/") { "" } else { "/" }
-  Source { name: "{@name}{slash}{name}", path, kind }
+  Source { name: "{@name}{slash}{name}", path, kind, is_argument: false }
 }
 
 // Returns the folder's records and its problems, in the order of their paths. This doesn't use
@@ -78,7 +78,9 @@ fn argument_kind(path: Path) -> Kind {
 
 pub fn find(arguments: [cli.File]) -> List<Source> {
   // What's given is always used, whatever its name.
-  claim every argument in arguments { result.any(source => source.path == argument.path()) }
+  claim every argument in arguments {
+    result.any(source => source.path == argument.path() and source.is_argument)
+  }
 
   // No record or problem that's found in a folder is dropped.
   claim every search(_) returned found {
@@ -93,7 +95,7 @@ pub fn find(arguments: [cli.File]) -> List<Source> {
   var sources = List<Source>()
   for argument in arguments {
     path = argument.path()
-    given = Source { name: argument.text(), path, kind: argument_kind(path) }
+    given = Source { name: argument.text(), path, kind: argument_kind(path), is_argument: true }
     sources.push(given)
     if given.kind is :folder { sources.append(search(given)) }
   }
