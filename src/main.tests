@@ -1155,3 +1155,28 @@ test "two runs can bring one tree up to date at once" with scenarios {
     check_concurrent("games --force -o games/tree.sgf", "games --depth 1 --force -o games/tree.sgf")
   })
 }
+
+fn result_warning(name: Str, result: Str) -> Text {
+  "sgf-merge: {name}: the result \"{result}\" isn't understood, so it counts as no result\n"
+}
+
+test "a result that isn't understood gets a warning, and the same tree" with scenarios {
+  with_tool(() => {
+    write_file("a.sgf", "(;RE[Black wins];B[qd])\n")
+    write_file("b.sgf", "(;RE[Void]C[Played as 2 games: Black won 1, White won 1];B[qd])\n")
+    expect run_command("a.sgf b.sgf") == CommandResult {
+      stdout: """
+        (;FF[4]GM[1]CA[UTF-8]SZ[19]C[2 games: Black won 0, White won 0, no result 2
+
+        b.sgf:
+        Played as 2 games: Black won 1, White won 1]
+        ;B[qd]C[2 games: Black won 0, White won 0, no result 2
+
+        End of a.sgf: Black wins
+        End of b.sgf: Void])
+
+        """,
+      stderr: result_warning("a.sgf", "Black wins"),
+    }
+  })
+}
