@@ -1180,3 +1180,54 @@ test "a result that isn't understood gets a warning, and the same tree" with sce
     }
   })
 }
+
+table Spelling | text: Str     | is_decided: Bool | is_understood: Bool {
+  resigned     | "B+R"         | true             | true
+  spelled_out  | "white+2.5"   | true             | true
+  drawn        | "Jigo"        | true             | true
+  empty        | ""            | false            | true
+  blank        | " "           | false            | true
+  unknown      | "?"           | false            | true
+  void         | "Void"        | false            | true
+  loose_void   | ` \void `     | false            | true
+  in_words     | "Black wins"  | false            | false
+  no_plus      | "W 2.5"       | false            | false
+  chinese      | "黑中盘胜"    | false            | false
+  no_winner    | "+R"          | false            | false
+  doubted      | "?+R"         | false            | false
+  void_and_win | "Void, B won" | false            | false
+}
+
+data Scored { spelling: Spelling?, is_left_out: Bool }
+type ScoredFile = List<Scored> where 1 <= it.size <= 4
+
+fn Scored.text(self) -> Text {
+  result = if @spelling is some(spelling) { "RE[{spelling.text}]" } else { "" }
+  "(;SZ[{if @is_left_out { 9 } else { 19 }}]PB[Ann]{result};B[ee](;W[aa])(;W[bb]RE[Lost]))"
+}
+
+test "each merged game with no result either says so itself, or gets a warning" (
+  files: [ScoredFile; 2],
+) with scenarios {
+  var expected = "", undecided_count = 1
+  for number, games in files {
+    for index, game in games {
+      if game.is_left_out { continue }
+      if game.spelling?.is_decided != true { undecided_count += 1 }
+      if game.spelling is some(spelling) and not spelling.is_understood {
+        name = if games.size == 1 { "{number}.sgf" } else { "{number}.sgf #{index + 1}" }
+        expected.add(result_warning(name, spelling.text))
+      }
+    }
+  }
+
+  with_tool(() => {
+    for number, games in files {
+      write_file("{number}.sgf", games.map(game => game.text()).join(""))
+    }
+
+    result = run_command("--size 19 --depth 0 old.sgf 0.sgf 1.sgf ./0.sgf")
+    expect result.exit_code == 0 and result.stderr.cut_text("sgf-merge: left out ").0 == expected
+    expect result.stdout.lines()[0].ends_with(", no result {undecided_count}")
+  })
+}
