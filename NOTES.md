@@ -46,6 +46,8 @@ None.
 - A count is shown at the root, at the start of each branch, at each position that several games
   reach, and wherever it changes. A node without one has the count before it.
 - A result that isn't a win or a draw, such as `Void`, or one that's missing, counts as "no result".
+- The warning about a result names the game as the tree does, as in `a.sgf #2`, and quotes the result
+  as it's written. `?`, `Void` and an empty one get none, in capitals or not, and spaces aside.
 - Each comment is headed by its file, players (Black first) and date. Those and the result are also
   given where the game ends. Node names and game comments become comments, and so do verdicts such
   as `BM` (bad move), in words.
@@ -69,8 +71,9 @@ None.
   it's read as Windows-1252 if `CA` names that or Latin-1, and refused if `CA` names another. With
   no `CA` it's read as Windows-1252 too, unless some other value in it is UTF-8 beyond ASCII. Such a
   mix is refused.
-- The warning about Windows-1252 is only for games that reach the tree. A game that `--size` leaves
-  out gets none, and nor does any if a record can't be read. It's printed before the tree.
+- The warnings about Windows-1252 and results are only for games that reach the tree. A game that
+  `--size` leaves out gets none, and nor does any if a record can't be read. They're printed before
+  the tree.
 - Go and Gomoku can't be mixed, and other games are refused. With no `SZ`, their boards have 19 and
   15 lines. An empty file is refused, and so is text before, between or after a file's games.
 - Hard links are paths to one file. A name that leads to no file is listed each time that it's

@@ -62,6 +62,10 @@ One turn moves a whole record, so a label still points to its variation. A side 
 branch only where its moves, so turned, are that branch's. One that only mirrors a played branch
 stays separate, with 0 games.
 
+A result is understood in forms such as `B+R`, `White+2.5`, `0`, `Draw` and `Jigo`. Any other, such as
+`Black wins` or `W 2.5`, counts as no result, and its game gets a line on standard error, unless it's
+`?`, `Void`, empty or missing. The exit code stays the same.
+
 SGF allows several games in one tree, but a variation with its own players and result isn't counted
 as a game here. Split such a record into its games first.
 

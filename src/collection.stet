@@ -6,12 +6,15 @@ import ./merge { Tree }
 import ./saved_trees { is_saved_tree }
 import ./sgf { Problem }
 
+pub data UnclearResult { game_name: Text, written: Text }
+
 pub type Collection {
   only_size: BoardSize?,
   pub readonly tree: Tree? = none,  // The first game decides its board.
   pub readonly problems: List<Text> = [],
   pub readonly other_size_count: Size = 0,
-  pub readonly guessed_files: Set<Text> = Set(),     // Each has a merged game of unknown encoding.
+  pub readonly guessed_files: Set<Text> = Set(),  // Each has a merged game of unknown encoding.
+  pub readonly unclear_results: List<UnclearResult> = [],  // These are of merged games.
   pub readonly saved_tree_files: Set<Text> = Set(),  // Each has a saved tree, which was left out.
 }
 
@@ -71,6 +74,9 @@ fn Collection.add_game(edit self, source: sgf.Tree, name: Str, file_name: Str) {
   record = game.read_game(source, name)
   tree.add(record)
   if record.encoding is :unknown { @guessed_files.add(file_name) }
+  if record.unclear_result() is some(written) {
+    @unclear_results.push(UnclearResult { game_name: name, written })
+  }
 }
 
 fn find_line_ends(contents: [u8]) -> List<Size> {

@@ -1,6 +1,7 @@
 // Damages generated records at random, and compares what the program makes of them with what the
 // plain reader does.
 import random
+import system
 import server/scenarios { read_file, read_file_bytes, run_command, write_file }
 import ./branches { root }
 import ./collection { Collection }
@@ -162,7 +163,14 @@ test "the command saves a whole tree, or says why not and saves nothing" (
       is_guessed = plain_sgf.read_trees(file).any(tree => has_unknown_encoding(tree))
       warning =
         "sgf-merge: a.sgf: a game isn't UTF-8 and has no CA, so it was read as Windows-1252\n"
-      expect result.exit_code == 0 and result.stderr == if is_guessed { warning } else { "" }
+      unclear = games.unclear_results.map(game => {
+        written = system.unquoted_line(game.written)
+        "sgf-merge: {game.game_name}: the result \"{written}\" isn't understood, "
+          + "so it counts as no result\n"
+      })
+
+      expect result.exit_code == 0
+      expect result.stderr == (if is_guessed { warning } else { "" }) + unclear.join("")
       expect read_file("old.sgf") == games.tree.map(tree => write.to_sgf(tree))
     } else {
       expect result.exit_code == 1 and result.stderr.count("\nsgf-merge: ") == games.problems.size

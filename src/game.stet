@@ -5,7 +5,7 @@ import ./encoding { Encoding }
 import ./marks { Mark, read_marks }
 import ./properties { find_property, off_board, read_points, refusal }
 import ./sgf
-import ./sgf_text { Escaped }
+import ./sgf_text { Escaped, unescape }
 import ./steps { Color, Setup, Step }
 
 // These are the games whose empty board looks the same from every side. `code` is SGF's GM.
@@ -104,6 +104,14 @@ pub fn Game.outcome(self) -> Outcome {
     "0" | "draw" | "jigo" => :drawn
     else => :unknown
   }
+}
+
+// Returns a result that counts as none, though it doesn't say that there was none.
+pub fn Game.unclear_result(self) -> Text? {
+  written = try @result
+  if @outcome() is not :unknown { return none }
+  plain = unescape(written.bytes).trim().utf8_lossy().lower_ascii()
+  if plain is "" | "?" | "void" { none } else { written.bytes.utf8_lossy() }
 }
 
 fn read_setup(node: sgf.Node, size: BoardSize) -> Step? {

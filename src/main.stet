@@ -151,6 +151,11 @@ fn write_tree(games: Collection, options: Options, replaceable: Replaceable) -> 
     _ = report(0, "{name}: a game isn't UTF-8 and has no CA, so it was read as Windows-1252")
   }
 
+  for unclear in games.unclear_results {
+    about = "{unclear.game_name}: the result \"{unclear.written}\""
+    _ = report(0, "{about} isn't understood, so it counts as no result")
+  }
+
   limits = Limits {
     depth: options.depth,
     min_games: options.min_games,

@@ -1231,3 +1231,13 @@ test "each merged game with no result either says so itself, or gets a warning" 
     expect result.stdout.lines()[0].ends_with(", no result {undecided_count}")
   })
 }
+
+test "a result's warning is one line of UTF-8, and isn't given if nothing is merged"
+    with scenarios {
+  with_tool(() => {
+    write_file("a.sgf", concat(["(;CA[latin1]RE[Wei", [0xdf], "\ngewinnt])"]))
+    expect run_command("a.sgf").stderr == result_warning("a.sgf", `Weiß\x0agewinnt`)
+    expect run_command("a.sgf gone.sgf")
+      == refused(1, ["gone.sgf: no such file or folder", "nothing was written"])
+  })
+}

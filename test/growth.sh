@@ -36,6 +36,7 @@ try '(;SZ[9])' '(;B[qd])' '' 0 'left out 100,000 games' 1 --size 9
 try '(;B[qd])' '(;C[2 games: Black won 1, White won 1])' '' 0 'left out a saved tree' 1
 
 try '' '(;B[qd]C[said %d])' '' 0 said $count
+try '' '(;RE[won by %d];B[qd])' '' 0 "isn't understood" $count
 try '' '(;B[qd]LB[aa:%d])' '' 0 'End of' $count
 try '(;B[qd]' ';W[dd]C[said %d]' ')' 0 said $count
 try '(;B[qd]' ';C[said %d]TR[aa]' ')' 0 said $count
