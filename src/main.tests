@@ -1241,3 +1241,23 @@ test "a result's warning is one line of UTF-8, and isn't given if nothing is mer
       == refused(1, ["gone.sgf: no such file or folder", "nothing was written"])
   })
 }
+
+test "a verdict that has text of its own is quoted" with scenarios {
+  record = `(;TE[9th Samsung Cup]PB[Ann]PW[Bo];B[qd]TE[2];W[dd]BM[slow [2k\]];B[pp]DO[])`
+  with_tool(() => {
+    expect run_command("", input: record + "\n") == printed("""
+      (;FF[4]GM[1]CA[UTF-8]SZ[19]C[1 game: Black won 0, White won 0, no result 1
+
+      standard input, Ann vs Bo:
+      9th Samsung Cup]
+      ;B[qd]C[standard input, Ann vs Bo:
+      Good move.]
+      ;W[dd]C[standard input, Ann vs Bo:
+      slow [2k\\]]
+      ;B[pp]C[standard input, Ann vs Bo:
+      Doubtful move.
+
+      End of standard input, Ann vs Bo])
+      """)
+  })
+}
