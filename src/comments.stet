@@ -72,11 +72,17 @@ table verdict(name: Str) -> Str? {
   else => none
 }
 
+// Whether a value is something that a person wrote, and has to be kept.
+spec fn is_comment(name: Str, value: [u8]) -> Bool {
+  if name is "C" | "GC" | "N" { return not value.is_empty() }
+  verdict(name) is not none and any byte in value { not byte.is_digit() and not byte.is_space() }
+}
+
 // Whether these include each of the node's comments, byte for byte.
 pub spec fn has_comments_of(comments: [Escaped], node: sgf.Node) -> Bool {
   every property in node.properties {
-    property.name is not "C" | "GC" | "N" or every value in property.values {
-      value.is_empty() or any comment in comments { comment.bytes == value }
+    every value in property.values {
+      not is_comment(property.name, value) or any comment in comments { comment.bytes == value }
     }
   }
 }

@@ -6,6 +6,7 @@ import ./write
 table Field | start: Str | is_kept: Bool {
   comment   | "C["       | true
   node_name | "N["       | true
+  verdict   | "TE["      | true
   label     | "LB[aa:"   | true
   player    | "PB["      | true
   place     | "PC["      | false

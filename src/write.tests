@@ -1,4 +1,5 @@
 import ./samples { merged }
+import ./words { Pieces, spelled }
 
 test "each branch has its count, and the most played comes first" {
   expect merged([
@@ -82,6 +83,31 @@ test "each verdict becomes words" {
     "C[game, Ann vs ?:\nBad move.\nDoubtful move.\nInteresting move.\nGood move.\n"
       + "Good for Black.\nGood for White.\nEven position.\nUnclear position.\nKey position.]"
   )
+}
+
+const verdicts: List<Text> = ["BM", "DO", "IT", "TE", "GB", "GW", "DM", "UC", "HO"]
+
+fn merged_with(properties: Str) -> Text { merged(["(;B[qd]N[a]{properties}C[b];W[dd])"]) }
+
+test "a verdict's value is a bare number, or else it comes out as a comment would" (
+  pieces: Pieces,
+) {
+  name = each(verdicts)
+  text = spelled(pieces)
+  is_bare = text.trim().chars.all(char => char is '0'..='9')
+  expect merged_with("{name}[{text}]")
+    == merged_with(if is_bare { "{name}[1]" } else { "C[{text}]" })
+}
+
+test "a number may be long or have spaces around it, but no sign, point or gap" {
+  number = each("", " ", "0", " 2\r\n", "99999999999999999999")
+  expect merged_with("TE[{number}]") == merged_with("C[Good move.]")
+  text = each("-1", "1.5", "2027 01 07", "1st", "２")
+  expect merged_with("TE[{text}]") == merged_with("C[{text}]")
+}
+
+test "a verdict with several values has each text, and its words once" {
+  expect merged_with("TE[x][1][y][]") == merged_with("C[x][Good move.][y]")
 }
 
 test "a server's record and one in the oldest format are merged" {
