@@ -50,7 +50,10 @@ None.
   as it's written. `?`, `Void` and an empty one get none, in capitals or not, and spaces aside.
 - Each comment is headed by its file, players (Black first) and date. Those and the result are also
   given where the game ends. Node names and game comments become comments, and so do verdicts such
-  as `BM` (bad move), in words.
+  as `BM` (bad move).
+- A verdict is put in words only if its value is empty or all digits, apart from spaces around it.
+  Any other value, even `-1`, is quoted as a comment is. Of several values, each text is quoted, and
+  the words come at most once.
 - Properties that aren't moves, setups, comments or marks are dropped. Those include komi, ranks,
   clocks, scores (`V`), the side to play (`PL`), the visible area (`VW`) and programs' own. The
   obsolete `RG`, `SC` and `SE` are dropped too, and so is a verdict's emphasis, as in `BM[2]`.

@@ -72,6 +72,9 @@ table verdict(name: Str) -> Str? {
   else => none
 }
 
+// SGF gives a verdict no value, or a number for emphasis. Some programs put other things there.
+fn is_emphasis(value: [u8]) -> Bool { value.trim().all(byte => byte.is_digit()) }
+
 // Whether a value is something that a person wrote, and has to be kept.
 spec fn is_comment(name: Str, value: [u8]) -> Bool {
   if name is "C" | "GC" | "N" { return not value.is_empty() }
@@ -87,13 +90,30 @@ pub spec fn has_comments_of(comments: [Escaped], node: sgf.Node) -> Bool {
   }
 }
 
+fn read_verdict(values: [[u8]], words: Str, written_in: Encoding) -> List<Escaped> {
+  var said = List<Escaped>(), has_words = false
+  for value in values {
+    if not is_emphasis(value) {
+      said.push(written_in.decode(value))
+    } else if not has_words {
+      said.push(escape(words))
+      has_words = true
+    }
+  }
+
+  said
+}
+
 // A node's name and the comment on the whole game count as comments too.
 pub fn read_comments(node: sgf.Node, written_in: Encoding) -> List<Escaped> {
   claim if written_in is :utf_8 { has_comments_of(result, node) }
 
   var comments = List<Escaped>()
   for property in node.properties {
-    if verdict(property.name) is some(words) { comments.push(escape(words)) }
+    if verdict(property.name) is some(words) {
+      comments.append(read_verdict(property.values, words, written_in))
+    }
+
     if property.name is not "C" | "GC" | "N" { continue }
     for value in property.values {
       if not value.is_empty() { comments.push(written_in.decode(value)) }
