@@ -1261,3 +1261,24 @@ test "a verdict that has text of its own is quoted" with scenarios {
       """)
   })
 }
+
+const too_long = "x".repeat(300) + ".sgf"
+const invalid_path = "the path or the operation is invalid"
+
+test "with --out, a name that's too long hides no other problem" with scenarios {
+  with_files([("a.sgf", "(;B[qd]\n;W[zz])\n")], () => {
+    expect run_command("-o tree.sgf {too_long} a.sgf") == refused(1, [
+      "{too_long}: {invalid_path}",
+      "a.sgf:2: W[zz] isn't on a 19x19 board",
+      "nothing was written",
+    ])
+    expect read_file("tree.sgf") is none
+  })
+}
+
+test "an --out that's too long can't be written" with scenarios {
+  with_tool(() => {
+    expect run_command("a.sgf -o {too_long}")
+      == refused(3, ["can't write the tree: {too_long}: {invalid_path}"])
+  })
+}
