@@ -1282,3 +1282,81 @@ test "an --out that's too long can't be written" with scenarios {
       == refused(3, ["can't write the tree: {too_long}: {invalid_path}"])
   })
 }
+
+type BadPath = looping | too_long | locked | no_folder | below_a_file
+
+table BadPath.text(self) -> Str {
+  :looping      => "odd/loop.sgf"
+  :too_long     => too_long
+  :locked       => "locked/a.sgf"
+  :no_folder    => "gone/a.sgf"
+  :below_a_file => "b.sgf/a.sgf"
+}
+
+type Argument = good | bad_record | with_a_loop | locked_folder | bad_path(BadPath)
+type Arguments = List<Argument> where it.size <= 3
+
+fn Argument.text(self) -> Str {
+  match self {
+    :good => "a.sgf"
+    :bad_record => "odd/bad.sgf"
+    :with_a_loop => "odd"
+    :locked_folder => "locked"
+    :bad_path(path) => path.text()
+  }
+}
+
+fn with_bad_paths(scene: fn()) {
+  with_tool(() => {
+    write_file("odd/bad.sgf", "(;B[zz])")
+    write_file("odd/z.sgf", by_ann)
+    write_file("locked/a.sgf", by_ann)
+    scenarios.main_host().run_function(() => {
+      file_details.make_symlink("loop.sgf", "odd/loop.sgf")
+      file_details.chmod("locked", 0)
+    })
+
+    scene()
+  })
+}
+
+test "--out doesn't change the problems that are listed, and a bad one comes after them" (
+  arguments: Arguments,
+  bad_out: BadPath?,
+  is_forced: Bool,
+) with scenarios {
+  inputs = arguments.map(argument => argument.text()).join(" ")
+  out = bad_out?.text() else "new.sgf"
+  with_bad_paths(() => {
+    plain = run_command(inputs, input: by_ann)
+    result =
+      run_command("{inputs} -o {out} {if is_forced { "--force" } else { "" }}", input: by_ann)
+    if arguments.any(argument => argument is not :good) {
+      expect result == plain and result.exit_code == 1
+    } else if bad_out is none {
+      expect result == CommandResult {}
+    } else {
+      expect result.exit_code == 3 and result.stdout == "" and result.stderr.count("\n") == 1
+      expect result.stderr.starts_with("sgf-merge: can't write the tree: {out}: ")
+    }
+
+    expect read_file("new.sgf") == if result.exit_code == 0 { plain.stdout } else { none }
+  })
+}
+
+test "an --out that has to be kept is refused first, whatever bad path is given" (bad: BadPath)
+    with scenarios {
+  with_bad_paths(() => {
+    expect_refusal(run_command("{bad.text()} a.sgf --force -o a.sgf"), "one of the inputs")
+    expect_refusal(run_command("odd --force -o odd/z.sgf"), "one of the inputs")
+    expect_refusal(run_command("{bad.text()} a.sgf -o old.sgf"), "--force replaces it")
+  })
+}
+
+test "a record is kept even if a lookup fails just once" with scenarios {
+  with_files([("games/a.sgf", by_ann), ("games/b.sgf", by_ann)], () => {
+    scenarios.main_host().edit_disk(disk => { disk.failing_calls = [each(0..30)] })
+    result = run_command("games --force -o games/b.sgf")
+    expect result.exit_code != 0 and read_file("games/b.sgf") == by_ann
+  })
+}

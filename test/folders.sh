@@ -98,6 +98,20 @@ expect_refusal 1 'odd/gone.sgf: no such file or folder' odd
 [ "$(cut -d : -f 2 err | tr -d '\n')" = \
   ' odd/gone.sgf odd/loop.sgf odd/null.sgf odd/pipe.sgf nothing was written' ]
 
+# The same is listed with --out, even if that's a bad path too. With good records it can't be written.
+mv err listed
+long=$(awk 'BEGIN { for (letter = 0; letter < 300; letter++) printf "x" }')
+for force in '' --force; do
+  for name in new.sgf odd/loop.sgf "$long"; do
+    expect_refusal 1 'nothing was written' odd $force -o "$name"
+    cmp err listed
+  done
+  expect_refusal 3 "can't write the tree: odd/loop.sgf" odd/good.sgf $force -o odd/loop.sgf
+  expect_refusal 3 "can't write the tree: $long" $force -o "$long" < odd/good.sgf
+done
+[ ! -e new.sgf ]
+[ -L odd/loop.sgf ]
+
 # Names are in the order of their bytes, even if they aren't UTF-8.
 mkdir bytes
 set -- 'bytes/ .sgf' 'bytes/-.sgf' 'bytes/a\..sgf' "$(printf 'bytes/b\n.sgf')" \
