@@ -93,6 +93,8 @@ None.
 - The line about a saved tree comes first, and is printed even if a record can't be read.
 - `-o` is checked before any record is read, and again as the tree is saved. A file that's filled in
   between, or a saved tree that gains a game, is refused in the same way.
+- So a refused `-o` exits with 2 whatever is wrong with the records. One that can't be written is only
+  reported once the records have no problem.
 - The file on standard input is refused as `-o` even when files are named, though it isn't read
   then.
 - `/dev/stdout`, `/dev/stderr` and `/dev/fd/N`, or a link straight to one, count as devices even

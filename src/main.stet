@@ -5,6 +5,7 @@ import system
 import ./board { BoardSize }
 import ./collection { Collection }
 import ./cut { Depth, Limits, MinGames }
+import ./merge { Tree }
 import ./output { Replaceable }
 import ./sources { Source }
 import ./write
@@ -35,7 +36,7 @@ Options is cli.Cli {
 // The tree is only written if no record had a problem, and only over what may be replaced, given
 // the options and the inputs.
 claim before output.write(out, _, replaceable) {
-  last find_replaceable(checked, compared) returned some(allowed)
+  last find_replaceable(checked, compared) returned allowed
     and out == checked.out?.path()
     and replaceable == allowed
     and last read_games(options, inputs) returned games
@@ -87,16 +88,29 @@ fn read_games(options: Options, inputs: [Source]) -> Collection {
   games
 }
 
-// Returns none if --out is an input that has to be kept.
-fn find_replaceable(options: Options, inputs: [Source]) -> Replaceable? {
+table Refusal | message: LogLine {
+  input       | "--out is one of the inputs, so even --force won't replace it"
+  filled      | "--out names a file that isn't empty; --force replaces it"
+}
+
+fn refuse(refusal: Refusal) -> u8 { cli.report(cli.invalid("sgf-merge", refusal.message)) }
+
+fn report_unwritable(error: io.Error) -> u8 {
+  report(lost_output, "can't write the tree: {error.unquoted()}")
+}
+
+// Refuses an --out that has to be kept. The save checks its contents too, but by then the records
+// have been read, perhaps from a terminal.
+fn find_replaceable(options: Options, inputs: [Source]) -> Replaceable {
   // Only --force lets a file be replaced.
-  claim if succeeds and not options.force { result is none | some(:nothing) }
+  claim if succeeds and not options.force { result is :nothing }
 
   // Unless the system has said that an input is another file, it's only replaced if it was found in
-  // a folder, and then only as a saved tree.
-  claim if succeeds and result is some(replaceable) and options.out is some(out) {
+  // a folder, and then only as a saved tree. A problem stops the run anyway.
+  claim if succeeds and options.out is some(out) {
     every source in inputs {
-      (not source.is_argument and replaceable is not :anything)
+      source.kind is :problem(_)
+        or (not source.is_argument and result is not :anything)
         or any io.is_same_file(input, output) returned is_same {
           not is_same and input == source.path and output == out.path()
         }
@@ -106,47 +120,49 @@ fn find_replaceable(options: Options, inputs: [Source]) -> Replaceable? {
   out = options.out else return :nothing
   if io.is_same_file("/dev/stdin", out.path()) {
     // If standard input isn't read, it may share a device with the output, as a terminal does.
-    if options.files.is_empty() or io.stat("/dev/stdin")?.kind == :file { return none }
+    if options.files.is_empty() or io.stat("/dev/stdin")?.kind == :file { fail Refusal.input }
   }
 
   var is_input = false
   for input in inputs {
-    if not io.is_same_file(input.path, out.path()) { continue }
-    if input.is_argument { return none }
-    is_input = true
+    is_same = io.is_same_file(input.path, out.path()) catch e {
+      if input.kind is :problem(_) { continue }  // It will be listed with the others.
+      fail e
+    }
+
+    if is_same and input.is_argument { fail Refusal.input }
+    if is_same { is_input = true }
   }
 
-  if is_input and not output.has_only_saved_trees(out.path()) { return none }
-  if not options.force { :nothing } else if is_input { :saved_trees } else { :anything }
+  is_filled = output.look_at(out.path()) is :filled_file
+  if is_input and not (is_filled and output.has_only_saved_trees(out.path())) { fail Refusal.input }
+  if options.force {
+    return if is_input { :saved_trees } else { :anything }
+  }
+
+  if is_filled { fail Refusal.filled }
+  :nothing
 }
 
-fn needs_force(options: Options) -> Bool {
-  not options.force and options.out is some(out) and output.look_at(out.path()) is :filled_file
-}
-
-fn refuse_to_replace() -> u8 {
-  cli.report(cli.invalid("sgf-merge", "--out names a file that isn't empty; --force replaces it"))
-}
-
-fn refuse_an_input() -> u8 {
-  cli.report(
-    cli.invalid("sgf-merge", "--out is one of the inputs, so even --force won't replace it")
-  )
-}
-
-fn write_tree(games: Collection, options: Options, replaceable: Replaceable) -> u8 {
+// Lists the problems, or else the warnings, and returns the tree if it's fit to be written.
+fn report_on(games: Collection) -> read Tree? {
   for name in games.saved_tree_files { _ = report(0, "{name}: left out a saved tree") }
   if not games.problems.is_empty() {
     for problem in games.problems { _ = report(bad_input, problem) }
-    return report(bad_input, "nothing was written")
+    _ = report(bad_input, "nothing was written")
+    return none
   }
 
   tree = games.tree else {
-    if games.other_size_count > 0 { return report(bad_input, "no game has that board size") }
-    return report(bad_input, "no game is left, so nothing was written")
+    if games.other_size_count > 0 {
+      _ = report(bad_input, "no game has that board size")
+    } else {
+      _ = report(bad_input, "no game is left, so nothing was written")
+    }
+
+    return none
   }
 
-  // These come first, since a reader that stops early, as `head` does, ends the program.
   for name in games.guessed_files {
     _ = report(0, "{name}: a game isn't UTF-8 and has no CA, so it was read as Windows-1252")
   }
@@ -156,6 +172,12 @@ fn write_tree(games: Collection, options: Options, replaceable: Replaceable) -> 
     _ = report(0, "{about} isn't understood, so it counts as no result")
   }
 
+  tree
+}
+
+fn write_tree(games: Collection, options: Options, replaceable: Replaceable) -> u8 {
+  // The warnings come first, since a reader that stops early, as `head` does, ends the program.
+  tree = report_on(games) else return bad_input
   limits = Limits {
     depth: options.depth,
     min_games: options.min_games,
@@ -164,8 +186,8 @@ fn write_tree(games: Collection, options: Options, replaceable: Replaceable) -> 
 
   output.write(options.out?.path(), write.to_sgf(tree, limits), replaceable) catch e {
     return match e {
-      output.Occupied(_) => if options.force { refuse_an_input() } else { refuse_to_replace() }
-      io.Error(error) => report(lost_output, "can't write the tree: {error.unquoted()}")
+      output.Occupied(_) => refuse(if options.force { :input } else { :filled })
+      io.Error(error) => report_unwritable(error)
     }
   }
 
@@ -176,17 +198,16 @@ fn write_tree(games: Collection, options: Options, replaceable: Replaceable) -> 
 fn main() -> u8 {
   options = cli.read<Options>("sgf-merge") catch e { return cli.report(e) }
   inputs = sources.find(options.files)
-  found = find_replaceable(options, inputs) catch e {
-    return report(bad_input, "can't compare --out with the inputs: {e.unquoted()}")
+  replaceable = find_replaceable(options, inputs) catch e {
+    return match e {
+      Refusal(refusal) => refuse(refusal)
+      // Nothing may be saved unchecked, but the records' problems still come first.
+      io.Error(error) => {
+        games = read_games(options, inputs)
+        if report_on(games) is none { bad_input } else { report_unwritable(error) }
+      }
+    }
   }
 
-  replaceable = found else return refuse_an_input()
-
-  // The save checks this too, but by then the records have been read, perhaps from a terminal.
-  is_occupied = needs_force(options) catch e {
-    return report(lost_output, "can't write the tree: {e.unquoted()}")
-  }
-
-  if is_occupied { return refuse_to_replace() }
   write_tree(read_games(options, inputs), options, replaceable)
 }

@@ -43,7 +43,6 @@ pub fn look_at(out: Path) -> Target {
 
 // A file that can't be read may hold a game.
 pub fn has_only_saved_trees(out: Path) -> Bool {
-  if look_at(out) is not :filled_file { return false }
   contents = io.read(out) catch _ { return false }
   are_only_saved_trees(contents)
 }
