@@ -1360,3 +1360,17 @@ test "a record is kept even if a lookup fails just once" with scenarios {
     expect result.exit_code != 0 and read_file("games/b.sgf") == by_ann
   })
 }
+
+test "a fork dims what each of its lines dims" with scenarios {
+  with_tool(() => {
+    expect run_command("", input: "(;B[qd]DD[aa];W[dd](;DD[bb];B[pp])(;B[dp]))\n") == printed("""
+      (;FF[4]GM[1]CA[UTF-8]SZ[19]C[1 game: Black won 0, White won 0, no result 1]
+      ;B[qd]DD[aa]
+      ;W[dd]DD[aa][bb]
+      (;B[pp]DD[bb]C[1 game: Black won 0, White won 0, no result 1
+
+      End of standard input])
+      (;B[dp]DD[aa]C[0 games (side variation)]))
+      """)
+  })
+}

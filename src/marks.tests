@@ -72,6 +72,17 @@ test "a side variation has the dimming of the node that it forks from" {
   expect output.contains(";W[dd]DD[bb]") and output.contains(";W[dp]DD[aa]")
 }
 
+test "a fork keeps its dimming if one branch ends it, whichever comes first" {
+  branches = each("(;DD[];B[pp])(;B[dp])", "(;B[dp])(;DD[];B[pp])")
+  output = merged(["(;B[qd]DD[aa];W[dd]{branches})"])
+  expect output.contains(";W[dd]DD[aa]\n") and output.contains(";B[pp]DD[]")
+}
+
+test "a dimming lasts through a variation that begins with a setup and a move" {
+  branches = each("(;W[dd])(;AB[cc]W[pp];B[dp])", "(;AB[cc]W[pp];B[dp])(;W[dd])")
+  expect not merged(["(;B[pd]DD[ss]{branches})"]).contains("DD[]")
+}
+
 test "a dimming that just goes on isn't repeated" {
   expect merged(["(;B[qd]DD[aa];W[dd];B[pp])", "(;B[qd];W[dd];B[pp])"]).count("DD[") == 1
 }
