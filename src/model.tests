@@ -2,7 +2,7 @@
 // copies of each record. It only asks which is the standard one to find where a line should be.
 import ./cut { Depth, Limits, MinGames }
 import ./plain_sgf
-import ./records { Line, Node, Record, Result, Study, Symmetry, View, property }
+import ./records { Area, Line, Mark, Node, Record, Result, Study, Symmetry, View, property }
 import ./samples { merged }
 import ./words { spelled }
 
@@ -216,41 +216,75 @@ fn shown_dimmed(written: [Written], path: [Text]) -> List<Text> {
   dimmed_after(above.map(node => node.marks))
 }
 
-// Whether each of the line's own positions dims all that the line leaves dimmed there.
-fn has_dimming(written: [Written], view: View, line: Line) -> Bool {
-  for count in line.shared_count + 1..=line.nodes.size {
-    path = view.path(line.nodes[..count])
-    if count < line.nodes.size and view.path(line.nodes[..count + 1]) == path { continue }
-    shown = shown_dimmed(written, path)
-    if not view.dimmed(line.nodes[..count]).all(mark => shown.has(mark)) { return false }
+// What a whole line dims after that many steps: all that its nodes there dim, if any of them has a
+// dimming, and otherwise what the nodes before them left.
+fn View.dimmed_at(self, nodes: [Node], step_count: Size) -> List<Text> {
+  var before = List<Node>(), written = List<Text>()
+  for index, node in nodes {
+    reached = @path(nodes[..index + 1]).size
+    if reached < step_count { before.push(node) }
+    if reached == step_count {
+      written.append(node.marks.flat_map(mark => @drawn(mark)).filter(mark => is_dimming(mark)))
+    }
   }
 
-  true
+  if written.is_empty() { @dimmed(before) } else { dimmed_after([written]) }
 }
 
-test "a position dims what the lines through it dim, and nothing else" (study: Study) {
-  written = read_back(merge_study(study))
-  var allowed = Set<(List<Text>, Text)>()
+// Each line is followed from the root, with no regard to where it forks or which comes first.
+fn expect_dimming(study: Study) {
+  var dimmed = Map<List<Text>, Set<Text>>(), has_own = Set<List<Text>>()
   for record in study.records {
     view = study.standard_view(record)
     for line in record.lines() {
-      expect has_dimming(written, view, line)
-      for depth in line.shared_count..line.nodes.size {
-        path = view.path(line.nodes[..depth + 1])
-        for mark in view.dimmed(line.nodes[..depth + 1]) { allowed.add((path, mark)) }
+      path = view.path(line.nodes)
+      for count in 0..=path.size {
+        dimmed.get_or_insert(path[..count], Set()).extend(view.dimmed_at(line.nodes, count))
+      }
 
-        // A node with a setup and a move has a position between them, where its marks aren't yet.
-        if path.size == view.path(line.nodes[..depth]).size + 2 {
-          between = copy path[..path.size - 1]
-          for mark in view.dimmed(line.nodes[..depth]) { allowed.add((between, mark)) }
+      for index, node in line.nodes {
+        if node.marks.any(mark => mark is :shape(:dimmed, _) | :end_of_dimming) {
+          has_own.add(view.path(line.nodes[..index + 1]))
         }
       }
     }
   }
 
+  written = read_back(merge_study(study))
   for node in written {
-    expect shown_dimmed(written, node.path).all(mark => allowed.has((node.path, mark)))
+    expect Set.of(shown_dimmed(written, node.path)) == dimmed[node.path]
+
+    // It's written only where it changes, or where a record has it.
+    before = node.path.first_items(max(node.path.size - 1, 0))
+    expect node.marks.any(mark => is_dimming(mark))
+      == (has_own.has(node.path) or dimmed[node.path] != dimmed[before])
   }
+}
+
+test "a position dims what the lines through it dim, and nothing else" (study: Study) {
+  expect_dimming(study)
+}
+
+// Few drawn marks are dimmings, and it takes several around one fork to go wrong.
+fn dim_more(edit nodes: [Node]) {
+  for edit node in nodes {
+    node.marks = node.marks.filter_map(mark => match mark {
+      :shape(_, area) => Mark.shape(:dimmed, area)
+      :end_of_dimming => Mark.end_of_dimming
+      else => none
+    })
+  }
+}
+
+test "each line is dimmed as if it were alone, among many dimmings" (study: Study, area: Area) {
+  var dense = copy study
+  for edit record in dense.records {
+    record.root.marks = [:shape(:dimmed, area)]
+    dim_more(edit record.main)
+    for edit variation in record.variations { dim_more(edit variation.nodes) }
+  }
+
+  expect_dimming(dense)
 }
 
 data Placed { path: List<Text>, text: Text }
