@@ -25,6 +25,7 @@ None.
 10. A folder gives exactly the tree that naming its records one by one, in the order of their paths'
     bytes, would give.
 11. Saving a tree among its records never changes the next run's tree.
+12. A line's dimming doesn't depend on whether it's the first branch or a later one.
 
 ## Other rules
 - The standard orientation puts the first move as far right as it can go, and then as high. If that
@@ -60,8 +61,9 @@ None.
 - Marks at one position are pooled. Different labels on a point are joined, as in `A/B`. An empty
   label is written only if it's alone on its point. Different shapes on a point are all written,
   though a viewer may show only one.
-- A dimming (`DD`) lasts along its own line until that line changes it. A position that several
-  lines share dims what any of them dims, and the output has a `DD` wherever that changes.
+- A dimming (`DD`) lasts until its line changes it, as if that were the record's only line. A position
+  that several lines share dims what any of them dims. The output has a `DD` just where that changes,
+  or where a record has one.
 - A setup that follows the last move that `--depth` allows still stays.
 - After a cut, parentheses and counts are written for the branches that stay. So a branch whose
   rivals were all cut has no parentheses, and may show no count.

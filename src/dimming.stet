@@ -1,12 +1,15 @@
 // Other marks are for one node, but a dimming lasts until the next. In a merged tree that could be
 // another game's, so each line's dimming is followed to the positions that it covers.
 import ./board { Point }
-import ./game { Note }
+import ./game { Line, Note }
 import ./marks { Mark }
 
-// The points that some line has dimmed at each position, sorted and without repeats. A dimming may
-// cover most of the board for a whole game, so the positions that have only that one share a list.
-pub type Dimming { points: Map<Size, Frozen<List<Point>>> = Map() }
+// These are sorted, and have no repeats. A dimming may cover most of the board for a whole game, so
+// the positions that have only that one share its list.
+type Points = Frozen<List<Point>>
+
+// The points that some line has dimmed at each position.
+pub type Dimming { points: Map<Size, Points> = Map() }
 
 pub fn Dimming.new() -> Dimming { Dimming {} }
 
@@ -23,18 +26,50 @@ fn union(first: [Point], second: [Point]) -> List<Point> {
   points
 }
 
-// `positions` has the position after each number of the line's steps.
-pub fn Dimming.add_line(edit self, positions: [Size], notes: [Note]) {
-  changes = notes.filter(note => not note.dimming().is_empty())
-  for index, note in changes {
-    dimmed = Frozen.of(note.dimming().flat_map(mark => mark.points).sorted())
-    if dimmed.is_empty() { continue }
-
-    // A dimming shows at its own position, even if the next one is at that position too.
-    next_change = changes.get(index + 1)?.step_count else positions.size
-    for position in positions[note.step_count..max(next_change, note.step_count + 1)] {
-      pooled = if @points.has(position) { Frozen.of(union(@at(position), dimmed)) } else { dimmed }
-      @points[position] = pooled
+fn Dimming.dim(edit self, positions: [Size], points: Points) {
+  if points.is_empty() { return }
+  for position in positions {
+    if not @points.has(position) {
+      @points[position] = points
+    } else if @at(position) != points[..] {
+      @points[position] = Frozen.of(union(@at(position), points))
     }
+  }
+}
+
+// `positions` has the position after each number of the line's steps. Returns what's dimmed after
+// each number of its notes.
+fn Dimming.add_line(edit self, positions: [Size], notes: [Note], at_start: Points) -> List<Points> {
+  var after_notes: List<Points> = [at_start], dimmed = at_start, done_count: Size = 0
+  for note in notes {
+    change = note.dimming()
+    if not change.is_empty() {
+      @dim(positions[min(done_count, note.step_count)..note.step_count], dimmed)
+
+      // A dimming shows at its own position, even if the next one is at that position too.
+      dimmed = Frozen.of(change.flat_map(mark => mark.points).sorted())
+      done_count = note.step_count + 1
+      @dim(positions[note.step_count..done_count], dimmed)
+    }
+
+    after_notes.push(dimmed)
+  }
+
+  @dim(positions[done_count..], dimmed)
+  after_notes
+}
+
+// Adds a record's lines. `visited` has the positions along each, beginning with its fork.
+pub fn Dimming.add_lines(edit self, lines: [Line], visited: [List<Size>]) {
+  nothing = Frozen.of(List<Point>())
+  var after_notes = List<List<Points>>()
+  for index, line in lines {
+    at_start = if line.fork is some(fork) {
+      after_notes[fork.line][fork.note_count]
+    } else {
+      nothing
+    }
+
+    after_notes.push(@add_line(visited[index], line.notes, at_start))
   }
 }

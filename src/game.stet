@@ -18,16 +18,12 @@ pub data Board { kind: Kind, size: BoardSize }
 
 pub type Outcome = black_won | white_won | drawn | unknown
 
-// Where a side variation leaves an earlier line of its game: after that many of the line's steps.
-pub data Fork { line: Size, step_count: Size }
+// Where a side variation leaves an earlier line of its game: after that many of the line's steps
+// and notes.
+pub data Fork { line: Size, step_count: Size, note_count: Size }
 
 // What a record says about the position after that many of a line's steps.
-pub data Note {
-  step_count: Size,
-  comments: List<Escaped>,
-  marks: List<Mark>,
-  is_inherited: Bool = false,  // It only repeats the dimming at a fork, and nobody wrote it here.
-}
+pub data Note { step_count: Size, comments: List<Escaped>, marks: List<Mark> }
 
 // The marks by which a note sets or ends a dimming.
 pub fn Note.dimming(self) -> List<Mark> { @marks.filter(mark => mark.kind is :dimmed) }
@@ -174,44 +170,29 @@ fn Line.add_node(edit self, node: sgf.Node, size: BoardSize, encoding: Encoding)
   @notes.push(Note { step_count: @steps.size, comments, marks })
 }
 
-// How far a line has got after one of its nodes, and which of its notes set the dimming there.
-data Progress { step_count: Size, dimming_note: Size? }
-
 fn read_lines(tree: sgf.Tree, size: BoardSize, encoding: Encoding) -> List<Line> {
   claim if succeeds and encoding is :utf_8 { keep_comments_of(result, tree.lines) }
 
   var lines = List<Line>()
-  var progress = List<List<Progress>>()  // For each line, after each node.
-  for source in tree.lines {
-    var line = Line {}, after_nodes = List<Progress>(), inherited = List<Mark>()
-    if source.fork is some(fork) {
-      at_fork = progress[fork.line][fork.node_count - 1]
-      line.fork = Fork { line: fork.line, step_count: at_fork.step_count }
-      if at_fork.dimming_note is some(index) { inherited = lines[fork.line].notes[index].dimming() }
-    }
-
-    var dimming_note: Size? = none
+  var forks = List<List<Fork>>()  // Where each line could be left, after each of its nodes.
+  for index, source in tree.lines {
+    var line = Line {}, after_nodes = List<Fork>()
+    if source.fork is some(fork) { line.fork = forks[fork.line][fork.node_count - 1] }
     for at, node in source.nodes {
       invariant if encoding is :utf_8 {
         every done in source.nodes[..at] { keeps_comments_of(line.notes, done) }
       }
 
-      note_count = line.notes.size
       line.add_node(node, size, encoding)
-      if line.notes.get(note_count) is some(note) and not note.dimming().is_empty() {
-        dimming_note = note_count
-      } else if at == 0 and inherited.any(mark => not mark.points.is_empty()) {
-        // A side variation begins with the dimming at its fork.
-        dimming_note = line.notes.size
-        step_count = line.steps.size
-        line.notes.push(Note { step_count, comments: [], marks: inherited, is_inherited: true })
-      }
-
-      after_nodes.push(Progress { step_count: line.steps.size, dimming_note })
+      after_nodes.push(Fork {
+        line: index,
+        step_count: line.steps.size,
+        note_count: line.notes.size,
+      })
     }
 
     lines.push(line)
-    progress.push(after_nodes)
+    forks.push(after_nodes)
   }
 
   lines

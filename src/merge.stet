@@ -157,7 +157,6 @@ fn Tree.add_line(edit self, start: Size, line: Line, title: Escaped) -> List<Siz
   positions = @branches.follow(start, line.steps)
   @tallies.grow_to(@branches.position_count(), Tally {})
   proof counts_survive_growth(@games, old @branches, @branches)
-  @dimming.add_line(positions, line.notes)
   for index, note in line.notes {
     invariant @keeps_remarks(old self) and are_noted(self, positions, line.notes[..index], title)
 
@@ -189,9 +188,7 @@ fn noted_positions(lines: [Line], visited: [List<Size>]) -> List<Size> {
   var noted = List<Size>()
   for index, line in lines {
     if index > 0 { noted.extend(visited[index][1..]) }
-    for note in line.notes {
-      if not note.is_inherited { noted.push(visited[index][note.step_count]) }
-    }
+    for note in line.notes { noted.push(visited[index][note.step_count]) }
   }
 
   noted
@@ -249,6 +246,7 @@ fn Tree.add_standard(edit self, record: Game, outcome: Outcome) {
   proof visited_lines_are_there(self, visited, record)
   proof visits_each_prefix_once(@branches, main_line, record.lines[0].steps)
   proof orient.starts_are_standard(record.lines[0].steps, record.lines[0].steps)
+  @dimming.add_lines(record.lines, visited)
   count_game(edit @tallies, main_line, outcome)
   @games.push(MergedGame {
     title: record.title,

@@ -32,7 +32,6 @@ pub spec fn opens_with(played: [Step], opening: [Step]) -> Bool {
 pub spec fn is_turned_note(moved: Note, note: Note, turn: Turn) -> Bool {
   moved.step_count == note.step_count
     and moved.comments == note.comments
-    and moved.is_inherited == note.is_inherited
     and is_permutation(moved.marks, note.marks.map(mark => mark.turned(turn)))
 }
 
