@@ -122,6 +122,8 @@ pub fn Collection.add_file(edit self, name: Str, contents: [u8]) {
   if sources.any(source => is_saved_tree(source)) { @saved_tree_files.add(name) }
   sources.retain(source => not is_saved_tree(source))
   for index, source in sources {
+    invariant @accounted_count() == (old self).accounted_count() + index
+
     game_name = if sources.size == 1 { "{name}" } else { "{name} #{index + 1}" }
     @add_game(source, game_name, name) catch problem {
       @problems.push(locate(problem, name, line_ends))

@@ -75,10 +75,14 @@ table verdict(name: Str) -> Str? {
 // SGF gives a verdict no value, or a number for emphasis. Some programs put other things there.
 fn is_emphasis(value: [u8]) -> Bool { value.trim().all(byte => byte.is_digit()) }
 
+spec fn has_text(value: [u8]) -> Bool {
+  any byte in value { not byte.is_digit() and not byte.is_space() }
+}
+
 // Whether a value is something that a person wrote, and has to be kept.
 spec fn is_comment(name: Str, value: [u8]) -> Bool {
   if name is "C" | "GC" | "N" { return not value.is_empty() }
-  verdict(name) is not none and any byte in value { not byte.is_digit() and not byte.is_space() }
+  verdict(name) is not none and has_text(value)
 }
 
 // Whether these include each of the node's comments, byte for byte.
@@ -91,6 +95,12 @@ pub spec fn has_comments_of(comments: [Escaped], node: sgf.Node) -> Bool {
 }
 
 fn read_verdict(values: [[u8]], words: Str, written_in: Encoding) -> List<Escaped> {
+  claim if written_in is :utf_8 {
+    every value in values {
+      not has_text(value) or any comment in result { comment.bytes == value }
+    }
+  }
+
   var said = List<Escaped>(), has_words = false
   for value in values {
     if not is_emphasis(value) {
