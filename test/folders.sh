@@ -98,7 +98,7 @@ expect_refusal 1 'odd/gone.sgf: no such file or folder' odd
 [ "$(cut -d : -f 2 err | tr -d '\n')" = \
   ' odd/gone.sgf odd/loop.sgf odd/null.sgf odd/pipe.sgf nothing was written' ]
 
-# The same is listed with --out, even if that's a bad path too. With good records it can't be written.
+# The same is listed with --out, even if that's a bad path, which is reported once nothing else is.
 mv err listed
 long=$(awk 'BEGIN { for (letter = 0; letter < 300; letter++) printf "x" }')
 for force in '' --force; do

@@ -36,6 +36,13 @@ awk '
 "$PROGRAM" $(ls ./game-*.sgf | LC_ALL=C sort) > named.out
 "$PROGRAM" . | cmp - named.out
 
+# A tree that's saved among them changes nothing, and can be brought up to date.
+"$PROGRAM" . --depth 200 -o game-5-tree.sgf
+"$PROGRAM" . --force -o game-5-tree.sgf 2> err
+cmp game-5-tree.sgf named.out
+[ "$(cat err)" = 'sgf-merge: ./game-5-tree.sgf: left out a saved tree' ]
+rm game-5-tree.sgf
+
 # Eight games reach each position after the first move, and each game's last note is on move 241.
 "$PROGRAM" game-*.sgf --depth 250 --min-games 8 | cmp - tree.out
 "$PROGRAM" game-*.sgf --depth 20 > cut.out
