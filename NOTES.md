@@ -1,7 +1,8 @@
 # Notes
 
 ## Open questions about the spec
-None.
+- Should an empty `.sgf` file in a folder be passed over? `sgf-merge g > g/tree.sgf` fails and
+  leaves one, which stops each later run on `g` until it's removed. For now it's a broken record.
 
 ## Rules that must always hold
 1. Games that differ only by turning or mirroring the board share one branch, and no others do.
@@ -47,8 +48,9 @@ None.
 - A count is shown at the root, at the start of each branch, at each position that several games
   reach, and wherever it changes. A node without one has the count before it.
 - A result that isn't a win or a draw, such as `Void`, or one that's missing, counts as "no result".
-- The warning about a result names the game as the tree does, as in `a.sgf #2`, and quotes the result
-  as it's written. `?`, `Void` and an empty one get none, in capitals or not, and spaces aside.
+- The warning about a result names the game as the tree does, as in `a.sgf #2`, and quotes the
+  result as it's written. `?`, `Void` and an empty one get none, in capitals or not, and spaces
+  aside.
 - Each comment is headed by its file, players (Black first) and date. Those and the result are also
   given where the game ends. Node names and game comments become comments, and so do verdicts such
   as `BM` (bad move).
@@ -61,9 +63,9 @@ None.
 - Marks at one position are pooled. Different labels on a point are joined, as in `A/B`. An empty
   label is written only if it's alone on its point. Different shapes on a point are all written,
   though a viewer may show only one.
-- A dimming (`DD`) lasts until its line changes it, as if that were the record's only line. A position
-  that several lines share dims what any of them dims. The output has a `DD` just where that changes,
-  or where a record has one.
+- A dimming (`DD`) lasts until its line changes it, as if that were the record's only line. A
+  position that several lines share dims what any of them dims. The output has a `DD` just where
+  that changes, or where a record has one.
 - A setup that follows the last move that `--depth` allows still stays.
 - After a cut, parentheses and counts are written for the branches that stay. So a branch whose
   rivals were all cut has no parentheses, and may show no count.
@@ -90,13 +92,14 @@ None.
   isn't also said to have no `.sgf` files. Nor is one whose records were all read before.
 - A saved tree is known by its first node's `C`, read without escapes and soft line breaks. The noun
   has to fit, as in `1 game` and `2 games`, but the numbers needn't add up.
-- A saved tree takes no number among a file's games, so the one after it in `cat *.sgf` keeps its
-  `#N`. Nothing in it is checked but its syntax, and `--size` doesn't count it as left out.
+- A saved tree takes no number among a file's games, so that rule 11 holds for `cat *.sgf` too. The
+  game after it may be `#1`, or have no number. Nothing in it is checked but its syntax, and
+  `--size` doesn't count it as left out.
 - The line about a saved tree comes first, and is printed even if a record can't be read.
 - `-o` is checked before any record is read, and again as the tree is saved. A file that's filled in
   between, or a saved tree that gains a game, is refused in the same way.
-- So a refused `-o` exits with 2 whatever is wrong with the records. One that can't be written is only
-  reported once the records have no problem.
+- So a refused `-o` exits with 2 whatever is wrong with the records. One that can't be written is
+  only reported once the records have no problem.
 - The file on standard input is refused as `-o` even when files are named, though it isn't read
   then.
 - `/dev/stdout`, `/dev/stderr` and `/dev/fd/N`, or a link straight to one, count as devices even

@@ -40,8 +40,9 @@ The second game was recorded a quarter turn away from the first, so this prints:
 
 If any record can't be read, it lists each by file and line, writes nothing and exits with 1. Broken
 syntax is listed once for its file, and hides that file's other problems. It exits with 2 for a
-wrong command line or a refused `-o`, and with 3 if the tree can't be written. It can't see where a
-pipe's contents came from, so `cat a.sgf | sgf-merge --force -o a.sgf` does replace a.sgf.
+wrong command line or a refused `-o`, and with 3 if the records are good but the tree can't be
+written. It can't see where a pipe's contents came from, so `cat a.sgf | sgf-merge --force -o a.sgf`
+does replace a.sgf.
 
 Convert records in Shift JIS, GB2312 or the like to UTF-8 first, as by `iconv`. A game that isn't
 UTF-8 and has no `CA` is read as Windows-1252, since its bytes can't settle what it is. Its file
@@ -62,9 +63,12 @@ One turn moves a whole record, so a label still points to its variation. A side 
 branch only where its moves, so turned, are that branch's. One that only mirrors a played branch
 stays separate, with 0 games.
 
-A result is understood in forms such as `B+R`, `White+2.5`, `0`, `Draw` and `Jigo`. Any other, such as
-`Black wins` or `W 2.5`, counts as no result, and its game gets a line on standard error, unless it's
-`?`, `Void`, empty or missing. The exit code stays the same.
+A result is understood in forms such as `B+R`, `White+2.5`, `0`, `Draw` and `Jigo`. Any other, such
+as `Black wins` or `W 2.5`, counts as no result. Its game gets a line on standard error, unless the
+result is `?`, `Void`, empty or missing. The exit code stays the same.
+
+A verdict such as `TE[1]` becomes words in the comment, here "Good move." If its value is neither
+empty nor a whole number, as in `TE[9th Samsung Cup]`, that text is given in their place.
 
 SGF allows several games in one tree, but a variation with its own players and result isn't counted
 as a game here. Split such a record into its games first.
@@ -80,12 +84,13 @@ the exit code stays the same. If no game is left, nothing is written and the exi
 
 So the tree can be kept among its records, and `sgf-merge . --force -o tree.sgf` brings it up to
 date. That's refused if the file is also named as an input or is on standard input, or if it holds a
-game or can't be read or parsed. Save it there by `-o` and not by `>`, since the shell first makes an
-empty file, which is taken for a broken record.
+game or can't be read or parsed. Save it there by `-o` and not by `>`, since the shell first makes
+an empty file, which is taken for a broken record.
 
-That comment is all that it goes by. A real game whose first comment begins that way is left out
-too, and so are any moves or notes that you add to a saved tree. `--force` may replace either. A tree
-whose first count was removed, or has anything in front of it, counts as a game.
+The rule's limit is that it goes by that comment alone. A real game whose first comment begins that
+way is left out too, and so are any moves or notes that you add to a saved tree. `--force` may
+replace either. A tree whose first count was removed, or has anything in front of it, counts as a
+game.
 
 ## Giving a folder
 A folder stands for each file in it or below it whose name ends in `.sgf`, in capitals or not. Other
@@ -168,9 +173,13 @@ start from a game as it was read, and end at the tree in memory.
 **Reading**
 - A value in brackets is read up to its first `]` that isn't escaped.
 - Once a record is parsed and found to be UTF-8, each of its comments is kept in its line, byte for
-  byte. Which of the line's positions a node or a fork belongs to is only tested.
-- Each record that's parsed is merged, noted as a problem, or counted as left out by `--size`. That
-  a good record is merged, and not taken for a problem, is only tested.
+  byte. So is a verdict's value, if it has more than digits and spaces. That no words are then
+  added, and which of the line's positions a node or a fork belongs to, are only tested.
+- Each record that's parsed is merged, noted as a problem, counted as left out by `--size`, or taken
+  for a saved tree, whose file is then noted. That a good record is merged, and not taken for a
+  problem, is only tested.
+- A file that's taken to hold only saved trees changes nothing in the tree. Telling a saved tree
+  from a game is only tested, and so is leaving one out of a file that has games too.
 - If a file can't be read or parsed, or a folder can't be read, a problem is noted. That the user is
   told of every problem is only tested.
 - A search of a folder finds at least one file, or notes a problem. The rest is only tested: that
@@ -185,33 +194,38 @@ start from a game as it was read, and end at the tree in memory.
   closing bracket. How moves and marks are spelled, and that the marks are written, are only tested.
 - No tree is saved or printed if a problem was noted.
 - The program changes no file but `--out`. Before it saves, it checks that `--out` isn't a named
-  file, or one that it found in a folder. The same check on standard input is only tested.
+  file. The same check on standard input is only tested.
+- A file that it found in a folder is only replaced if, just before the save, it's empty or all that
+  it holds is taken for saved trees. That `--force` does replace a saved tree is only tested.
 - Without `--force`, it saves to an ordinary file only if that's still missing or empty just before
   the save. Two runs take turns, but another program that writes in that last instant isn't seen.
   Telling a stream such as `/dev/stdout` from a file is only tested.
 
 ## What's only tested
 Besides what's named above: parsing SGF's trees, reading boards, moves, setups and marks, choosing
-an encoding and warning of a guess, Windows-1252, how labels are joined, how far a dimming lasts,
-the titles and endings in comments, the order of branches, reading the options, exit codes, and that
-the whole tree is saved, or nothing.
+an encoding and warning of a guess, Windows-1252, the warning about a result, how labels are joined,
+how far a dimming lasts, the titles and endings in comments, the order of branches, reading the
+options, exit codes, and that the whole tree is saved, or nothing.
 
 - src/model.tests checks the written tree against a model that tries all eight copies of each
   record. Its generated games have nested variations, every kind of setup and mark, comments full of
   escapes, and boards of 1 to 52 lines. It reads the output with a reader of its own. It also cuts
   each tree by drawn options, compares what stays with the uncut tree, and adds up the games that
-  are named at and below each position.
+  are named at and below each position. It works out each line's dimming as if the line were alone.
+- src/saved_trees.tests puts drawn trees among drawn records, whose tree has to stay the same.
 - src/main.tests follows generated text through the command, in UTF-8 and Latin-1.
   src/encoding.tests mixes the two in one game.
 - src/main.tests also draws runs with and without `--force`, and checks every file after each. It
-  has two runs save to one file at once.
+  has two runs save to one file at once. It draws bad paths as inputs and as `-o`, and compares the
+  problems with those of a run without `-o`.
 - src/main.tests draws folders too, and compares each run with one that names their records.
   test/folders.sh tries real links, pipes, deep folders and names that aren't UTF-8.
 - src/damage.tests damages generated records at random. Each has to be merged or listed.
 - test/large.sh runs the built program on a thousand games, and on variations 100,000 deep, whole
-  and cut.
+  and cut. It brings the thousand games' tree up to date in their folder.
 - test/growth.sh repeats each part of the input 100,000 times, and names 20,000 files twice each and
   gives a folder of 40,000, under a time limit.
 
-Checked at run time, by a panic that no test reaches: a fork or a note is within its line, a point
-that's written is on the board, and the text that's written is UTF-8.
+Checked at run time, by a panic that no test reaches: a fork or a note is within its line, a value
+doesn't end inside an escape, a point that's written is on the board, and the text that's written is
+UTF-8.
