@@ -361,6 +361,7 @@ test "output that can't be saved is reported" with scenarios {
   with_tool(() => {
     expect run_command("a.sgf -o gone/tree.sgf")
       == refused(3, ["can't write the tree: gone/tree.sgf: no such file or folder"])
+    expect read_file("gone/tree.sgf") is none
   })
 }
 
@@ -1371,6 +1372,123 @@ test "a fork dims what each of its lines dims" with scenarios {
 
       End of standard input])
       (;B[dp]DD[aa]C[0 games (side variation)]))
+      """)
+  })
+}
+
+test "a saved tree between two games on standard input takes no number" with scenarios {
+  with_tool(() => {
+    expect run_command("", input: "(;RE[B+R];B[qd])\n{small_tree}(;RE[W+R];B[dc])\n")
+      == CommandResult {
+        stdout: """
+          (;FF[4]GM[1]CA[UTF-8]SZ[19]C[2 games: Black won 1, White won 1]
+          ;B[qd]C[2 games: Black won 1, White won 1
+
+          End of standard input #1: B+R
+          End of standard input #2: W+R])
+
+          """,
+        stderr: left_out(["standard input"]),
+      }
+  })
+}
+
+test "an empty file in a folder is a broken record" with scenarios {
+  with_files([("games/a.sgf", "(;RE[B+R];B[qd])\n"), ("games/b.sgf", "")], () => {
+    expect run_command("games") == refused(1, [
+      "games/b.sgf:1: expected ( to start a game, but the file ends",
+      "nothing was written",
+    ])
+  })
+}
+
+test "a filled --out is refused before a bad record is listed" with scenarios {
+  with_files([("bad.sgf", "(;B[zz])\n"), ("notes.txt", "Ann plays Bo\n")], () => {
+    result = run_command("bad.sgf -o notes.txt")
+    expect_refusal(result, "--force replaces it")
+    expect not result.stderr.contains("bad.sgf")
+    expect read_file("notes.txt") == "Ann plays Bo\n" and read_file("bad.sgf") == "(;B[zz])\n"
+  })
+}
+
+test "messages come in order, and each kind of failure ends them" with scenarios {
+  with_tool(() => {
+    write_file("odd.sgf", concat(["(;RE[won]C[caf", [0xe9], "])", small_tree]))
+    saved = left_out(["odd.sgf"])
+    warnings = guess_warning("odd.sgf") + result_warning("odd.sgf", "won")
+    inputs = "--size 19 small.sgf odd.sgf"
+    expect run_command("{inputs} -o new.sgf")
+      == CommandResult { stderr: saved + warnings + "sgf-merge: left out 1 game of another size\n" }
+
+    // The first --out fails as it's checked, and the second only as it's saved.
+    (out, reason) = each((too_long, invalid_path), ("gone/tree.sgf", "no such file or folder"))
+    expect run_command("{inputs} -o {out}") == CommandResult {
+      exit_code: 3,
+      stderr: saved + warnings + "sgf-merge: can't write the tree: {out}: {reason}\n",
+    }
+
+    expect run_command("{inputs} gone.sgf -o {out}") == refused(1, [
+      "odd.sgf: left out a saved tree",
+      "gone.sgf: no such file or folder",
+      "nothing was written",
+    ])
+
+    expect run_command("{inputs} gone.sgf -o new.sgf") == run_command("a.sgf -o new.sgf")
+  })
+}
+
+test "Gomoku games are counted by results that are escaped, wrapped or spelled out" with scenarios {
+  records = """
+    (;GM[4]RE[B\\+R];B[hh];W[ig];B[gg])
+    (;GM[4]RE[Ji\\
+    go];B[hh];W[gi];B[ii])
+    (;GM[4]RE[White+T];B[hh];W[hg])
+
+    """
+  with_files([("five.sgf", records)], () => {
+    expect run_command("five.sgf") == printed("""
+      (;FF[4]GM[4]CA[UTF-8]SZ[15]C[3 games: Black won 1, White won 1, drawn 1]
+      ;B[hh]C[3 games: Black won 1, White won 1, drawn 1]
+      (;W[ig]C[2 games: Black won 1, White won 0, drawn 1]
+      ;B[ii]C[2 games: Black won 1, White won 0, drawn 1
+
+      End of five.sgf #1: B\\+R
+      End of five.sgf #2: Ji\\
+      go])
+      (;W[ih]C[1 game: Black won 0, White won 1
+
+      End of five.sgf #3: White+T]))
+      """)
+  })
+}
+
+test "a record in the oldest format has its marks turned on an even board" with scenarios {
+  record = "(;SiZe[10]REsult[];Black[cb]Letters[aa][ba]Marked[cb]AR[aa:cb]LN[cb:aa]SQ[ai:bj]"
+    + ";White[tt]REsult[W+R])\n"
+  with_files([("a.sgf", record)], () => {
+    expect run_command("a.sgf") == printed("""
+      (;FF[4]GM[1]CA[UTF-8]SZ[10]C[1 game: Black won 0, White won 1]
+      ;B[ic]MA[ic]SQ[aa][ab][ba][bb]LB[ja:a][jb:b]AR[ja:ic]LN[ja:ic]
+      ;W[]C[End of a.sgf: W+R])
+      """)
+  })
+}
+
+test "a game that dims nothing ends the dimming only on its own branch" with scenarios {
+  with_tool(() => {
+    write_file("a.sgf", "(;RE[B+R];B[qd]DD[aa];W[dd](;B[pp])(;B[dp]))\n")
+    write_file("b.sgf", "(;RE[W+R];B[qd]DD[];W[dp])\n")
+    expect run_command("a.sgf b.sgf") == printed("""
+      (;FF[4]GM[1]CA[UTF-8]SZ[19]C[2 games: Black won 1, White won 1]
+      ;B[qd]DD[aa]C[2 games: Black won 1, White won 1]
+      (;W[dd]C[1 game: Black won 1, White won 0]
+      (;B[pp]C[1 game: Black won 1, White won 0
+
+      End of a.sgf: B+R])
+      (;B[dp]C[0 games (side variation)]))
+      (;W[dp]DD[]C[1 game: Black won 0, White won 1
+
+      End of b.sgf: W+R]))
       """)
   })
 }
