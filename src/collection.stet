@@ -29,6 +29,14 @@ pub spec fn Collection.accounted_count(self) -> Int {
 
 pub fn Collection.new(only_size: BoardSize?) -> Collection { Collection { only_size } }
 
+// Returns none if anything had a problem, or if no game was merged.
+pub fn Collection.finished_tree(self) -> read Tree? {
+  claim if result is not none { @problems.is_empty() }
+
+  if not @problems.is_empty() { return none }
+  @tree
+}
+
 fn describe_board(played_on: Board) -> Text {
   "{played_on.size}x{played_on.size} {played_on.kind.title}"
 }

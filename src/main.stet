@@ -1,12 +1,12 @@
 // sgf-merge [--size N] [--depth N] [--min-games N] [--keep-notes] [-o FILE] [--force] [FILE]...
 import cli
 import io
-import system
 import ./board { BoardSize }
 import ./collection { Collection }
 import ./cut { Depth, Limits, MinGames }
 import ./merge { Tree }
-import ./output { Replaceable }
+import ./output { Permission, Refusal }
+import ./report
 import ./sources { Source }
 import ./write
 
@@ -36,11 +36,12 @@ Options is cli.Cli {
 // The tree is only written if no record had a problem, and only over what may be replaced, given
 // the options and the inputs.
 claim before output.write(out, _, replaceable) {
-  last find_replaceable(checked, compared) returned allowed
-    and out == checked.out?.path()
+  last output.permit_or_refuse(checked, compared, is_forced) returned :may_replace(allowed)
+    and out == checked
     and replaceable == allowed
     and last read_games(options, inputs) returned games
-    and options == checked
+    and out == options.out?.path()
+    and is_forced == options.force
     and inputs == compared
     and last sources.find(arguments) returned found
     and arguments == options.files
@@ -53,10 +54,6 @@ claim never uses Stdout except [output.write, cli.read, cli.report]
 
 const bad_input: u8 = 1
 const lost_output: u8 = 3
-
-fn report(exit_code: u8, message: Str) -> u8 {
-  io.report(exit_code, "sgf-merge: {system.unquoted_line(message)}")
-}
 
 fn add_input(edit games: Collection, name: Str, path: Path?) {
   contents = io.reader_or_stdin(path).read_all() catch e {
@@ -88,126 +85,50 @@ fn read_games(options: Options, inputs: [Source]) -> Collection {
   games
 }
 
-table Refusal | message: LogLine {
-  input       | "--out is one of the inputs, so even --force won't replace it"
-  filled      | "--out names a file that isn't empty; --force replaces it"
-}
-
-fn refuse(refusal: Refusal) -> u8 { cli.report(cli.invalid("sgf-merge", refusal.message)) }
-
-fn report_unwritable(error: io.Error) -> u8 {
-  report(lost_output, "can't write the tree: {error.unquoted()}")
-}
-
-// Refuses an --out that has to be kept. The save checks its contents too, but by then the records
-// have been read, perhaps from a terminal.
-fn find_replaceable(options: Options, inputs: [Source]) -> Replaceable {
-  // Only --force lets a file be replaced.
-  claim if succeeds and not options.force { result is :nothing }
-
-  // Unless the system has said that an input is another file, it's only replaced if it was found in
-  // a folder, and then only as a saved tree. A problem stops the run anyway.
-  claim if succeeds and options.out is some(out) {
-    every source in inputs {
-      source.kind is :problem(_)
-        or (not source.is_argument and result is not :anything)
-        or any io.is_same_file(input, output) returned is_same {
-          not is_same and input == source.path and output == out.path()
-        }
-    }
+fn write_tree(tree: Tree, options: Options, permission: Permission) {
+  replaceable = match permission {
+    :may_replace(allowed) => allowed
+    :unchecked(error) => fail error
   }
 
-  out = options.out else return :nothing
-  if io.is_same_file("/dev/stdin", out.path()) {
-    // If standard input isn't read, it may share a device with the output, as a terminal does.
-    if options.files.is_empty() or io.stat("/dev/stdin")?.kind == :file { fail Refusal.input }
-  }
-
-  var is_input = false
-  for input in inputs {
-    is_same = io.is_same_file(input.path, out.path()) catch e {
-      if input.kind is :problem(_) { continue }  // It will be listed with the others.
-      fail e
-    }
-
-    if is_same and input.is_argument { fail Refusal.input }
-    if is_same { is_input = true }
-  }
-
-  is_filled = output.look_at(out.path()) is :filled_file
-  if is_input and not (is_filled and output.has_only_saved_trees(out.path())) { fail Refusal.input }
-  if options.force {
-    return if is_input { :saved_trees } else { :anything }
-  }
-
-  if is_filled { fail Refusal.filled }
-  :nothing
-}
-
-// Lists the problems, or else the warnings, and returns the tree if it's fit to be written.
-fn report_on(games: Collection) -> read Tree? {
-  for name in games.saved_tree_files { _ = report(0, "{name}: left out a saved tree") }
-  if not games.problems.is_empty() {
-    for problem in games.problems { _ = report(bad_input, problem) }
-    _ = report(bad_input, "nothing was written")
-    return none
-  }
-
-  tree = games.tree else {
-    if games.other_size_count > 0 {
-      _ = report(bad_input, "no game has that board size")
-    } else {
-      _ = report(bad_input, "no game is left, so nothing was written")
-    }
-
-    return none
-  }
-
-  for name in games.guessed_files {
-    _ = report(0, "{name}: a game isn't UTF-8 and has no CA, so it was read as Windows-1252")
-  }
-
-  for unclear in games.unclear_results {
-    about = "{unclear.game_name}: the result \"{unclear.written}\""
-    _ = report(0, "{about} isn't understood, so it counts as no result")
-  }
-
-  tree
-}
-
-fn write_tree(games: Collection, options: Options, replaceable: Replaceable) -> u8 {
-  // The warnings come first, since a reader that stops early, as `head` does, ends the program.
-  tree = report_on(games) else return bad_input
   limits = Limits {
     depth: options.depth,
     min_games: options.min_games,
     keeps_notes: options.keep_notes,
   }
 
-  output.write(options.out?.path(), write.to_sgf(tree, limits), replaceable) catch e {
-    return match e {
-      output.Occupied(_) => refuse(if options.force { :input } else { :filled })
-      io.Error(error) => report_unwritable(error)
-    }
-  }
-
-  if games.other_size_count == 0 { return 0 }
-  report(0, "left out {games.other_size_count.with_noun("game", "games")} of another size")
+  output.write(options.out?.path(), write.to_sgf(tree, limits), replaceable)
 }
+
+// A refused --out is a wrong command line, which exits with 2.
+fn refuse(refusal: Refusal) -> u8 { cli.report(cli.invalid("sgf-merge", refusal.message)) }
 
 fn main() -> u8 {
   options = cli.read<Options>("sgf-merge") catch e { return cli.report(e) }
   inputs = sources.find(options.files)
-  replaceable = find_replaceable(options, inputs) catch e {
-    return match e {
-      Refusal(refusal) => refuse(refusal)
-      // Nothing may be saved unchecked, but the records' problems still come first.
+  permission = output.permit_or_refuse(options.out?.path(), inputs, options.force) catch refusal {
+    return refuse(refusal)
+  }
+
+  games = read_games(options, inputs)
+  report.saved_trees(games)
+  tree = games.finished_tree() else {
+    report.problems(games)
+    return bad_input
+  }
+
+  // The warnings come first, since a reader that stops early, as `head` does, ends the program.
+  report.warnings(games)
+  write_tree(tree, options, permission) catch e {
+    match e {
+      Refusal(refusal) => return refuse(refusal)
       io.Error(error) => {
-        games = read_games(options, inputs)
-        if report_on(games) is none { bad_input } else { report_unwritable(error) }
+        report.unwritable(error)
+        return lost_output
       }
     }
   }
 
-  write_tree(read_games(options, inputs), options, replaceable)
+  report.other_sizes(games)
+  0
 }

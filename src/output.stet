@@ -1,17 +1,29 @@
-// Sends the tree where --out says, and replaces no file's contents unless that's allowed.
+// Decides what --out may replace, and sends the tree there. It's checked before any record is read,
+// since they may be typed at a terminal, and its contents are checked again as the tree is saved.
 import file_changes { Snapshot }
 import file_details
 import io
 import ./saved_trees { are_only_saved_trees }
-
-// `other` is a stream, a pipe or a device, or else something that can't be saved to, like a folder.
-pub type Target = missing | empty_file | filled_file | other
+import ./sources { Source }
 
 // What a file that isn't empty may hold, and still be replaced.
 pub type Replaceable = nothing | saved_trees | anything
 
-// The file has contents, and it mayn't be replaced.
-pub data Occupied {}
+// If --out couldn't be checked, nothing may be saved. That isn't a refusal, so the records'
+// problems are listed before the error is.
+pub type Permission = may_replace(Replaceable) | unchecked(io.Error)
+
+// Why --out has to be kept as it is.
+pub table Refusal | message: LogLine {
+  input           | "--out is one of the inputs, so even --force won't replace it"
+  filled          | "--out names a file that isn't empty; --force replaces it"
+}
+
+// How --out is among the inputs.
+type Role = not_an_input | named | in_a_folder
+
+// `other` is a stream, a pipe or a device, or else something that can't be saved to, like a folder.
+type Target = missing | empty_file | filled_file | other
 
 // As for any new file, the umask narrows this.
 const usual_mode = 0o666
@@ -28,7 +40,7 @@ fn is_stream(out: Path) -> Bool {
   is_link and is_descriptor(file_details.link_target(out))
 }
 
-pub fn look_at(out: Path) -> Target {
+fn look_at(out: Path) -> Target {
   // Except behind a stream, an ordinary file is never taken for something else.
   claim if succeeds and result is :other {
     is_stream(out) returned true
@@ -42,29 +54,115 @@ pub fn look_at(out: Path) -> Target {
 }
 
 // A file that can't be read may hold a game.
-pub fn has_only_saved_trees(out: Path) -> Bool {
+fn has_only_saved_trees(out: Path) -> Bool {
+  if look_at(out) is not :filled_file { return false }
   contents = io.read(out) catch _ { return false }
   are_only_saved_trees(contents)
 }
 
-// Another program may have filled the file since it was looked at.
-fn save_in_place_of(expected: Snapshot, out: Path, text: Str) {
-  expected.replace_if_unchanged(out, text, usual_mode) catch io.Error { reason: :changed, .. } {
-    fail Occupied {}
+fn is_standard_input(out: Path, inputs: [Source]) -> Bool {
+  if not io.is_same_file("/dev/stdin", out) { return false }
+
+  // If standard input isn't read, it may share a device with the output, as a terminal does.
+  inputs.is_empty() or io.stat("/dev/stdin")?.kind == :file
+}
+
+// Whether the system has said that an input isn't the file at `out`.
+spec fn is_another_file(source: Source, out: Path) -> Bool {
+  any io.is_same_file(input, output) returned is_same {
+    not is_same and input == source.path and output == out
   }
 }
 
-// It looks again if the file changes, as when another run has just saved its own tree.
+fn find_role(out: Path, inputs: [Source]) -> Role {
+  claim if succeeds and result is not :named {
+    every source in inputs {
+      source.kind is :problem(_)
+        or (not source.is_argument and result is :in_a_folder)
+        or is_another_file(source, out)
+    }
+  }
+
+  var role = Role.not_an_input
+  for input in inputs {
+    is_same = io.is_same_file(input.path, out) catch e {
+      if input.kind is :problem(_) { continue }  // It will be listed with the others.
+      fail e
+    }
+
+    if is_same and input.is_argument { return :named }
+    if is_same { role = :in_a_folder }
+  }
+
+  role
+}
+
+fn replaceable_or_refuse(out: Path, inputs: [Source], is_forced: Bool) -> Replaceable {
+  if is_standard_input(out, inputs) { fail Refusal.input }
+  match find_role(out, inputs) {
+    :named => fail Refusal.input
+    :in_a_folder => {
+      if not has_only_saved_trees(out) { fail Refusal.input }
+      if is_forced { :saved_trees } else { fail Refusal.filled }
+    }
+    :not_an_input => {
+      if look_at(out) is :filled_file and not is_forced { fail Refusal.filled }
+      if is_forced { :anything } else { :nothing }
+    }
+  }
+}
+
+// Fails with a Refusal if --out has to be kept.
+pub fn permit_or_refuse(out: Path?, inputs: [Source], is_forced: Bool) -> Permission {
+  // Only --force lets a file be replaced.
+  claim if succeeds and result is :may_replace(replaceable) and not is_forced {
+    replaceable is :nothing
+  }
+
+  // Unless the system has said that an input is another file, it's only replaced if it was found in
+  // a folder, and then only as a saved tree. A problem stops the run anyway.
+  claim if succeeds and result is :may_replace(replaceable) and out is some(path) {
+    every source in inputs {
+      source.kind is :problem(_)
+        or (not source.is_argument and replaceable is not :anything)
+        or is_another_file(source, path)
+    }
+  }
+
+  path = out else return :may_replace(:nothing)
+  replaceable = replaceable_or_refuse(path, inputs, is_forced) catch io.Error(error) {
+    return :unchecked(error)
+  }
+
+  :may_replace(replaceable)
+}
+
+// Returns false, and saves nothing, if the file has changed since it was looked at.
+fn save_if_unchanged(expected: Snapshot, out: Path, text: Str) -> Bool {
+  expected.replace_if_unchanged(out, text, usual_mode) catch io.Error { reason: :changed, .. } {
+    return false
+  }
+
+  true
+}
+
+// The file was missing or empty, but another program may have filled it since.
+fn save_in_place_of_nothing(expected: Snapshot, out: Path, text: Str) {
+  if not save_if_unchanged(expected, out, text) { fail Refusal.filled }
+}
+
+// It looks again if the file changes, as when another run has just saved its own tree. A file that
+// has gained a game is an input like any other.
 fn save_in_place_of_saved_trees(out: Path, text: Str) {
   loop {
     found = file_changes.snapshot(out)
-    if found.bytes is some(contents) and not are_only_saved_trees(contents) { fail Occupied {} }
-    save_in_place_of(found, out, text) catch Occupied(_) { continue }
-    return
+    if found.bytes is some(contents) and not are_only_saved_trees(contents) { fail Refusal.input }
+    if save_if_unchanged(found, out, text) { return }
   }
 }
 
-// Saves all of the text or none, or prints it if there's no `out`.
+// Saves all of the text or none, or prints it if there's no `out`. Fails with a Refusal if the
+// file now holds more than may be replaced.
 pub fn write(out: Path?, text: Str, replaceable: Replaceable) {
   // It only saves to an ordinary file if that's still missing, empty, or what may be replaced.
   claim before io.save_or_print(path, _) {
@@ -87,9 +185,9 @@ pub fn write(out: Path?, text: Str, replaceable: Replaceable) {
   if replaceable is not :anything and out is some(path) {
     if replaceable is :saved_trees { return save_in_place_of_saved_trees(path, text) }
     match look_at(path) {
-      :missing => return save_in_place_of(Snapshot { bytes: none }, path, text)
-      :empty_file => return save_in_place_of(Snapshot { bytes: [] }, path, text)
-      :filled_file => fail Occupied {}
+      :missing => return save_in_place_of_nothing(Snapshot { bytes: none }, path, text)
+      :empty_file => return save_in_place_of_nothing(Snapshot { bytes: [] }, path, text)
+      :filled_file => fail Refusal.filled
       :other => {}
     }
   }
