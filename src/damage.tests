@@ -5,7 +5,7 @@ import system
 import server/scenarios { read_file, read_file_bytes, run_command, write_file }
 import ./branches { root }
 import ./collection { Collection }
-import ./main
+import ./command { guess_warning, result_warning, with_files }
 import ./plain_sgf
 import ./records { Study }
 import ./sgf
@@ -155,27 +155,24 @@ test "the command saves a whole tree, or says why not and saves nothing" (
   file = damaged_file(study, damages, seed)
   var games = Collection.new(none)
   games.add_file("a.sgf", file)
-  scenarios.run(main.main, autostart: false, files: [("old.sgf", "(;)")], () => {
+  with_files([("out.sgf", "(;)")], () => {
     write_file("a.sgf", file)
-    result = run_command("a.sgf --force -o old.sgf")
+    result = run_command("a.sgf --force -o out.sgf")
     expect read_file_bytes("a.sgf") == file
     if games.problems.is_empty() {
       is_guessed = plain_sgf.read_trees(file).any(tree => has_unknown_encoding(tree))
-      warning =
-        "sgf-merge: a.sgf: a game isn't UTF-8 and has no CA, so it was read as Windows-1252\n"
       unclear = games.unclear_results.map(game => {
-        written = system.unquoted_line(game.written)
-        "sgf-merge: {game.game_name}: the result \"{written}\" isn't understood, "
-          + "so it counts as no result\n"
+        result_warning(game.game_name, "{system.unquoted_line(game.written)}")
       })
 
       expect result.exit_code == 0
-      expect result.stderr == (if is_guessed { warning } else { "" }) + unclear.join("")
-      expect read_file("old.sgf") == games.tree.map(tree => write.to_sgf(tree))
+      expect result.stderr
+        == (if is_guessed { guess_warning("a.sgf") } else { "" }) + unclear.join("")
+      expect read_file("out.sgf") == games.tree.map(tree => write.to_sgf(tree))
     } else {
       expect result.exit_code == 1 and result.stderr.count("\nsgf-merge: ") == games.problems.size
       expect result.stderr.starts_with("sgf-merge: a.sgf:")
-      expect read_file("old.sgf") == "(;)"
+      expect read_file("out.sgf") == "(;)"
     }
   })
 }

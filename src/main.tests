@@ -4,49 +4,24 @@ import server/scenarios {
   CommandResult, check_all_or_nothing, check_concurrent, read_file, read_file_bytes, run_command,
   start_command, write_file,
 }
+import ./command {
+  both_merged, by_ann, expect_refusal, first_game, guess_warning, invalid_path, last_week, left_out,
+  lesson, no_game_is_left, printed, refused, result_warning, second_game, small_tree, this_week,
+  too_long, with_files, with_saved_trees, with_usual_files,
+}
 import ./plain_sgf
 import ./words { Pieces, spelled }
 
-fn with_tool(scene: fn()) {
-  scenarios.run(
-    main,
-    autostart: false,
-    files: [
-      ("a.sgf", "(;RE[B+R];B[pd];W[dp])"),
-      ("b.sgf", "(;RE[W+R];B[dd];W[pp])"),
-      ("small.sgf", "(;SZ[9]RE[0];B[ee])"),
-      ("old.sgf", "(;C[an earlier tree])"),
-    ],
-    scene,
-  )
-}
-
-const both_merged = """
-  (;FF[4]GM[1]CA[UTF-8]SZ[19]C[2 games: Black won 1, White won 1]
-  ;B[pd]C[2 games: Black won 1, White won 1]
-  ;W[dp]C[2 games: Black won 1, White won 1
-
-  End of a.sgf: B+R
-  End of b.sgf: W+R])
-
-  """
-
-fn printed(tree: Str) -> CommandResult { CommandResult { stdout: "{tree}\n" } }
-
-fn refused(exit_code: u8, messages: [Str]) -> CommandResult {
-  CommandResult { exit_code, stderr: messages.map(line => "sgf-merge: {line}\n").join("") }
-}
-
 test "files are merged to standard output, or to --out" with scenarios {
-  with_tool(() => {
+  with_usual_files(() => {
     expect run_command("a.sgf b.sgf") == CommandResult { stdout: both_merged }
-    expect run_command("a.sgf b.sgf --force -o old.sgf") == CommandResult {}
-    expect read_file("old.sgf") == both_merged
+    expect run_command("a.sgf b.sgf --force -o lesson.sgf") == CommandResult {}
+    expect read_file("lesson.sgf") == both_merged
   })
 }
 
 test "standard input is read if no file is named" with scenarios {
-  with_tool(() => {
+  with_usual_files(() => {
     expect run_command("", input: "(;RE[B+R];B[pd];W[dp])\n(;RE[W+R];B[dd];W[pp])")
       == CommandResult {
         stdout: both_merged
@@ -57,7 +32,7 @@ test "standard input is read if no file is named" with scenarios {
 }
 
 test "a variation stays on the label that points to it" with scenarios {
-  with_tool(() => {
+  with_usual_files(() => {
     expect run_command("", input: "(;B[pd]LB[qf:A][nd:B](;W[qf])(;W[nd]))\n") == printed("""
       (;FF[4]GM[1]CA[UTF-8]SZ[19]C[1 game: Black won 0, White won 0, no result 1]
       ;B[pd]LB[nd:B][qf:A]
@@ -70,7 +45,7 @@ test "a variation stays on the label that points to it" with scenarios {
 }
 
 test "a variation stays on a label that comes after its fork" with scenarios {
-  with_tool(() => {
+  with_usual_files(() => {
     write_file(
       "a.sgf",
       "(;RE[B+R];B[dd](;W[fc]LB[cf:A]C[A is as good];B[pp])(;W[cf]C[At A];B[fd]TR[cf]))\n",
@@ -98,7 +73,7 @@ test "a variation stays on a label that comes after its fork" with scenarios {
 }
 
 test "a variation joins a game that played its moves, as its record is turned" with scenarios {
-  with_tool(() => {
+  with_usual_files(() => {
     write_file("a.sgf", "(;RE[B+R];B[pd](;W[dp];B[qp])(;W[qf]C[This joins b]))\n")
     write_file("b.sgf", "(;RE[W+R];B[dd];W[fc])\n")
     expect run_command("a.sgf b.sgf") == printed("""
@@ -118,7 +93,7 @@ test "a variation joins a game that played its moves, as its record is turned" w
 
 test "if the main line leaves a choice of turn, a variation decides" with scenarios {
   records = "(;B[pd](;W[dp])(;W[nc]C[one]))\n(;B[dd](;W[pp])(;W[cf]C[two]))\n"
-  with_tool(() => {
+  with_usual_files(() => {
     expect run_command("", input: records) == printed("""
       (;FF[4]GM[1]CA[UTF-8]SZ[19]C[2 games: Black won 0, White won 0, no result 2]
       ;B[pd]C[2 games: Black won 0, White won 0, no result 2]
@@ -138,7 +113,7 @@ test "if the main line leaves a choice of turn, a variation decides" with scenar
 }
 
 test "an empty label gives way to another on its point" with scenarios {
-  with_tool(() => {
+  with_usual_files(() => {
     expect run_command("", input: "(;B[qd]LB[aa:][bb:])(;B[qd]LB[aa:A])\n") == printed("""
       (;FF[4]GM[1]CA[UTF-8]SZ[19]C[2 games: Black won 0, White won 0, no result 2]
       ;B[qd]LB[aa:A][bb:]C[2 games: Black won 0, White won 0, no result 2
@@ -150,22 +125,22 @@ test "an empty label gives way to another on its point" with scenarios {
 }
 
 test "every bad record is listed, and nothing is written" with scenarios {
-  with_tool(() => {
+  with_usual_files(() => {
     write_file("cut.sgf", "(;B[pd]\n;W[d")
     write_file("three.sgf", "(;B[zz])\n(;B[pd])\n(;\nGM[3])")
-    expect run_command("cut.sgf a.sgf gone.sgf three.sgf --force -o old.sgf") == refused(1, [
+    expect run_command("cut.sgf a.sgf gone.sgf three.sgf --force -o lesson.sgf") == refused(1, [
       "cut.sgf:2: the value of W has no closing ]",
       "gone.sgf: no such file or folder",
       "three.sgf:1: B[zz] isn't on a 19x19 board",
       "three.sgf:4: GM[3] isn't Go or Gomoku",
       "nothing was written",
     ])
-    expect read_file("old.sgf") == "(;C[an earlier tree])"
+    expect read_file("lesson.sgf") == lesson
   })
 }
 
 test "different boards aren't mixed" with scenarios {
-  with_tool(() => {
+  with_usual_files(() => {
     write_file("five.sgf", "(;GM[4]SZ[19])")
     expect run_command("a.sgf small.sgf five.sgf") == refused(1, [
       "small.sgf:1: this game is 9x9 Go, but the first is 19x19 Go (choose one with --size)",
@@ -176,7 +151,7 @@ test "different boards aren't mixed" with scenarios {
 }
 
 test "--size picks the games, and says how many it left out" with scenarios {
-  with_tool(() => {
+  with_usual_files(() => {
     expect run_command("--size 19 small.sgf a.sgf b.sgf") == CommandResult {
       stdout: both_merged,
       stderr: "sgf-merge: left out 1 game of another size\n",
@@ -188,21 +163,15 @@ test "--size picks the games, and says how many it left out" with scenarios {
 }
 
 test "an input is never overwritten" with scenarios {
-  with_tool(() => {
+  with_usual_files(() => {
     result = run_command("a.sgf b.sgf -o ./b.sgf {each("", "--force")}")
     expect result.exit_code == 2 and result.stderr.contains("--out is one of the inputs")
     expect read_file("b.sgf") == "(;RE[W+R];B[dd];W[pp])"
   })
 }
 
-const by_ann = "(;PB[Ann]PW[Bo]KM[6.5]RE[B+R];B[qd];W[dd])\n"
-
-fn expect_refusal(result: CommandResult, words: Str) {
-  expect result.exit_code == 2 and result.stdout == "" and result.stderr.contains(words)
-}
-
 test "a record that's named as --out by a slip is kept" with scenarios {
-  with_tool(() => {
+  with_usual_files(() => {
     write_file("a.sgf", by_ann)
     write_file("b.sgf", "(;RE[W+2.5];B[dc];W[dp])\n")
     expect_refusal(run_command(each("-o a.sgf b.sgf", "-o a.sgf"), input: by_ann), "--force")
@@ -211,7 +180,7 @@ test "a record that's named as --out by a slip is kept" with scenarios {
 }
 
 test "--force replaces a file with what would have been printed" with scenarios {
-  with_tool(() => {
+  with_usual_files(() => {
     write_file("a.sgf", by_ann)
     write_file("tree.sgf", "(;C[last week])\n")
     expect run_command("--force -o tree.sgf a.sgf") == CommandResult {}
@@ -220,15 +189,15 @@ test "--force replaces a file with what would have been printed" with scenarios 
 }
 
 test "--force does nothing without --out" with scenarios {
-  with_tool(() => {
+  with_usual_files(() => {
     expect run_command("--force a.sgf b.sgf") == CommandResult { stdout: both_merged }
   })
 }
 
 test "a filled --out is refused before any record is read" with scenarios {
-  with_tool(() => {
-    expect_refusal(run_command("gone.sgf -o old.sgf"), "--force")
-    expect start_command("-o old.sgf").wait_for_exit(1m) == 2
+  with_usual_files(() => {
+    expect_refusal(run_command("gone.sgf -o lesson.sgf"), "--force")
+    expect start_command("-o lesson.sgf").wait_for_exit(1m) == 2
   })
 }
 
@@ -236,7 +205,7 @@ test "a filled --out is refused before any record is read" with scenarios {
 table Output   | path: Str       | file: Str {
   new          | "new.sgf"       | "new.sgf"
   empty        | "empty.sgf"     | "empty.sgf"
-  old_tree     | "old.sgf"       | "old.sgf"
+  other_game   | "lesson.sgf"    | "lesson.sgf"
   record       | "a.sgf"         | "a.sgf"
   other_path   | "../here/b.sgf" | "b.sgf"
   not_a_record | "blank.txt"     | "blank.txt"
@@ -247,7 +216,7 @@ type Runs = List<Run> where it.size <= 4
 
 test "a file's contents are replaced only by --force, and never an input's" (runs: Runs)
     with scenarios {
-  with_tool(() => {
+  with_usual_files(() => {
     write_file("empty.sgf", "")
     write_file("blank.txt", "\n")
     for run in runs {
@@ -279,7 +248,7 @@ test "a file's contents are replaced only by --force, and never an input's" (run
 }
 
 test "a file that's filled while the records are read is kept" with scenarios {
-  with_tool(() => {
+  with_usual_files(() => {
     if each(false, true) { write_file("new.sgf", "") }
     process = start_command("-o new.sgf")
     process.type_text("(;B[qd])")
@@ -292,14 +261,14 @@ test "a file that's filled while the records are read is kept" with scenarios {
 }
 
 test "of two runs that save to one file at once, one is refused" with scenarios {
-  with_tool(() => {
+  with_usual_files(() => {
     if each(false, true) { write_file("new.sgf", "") }
     check_concurrent("a.sgf -o new.sgf", "b.sgf -o new.sgf")
   })
 }
 
 test "a file that's named twice counts once" with scenarios {
-  with_tool(() => {
+  with_usual_files(() => {
     write_file("a.sgf", by_ann)
     write_file("b.sgf", "(;RE[W+2.5];B[dc];W[dp])\n")
     expect run_command("a.sgf b.sgf ./a.sgf") == printed("""
@@ -342,7 +311,7 @@ test "each file counts once, as and where it was first named" (namings: Namings)
     if firsts.all(first => first.input != naming.input) { firsts.push(naming) }
   }
 
-  with_tool(() => {
+  with_usual_files(() => {
     write_file("twin.sgf", read_file("a.sgf") else panic("it's there from the start"))
     write_file("pair.sgf", by_ann + by_ann)
     write_file("bad.sgf", "(;B[zz])")
@@ -358,26 +327,26 @@ test "each file counts once, as and where it was first named" (namings: Namings)
 }
 
 test "output that can't be saved is reported" with scenarios {
-  with_tool(() => {
+  with_usual_files(() => {
     expect run_command("a.sgf -o gone/tree.sgf")
       == refused(3, ["can't write the tree: gone/tree.sgf: no such file or folder"])
     expect read_file("gone/tree.sgf") is none
   })
 }
 
-test "whatever fails, --out has the old tree or the new one" with scenarios {
-  with_tool(() => check_all_or_nothing("a.sgf b.sgf --force -o old.sgf"))
+test "whatever fails, --out has its old contents or the new tree" with scenarios {
+  with_usual_files(() => check_all_or_nothing("a.sgf b.sgf --force -o lesson.sgf"))
 }
 
 test "whatever fails, a new or empty --out gets the whole tree or nothing" with scenarios {
-  with_tool(() => {
+  with_usual_files(() => {
     if each(false, true) { write_file("new.sgf", "") }
     check_all_or_nothing("a.sgf b.sgf -o new.sgf")
   })
 }
 
 test "a reader that goes away ends the tool with 141" with scenarios {
-  with_tool(() => {
+  with_usual_files(() => {
     process = start_command("a.sgf")
     process.close_output()
     expect process.wait_for_exit(1m) == 141
@@ -385,14 +354,14 @@ test "a reader that goes away ends the tool with 141" with scenarios {
 }
 
 test "brackets in a file's name and in players' names are escaped once" with scenarios {
-  with_tool(() => {
+  with_usual_files(() => {
     write_file("[1].sgf", `(;PB[Ann [2k\]]PW[Bo])`)
     expect run_command("'[1].sgf'").stdout.contains(`End of [1\].sgf, Ann [2k\] vs Bo])`)
   })
 }
 
 test "each game's text is converted to UTF-8, or else refused" with scenarios {
-  with_tool(() => {
+  with_usual_files(() => {
     latin = concat(["C[caf", [0xe9], "])"])
     mixed = concat(["(;", latin, "(;CA[ISO-8859-1]", latin, "(;C[café])(;CA[GB2312]C[café])"])
     result = run_command("", input: mixed)
@@ -408,7 +377,7 @@ test "each game's text is converted to UTF-8, or else refused" with scenarios {
 }
 
 test "a game in UTF-8 with one stray byte is refused, and not garbled" with scenarios {
-  with_tool(() => {
+  with_usual_files(() => {
     write_file("a.sgf", concat(["(;B[qd]C[好手]\nPC[K", [0xf6], "ln])"]))
     expect run_command("a.sgf") == refused(1, [
       "a.sgf:2: PC isn't UTF-8, but other text in this game is (if it's all Latin-1, say so by CA)",
@@ -421,12 +390,8 @@ test "a game in UTF-8 with one stray byte is refused, and not garbled" with scen
   })
 }
 
-fn guess_warning(name: Str) -> Text {
-  "sgf-merge: {name}: a game isn't UTF-8 and has no CA, so it was read as Windows-1252\n"
-}
-
 test "a record in Shift JIS with no CA gets a warning, and the same tree" with scenarios {
-  with_tool(() => {
+  with_usual_files(() => {
     // This is 表. Its second byte is a backslash, so the comment takes in White's move.
     write_file("a.sgf", concat(["(;B[pd]C[", [0x95, 0x5c], "];W[dd]C[a])"]))
     result = run_command("a.sgf")
@@ -471,7 +436,7 @@ test "a file gets one warning just if a merged game's encoding was guessed" (fil
     }
   }
 
-  with_tool(() => {
+  with_usual_files(() => {
     for number, games in files {
       write_file("{number}.sgf", games.flat_map(game => game.bytes()))
     }
@@ -483,16 +448,16 @@ test "a file gets one warning just if a merged game's encoding was guessed" (fil
 
 // Returns the values that the saved tree's second node has for a property.
 fn saved_values(name: Str) -> List<Text> {
-  [tree] = plain_sgf.read_trees(read_file_bytes("old.sgf") else []) else panic("it's one tree")
+  [tree] = plain_sgf.read_trees(read_file_bytes("lesson.sgf") else []) else panic("it's one tree")
   expect tree.nodes.size == 3 and tree.nodes[2].values("W") == [copy "dd".bytes]
   tree.nodes[1].values(name).map(value => value.utf8() else panic("the output is UTF-8"))
 }
 
 test "any text goes from a file to the saved tree unchanged" (pieces: Pieces) with scenarios {
   text = spelled(pieces)
-  with_tool(() => {
+  with_usual_files(() => {
     write_file("a.sgf", "(;PB[a{text}]PW[b{text}]DT[c{text}];B[dc]LB[aa:{text}]C[d{text}];W[dp])")
-    expect run_command("a.sgf --force -o old.sgf") == CommandResult {}
+    expect run_command("a.sgf --force -o lesson.sgf") == CommandResult {}
     expect saved_values("C") == ["a.sgf, a{text} vs b{text}, c{text}:\nd{text}"]
     expect saved_values("LB") == ["sa:{text}"]
   })
@@ -503,9 +468,9 @@ test "a comment in Latin-1 keeps its characters and escapes" (codes: List<u8>) w
   latin = codes.filter(code => code is not 0x80..=0x9f).map(code => Char(code))
   text =
     "ÿ" + spelled(latin.map(char => if Int(char) % 3 == 0 { :escaped(char) } else { :plain(char) }))
-  with_tool(() => {
+  with_usual_files(() => {
     write_file("a.sgf", "(;;B[qd]C[{text}];W[dd])".char_list().map(char => u8(Int(char))))
-    expect run_command("a.sgf --force -o old.sgf")
+    expect run_command("a.sgf --force -o lesson.sgf")
       == CommandResult { stderr: guess_warning("a.sgf") }
     expect saved_values("C") == ["a.sgf:\n{text}"]
   })
@@ -525,7 +490,7 @@ test "each bad game is listed with its own line" (games: List<Spaced>) with scen
 
   messages = lines.map(line => "a.sgf:{line}: B[zz] isn't on a 19x19 board")
   messages_and_verdict = messages.map(message => message[..]) + ["nothing was written"]
-  with_tool(() => {
+  with_usual_files(() => {
     write_file("a.sgf", file)
     expect run_command("a.sgf") == refused(1, messages_and_verdict)
   })
@@ -533,7 +498,7 @@ test "each bad game is listed with its own line" (games: List<Spaced>) with scen
 
 test "--depth counts a pass and not a setup" with scenarios {
   records = "(;RE[W+R]AB[dp][pd];W[];AB[jj];B[qq])\n(;RE[B+R];B[pd]TR[qf];W[nc])\n"
-  with_tool(() => {
+  with_usual_files(() => {
     expect run_command("--depth 1", input: records) == printed("""
       (;FF[4]GM[1]CA[UTF-8]SZ[19]C[2 games: Black won 1, White won 1]
       (;AB[dp][pd]C[1 game: Black won 0, White won 1]
@@ -549,7 +514,7 @@ test "--depth counts a pass and not a setup" with scenarios {
 }
 
 test "a bad move beyond the cut still stops the run" with scenarios {
-  with_tool(() => {
+  with_usual_files(() => {
     write_file("a.sgf", "(;B[qd];W[dd]\n;B[zz])\n")
     expect run_command("--depth 1 a.sgf")
       == refused(1, ["a.sgf:2: B[zz] isn't on a 19x19 board", "nothing was written"])
@@ -557,7 +522,7 @@ test "a bad move beyond the cut still stops the run" with scenarios {
 }
 
 test "--depth takes a whole number from 0 up" with scenarios {
-  with_tool(() => {
+  with_usual_files(() => {
     expect_refusal(run_command("a.sgf --depth {each("-1", "1.5", "two", "''", "")}"), "--depth")
     expect run_command("a.sgf b.sgf --depth 9223372036854775807")
       == CommandResult { stdout: both_merged }
@@ -575,7 +540,7 @@ fn write_four_games() {
 }
 
 test "--depth names the games that it cuts, and marks those that lose notes" with scenarios {
-  with_tool(() => {
+  with_usual_files(() => {
     write_four_games()
     expect run_command("--depth 2 a.sgf b.sgf c.sgf d.sgf") == printed("""
       (;FF[4]GM[1]CA[UTF-8]SZ[19]C[4 games: Black won 1, White won 2, drawn 1]
@@ -598,7 +563,7 @@ test "--depth names the games that it cuts, and marks those that lose notes" wit
 }
 
 test "--min-games leaves out the positions that too few games reach" with scenarios {
-  with_tool(() => {
+  with_usual_files(() => {
     write_four_games()
     expect run_command("--min-games 2 a.sgf b.sgf c.sgf d.sgf") == printed("""
       (;FF[4]GM[1]CA[UTF-8]SZ[19]C[4 games: Black won 1, White won 2, drawn 1
@@ -621,7 +586,7 @@ test "--min-games leaves out the positions that too few games reach" with scenar
 }
 
 test "--min-games 1 leaves out just the positions that no game played" with scenarios {
-  with_tool(() => {
+  with_usual_files(() => {
     write_file("a.sgf", "(;RE[B+R];B[qd](;W[dd])(;W[dp]C[Or here]))\n")
     write_file("b.sgf", "(;RE[W+R];B[qd];W[dp](;B[pp])(;B[dd]))\n")
     expect run_command("--min-games 1 a.sgf b.sgf") == printed("""
@@ -640,7 +605,7 @@ test "--min-games 1 leaves out just the positions that no game played" with scen
 }
 
 test "the root stays, and a game that's left out or repeated doesn't count" with scenarios {
-  with_tool(() => {
+  with_usual_files(() => {
     write_file("a.sgf", "(;SZ[9]C[Lesson 1];B[ee];W[eg])\n")
     write_file("b.sgf", "(;SZ[19]RE[B+R];B[ee])\n")
     expect run_command("--size 9 --min-games 2 a.sgf b.sgf ./a.sgf") == CommandResult {
@@ -660,14 +625,14 @@ test "the root stays, and a game that's left out or repeated doesn't count" with
 }
 
 test "--min-games takes a whole number from 1 up" with scenarios {
-  with_tool(() => {
+  with_usual_files(() => {
     number = each("0", "-1", "1.5", "two", "''", "")
     expect_refusal(run_command("a.sgf --min-games {number}"), "--min-games")
   })
 }
 
 test "--keep-notes spares the notes within the depth, and what leads to them" with scenarios {
-  with_tool(() => {
+  with_usual_files(() => {
     write_file("a.sgf", "(;RE[B+R];B[qd];W[dd];B[pq]C[Good];W[dp];B[cn]C[Beyond the depth])\n")
     write_file("b.sgf", "(;RE[W+R];B[qd];W[dd]LB[oc:A](;B[dp];W[pp])(;B[oc];W[pp];B[dp]))\n")
     write_file("c.sgf", "(;RE[B+T];B[qd]DD[aa];W[dp];B[pp];W[dc]C[]BL[30])\n")
@@ -695,7 +660,7 @@ test "--keep-notes spares the notes within the depth, and what leads to them" wi
 }
 
 test "--keep-notes does nothing without --min-games" with scenarios {
-  with_tool(() => {
+  with_usual_files(() => {
     write_four_games()
     others = "{each("", "--depth 0", "--depth 2")} a.sgf b.sgf c.sgf d.sgf"
     expect run_command("--keep-notes {others}") == run_command(others)
@@ -703,21 +668,20 @@ test "--keep-notes does nothing without --min-games" with scenarios {
 }
 
 test "--help describes the options that cut the tree" with scenarios {
-  with_tool(() => {
+  with_usual_files(() => {
     expect run_command("--help").stdout.contains(each("--depth N", "--min-games N", "--keep-notes"))
   })
 }
 
-// Runs the scene on a machine that has no other files.
-fn with_files(files: [(Str, [u8])], scene: fn()) {
-  scenarios.run(main, autostart: false, files: files, scene)
-}
+// These are the two games of README.md's example.
+const with_a_comment = "(;PB[Ann]PW[Bo]RE[B+R];B[qd];W[dd]C[Bo [2k\\]: solid];B[pq])\n"
+const with_a_mark = "(;RE[W+2.5];B[dc];W[dp];B[pp]TR[pp])\n"
 
 test "a folder stands for the records in it and below it, in capitals or not" with scenarios {
   with_files(
     [
-      ("games/2026/spring/a.sgf", "(;PB[Ann]PW[Bo]RE[B+R];B[qd];W[dd]C[Bo [2k\\]: solid];B[pq])\n"),
-      ("games/2027/b.SGF", "(;RE[W+2.5];B[dc];W[dp];B[pp]TR[pp])\n"),
+      ("games/2026/spring/a.sgf", with_a_comment),
+      ("games/2027/b.SGF", with_a_mark),
       ("games/pairings.txt", "Ann plays Bo\n"),
     ],
     () => {
@@ -816,9 +780,9 @@ test "files and folders are mixed, and a file that's reached twice is read once"
 test "the options work with a folder" with scenarios {
   with_files(
     [
-      ("games/a.sgf", "(;PB[Ann]PW[Bo]RE[B+R];B[qd];W[dd]C[Bo [2k\\]: solid];B[pq])\n"),
+      ("games/a.sgf", with_a_comment),
       ("games/lessons/small.sgf", "(;SZ[9]RE[B+R];B[ee])\n"),
-      ("games/league/b.sgf", "(;RE[W+2.5];B[dc];W[dp];B[pp]TR[pp])\n"),
+      ("games/league/b.sgf", with_a_mark),
     ],
     () => {
       expect run_command("--size 19 --min-games 2 games") == CommandResult {
@@ -843,10 +807,7 @@ test "the options work with a folder" with scenarios {
 
 test "a bad record in a folder is listed by its whole path" with scenarios {
   with_files(
-    [
-      ("games/a.sgf", "(;PB[Ann]PW[Bo]RE[B+R];B[qd];W[dd]C[Bo [2k\\]: solid];B[pq])\n"),
-      ("games/2026/b.sgf", "(;B[qd];W[dd]\n;B[zz])\n"),
-    ],
+    [("games/a.sgf", with_a_comment), ("games/2026/b.sgf", "(;B[qd];W[dd]\n;B[zz])\n")],
     () => {
       expect run_command("games")
         == refused(1, ["games/2026/b.sgf:2: B[zz] isn't on a 19x19 board", "nothing was written"])
@@ -857,7 +818,7 @@ test "a bad record in a folder is listed by its whole path" with scenarios {
 test "a given folder with no records is listed, and nothing is written" with scenarios {
   with_files(
     [
-      ("a.sgf", "(;PB[Ann]PW[Bo]RE[B+R];B[qd];W[dd]C[Bo [2k\\]: solid];B[pq])\n"),
+      ("a.sgf", with_a_comment),
       ("photos/list.txt", "none yet\n"),
       ("photos/._a.sgf", "not a record\n"),
     ],
@@ -869,7 +830,7 @@ test "a given folder with no records is listed, and nothing is written" with sce
 }
 
 test "a folder's problems are listed in their places among the others" with scenarios {
-  with_tool(() => {
+  with_usual_files(() => {
     write_file("games/a.sgf", "(;B[zz])")
     write_file("games/.trash/b.sgf", by_ann)
     write_file("games/locked/b.sgf", by_ann)
@@ -895,7 +856,7 @@ test "a folder's problems are listed in their places among the others" with scen
 }
 
 test "a record in a given folder is never overwritten" with scenarios {
-  with_tool(() => {
+  with_usual_files(() => {
     write_file("games/2026/a.SGF", by_ann)
     out = each("games/2026/a.SGF", "/here/games/2026/a.SGF", "games")
     result = run_command("games -o {out} {each("", "--force")}")
@@ -905,7 +866,7 @@ test "a record in a given folder is never overwritten" with scenarios {
 }
 
 test "a tree can be saved in a given folder, and brought up to date" with scenarios {
-  with_tool(() => {
+  with_usual_files(() => {
     write_file("games/a.sgf", by_ann)
     tree = run_command("games").stdout
     for out in ["games/.tree.sgf", "games/.tree.sgf", "games/tree.sgf"] {
@@ -973,7 +934,7 @@ test "a folder does just what naming its records in order does" (
   typed: Typed,
   choice: Choice,
 ) with scenarios {
-  with_tool(() => {
+  with_usual_files(() => {
     write_file("games/list.txt", "")
     var records = Set<Text>()
     for file in filing {
@@ -995,55 +956,9 @@ test "a folder does just what naming its records in order does" (
 }
 
 test "--help describes folders" with scenarios {
-  with_tool(() => {
+  with_usual_files(() => {
     expect run_command("--help").stdout.contains("A folder stands for the .sgf files")
   })
-}
-
-const commented = "(;PB[Ann]PW[Bo]RE[B+R];B[qd];W[dd]C[solid])\n"
-const uncommented = "(;RE[W+2.5];B[dc];W[dp];B[pp])\n"
-
-const last_week = """
-  (;FF[4]GM[1]CA[UTF-8]SZ[19]C[1 game: Black won 1, White won 0]
-  ;B[qd]
-  ;W[dd]C[games/a.sgf, Ann vs Bo:
-  solid
-
-  End of games/a.sgf, Ann vs Bo: B+R])
-
-  """
-
-const this_week = """
-  (;FF[4]GM[1]CA[UTF-8]SZ[19]C[2 games: Black won 1, White won 1]
-  ;B[qd]C[2 games: Black won 1, White won 1]
-  ;W[dd]C[2 games: Black won 1, White won 1
-
-  games/a.sgf, Ann vs Bo:
-  solid
-
-  End of games/a.sgf, Ann vs Bo: B+R]
-  ;B[dp]C[1 game: Black won 0, White won 1
-
-  End of games/b.sgf: W+2.5])
-
-  """
-
-const small_tree = "(;FF[4]GM[1]CA[UTF-8]SZ[9]C[1 game: Black won 0, White won 0, drawn 1]\n;B[ee]C[End of s.sgf: 0])\n"
-
-fn with_saved_trees(scene: fn()) {
-  with_files(
-    [
-      ("games/9x9.sgf", small_tree),
-      ("games/a.sgf", commented),
-      ("games/b.sgf", uncommented),
-      ("games/tree.sgf", last_week),
-    ],
-    scene,
-  )
-}
-
-fn left_out(names: [Str]) -> Text {
-  names.map(name => "sgf-merge: {name}: left out a saved tree\n").join("")
 }
 
 test "a saved tree is left out with a word, whatever its board" with scenarios {
@@ -1063,10 +978,8 @@ test "if only saved trees are given, nothing is written" with scenarios {
   })
 }
 
-const no_game_is_left = "no game is left, so nothing was written"
-
 test "a file gets one line for its saved trees, and its games are still read" with scenarios {
-  with_tool(() => {
+  with_usual_files(() => {
     write_file("a.sgf", last_week + "(;RE[B+R];B[pd];W[dp])" + small_tree)
     expect run_command("a.sgf b.sgf ./a.sgf")
       == CommandResult { stdout: both_merged, stderr: left_out(["a.sgf"]) }
@@ -1089,9 +1002,9 @@ test "--force replaces last week's tree with what would have been printed" with 
 }
 
 test "a file that has a game after its saved tree is kept" with scenarios {
-  with_files([("games/a.sgf", commented), ("games/mixed.sgf", last_week + uncommented)], () => {
+  with_files([("games/a.sgf", first_game), ("games/mixed.sgf", last_week + second_game)], () => {
     expect_refusal(run_command("games --force -o games/mixed.sgf"), "one of the inputs")
-    expect read_file("games/mixed.sgf") == last_week + uncommented
+    expect read_file("games/mixed.sgf") == last_week + second_game
   })
 }
 
@@ -1101,7 +1014,7 @@ type Part = tree | other_tree | game | other_game | bad_game | bad_syntax
 table Part.text(self) -> Str {
   :tree       => last_week
   :other_tree => small_tree
-  :game       => uncommented
+  :game       => second_game
   :other_game => "(;SZ[9];B[ee])"
   :bad_game   => "(;B[zz])"
   :bad_syntax => "(;B[qd];W["
@@ -1123,7 +1036,7 @@ test "an input is replaced just if it's forced, only found in a folder, and all 
 ) with scenarios {
   contents = parts.map(each => each.text()).join("")
   is_all_trees = not parts.is_empty() and parts.all(each => each is :tree | :other_tree)
-  with_files([("games/a.sgf", commented), ("games/tree.sgf", contents)], () => {
+  with_files([("games/a.sgf", first_game), ("games/tree.sgf", contents)], () => {
     force = if is_forced { "--force" } else { "" }
     result = run_command("--size 19 {given.arguments} {force} -o ./games/tree.sgf")
     if given.names_it or not is_all_trees {
@@ -1135,7 +1048,7 @@ test "an input is replaced just if it's forced, only found in a folder, and all 
     }
 
     expect read_file("games/tree.sgf") == if result.exit_code == 0 { last_week } else { contents }
-    expect read_file("games/a.sgf") == commented
+    expect read_file("games/a.sgf") == first_game
   })
 }
 
@@ -1157,12 +1070,8 @@ test "two runs can bring one tree up to date at once" with scenarios {
   })
 }
 
-fn result_warning(name: Str, result: Str) -> Text {
-  "sgf-merge: {name}: the result \"{result}\" isn't understood, so it counts as no result\n"
-}
-
 test "a result that isn't understood gets a warning, and the same tree" with scenarios {
-  with_tool(() => {
+  with_usual_files(() => {
     write_file("a.sgf", "(;RE[Black wins];B[qd])\n")
     write_file("b.sgf", "(;RE[Void]C[Played as 2 games: Black won 1, White won 1];B[qd])\n")
     expect run_command("a.sgf b.sgf") == CommandResult {
@@ -1222,12 +1131,12 @@ test "each merged game with no result either says so itself, or gets a warning" 
     }
   }
 
-  with_tool(() => {
+  with_usual_files(() => {
     for number, games in files {
       write_file("{number}.sgf", games.map(game => game.text()).join(""))
     }
 
-    result = run_command("--size 19 --depth 0 old.sgf 0.sgf 1.sgf ./0.sgf")
+    result = run_command("--size 19 --depth 0 lesson.sgf 0.sgf 1.sgf ./0.sgf")
     expect result.exit_code == 0 and result.stderr.cut_text("sgf-merge: left out ").0 == expected
     expect result.stdout.lines()[0].ends_with(", no result {undecided_count}")
   })
@@ -1235,7 +1144,7 @@ test "each merged game with no result either says so itself, or gets a warning" 
 
 test "a result's warning is one line of UTF-8, and isn't given if nothing is merged"
     with scenarios {
-  with_tool(() => {
+  with_usual_files(() => {
     write_file("a.sgf", concat(["(;CA[latin1]RE[Wei", [0xdf], "\ngewinnt])"]))
     expect run_command("a.sgf").stderr == result_warning("a.sgf", `Weiß\x0agewinnt`)
     expect run_command("a.sgf gone.sgf")
@@ -1245,7 +1154,7 @@ test "a result's warning is one line of UTF-8, and isn't given if nothing is mer
 
 test "a verdict that has text of its own is quoted" with scenarios {
   record = `(;TE[9th Samsung Cup]PB[Ann]PW[Bo];B[qd]TE[2];W[dd]BM[slow [2k\]];B[pp]DO[])`
-  with_tool(() => {
+  with_usual_files(() => {
     expect run_command("", input: record + "\n") == printed("""
       (;FF[4]GM[1]CA[UTF-8]SZ[19]C[1 game: Black won 0, White won 0, no result 1
 
@@ -1263,9 +1172,6 @@ test "a verdict that has text of its own is quoted" with scenarios {
   })
 }
 
-const too_long = "x".repeat(300) + ".sgf"
-const invalid_path = "the path or the operation is invalid"
-
 test "with --out, a name that's too long hides no other problem" with scenarios {
   with_files([("a.sgf", "(;B[qd]\n;W[zz])\n")], () => {
     expect run_command("-o tree.sgf {too_long} a.sgf") == refused(1, [
@@ -1278,7 +1184,7 @@ test "with --out, a name that's too long hides no other problem" with scenarios 
 }
 
 test "an --out that's too long can't be written" with scenarios {
-  with_tool(() => {
+  with_usual_files(() => {
     expect run_command("a.sgf -o {too_long}")
       == refused(3, ["can't write the tree: {too_long}: {invalid_path}"])
   })
@@ -1308,7 +1214,7 @@ fn Argument.text(self) -> Str {
 }
 
 fn with_bad_paths(scene: fn()) {
-  with_tool(() => {
+  with_usual_files(() => {
     write_file("odd/bad.sgf", "(;B[zz])")
     write_file("odd/z.sgf", by_ann)
     write_file("locked/a.sgf", by_ann)
@@ -1350,7 +1256,7 @@ test "an --out that has to be kept is refused first, whatever bad path is given"
   with_bad_paths(() => {
     expect_refusal(run_command("{bad.text()} a.sgf --force -o a.sgf"), "one of the inputs")
     expect_refusal(run_command("odd --force -o odd/z.sgf"), "one of the inputs")
-    expect_refusal(run_command("{bad.text()} a.sgf -o old.sgf"), "--force replaces it")
+    expect_refusal(run_command("{bad.text()} a.sgf -o lesson.sgf"), "--force replaces it")
   })
 }
 
@@ -1363,7 +1269,7 @@ test "a record is kept even if a lookup fails just once" with scenarios {
 }
 
 test "a fork dims what each of its lines dims" with scenarios {
-  with_tool(() => {
+  with_usual_files(() => {
     expect run_command("", input: "(;B[qd]DD[aa];W[dd](;DD[bb];B[pp])(;B[dp]))\n") == printed("""
       (;FF[4]GM[1]CA[UTF-8]SZ[19]C[1 game: Black won 0, White won 0, no result 1]
       ;B[qd]DD[aa]
@@ -1377,7 +1283,7 @@ test "a fork dims what each of its lines dims" with scenarios {
 }
 
 test "a saved tree between two games on standard input takes no number" with scenarios {
-  with_tool(() => {
+  with_usual_files(() => {
     expect run_command("", input: "(;RE[B+R];B[qd])\n{small_tree}(;RE[W+R];B[dc])\n")
       == CommandResult {
         stdout: """
@@ -1412,7 +1318,7 @@ test "a filled --out is refused before a bad record is listed" with scenarios {
 }
 
 test "messages come in order, and each kind of failure ends them" with scenarios {
-  with_tool(() => {
+  with_usual_files(() => {
     write_file("odd.sgf", concat(["(;RE[won]C[caf", [0xe9], "])", small_tree]))
     saved = left_out(["odd.sgf"])
     warnings = guess_warning("odd.sgf") + result_warning("odd.sgf", "won")
@@ -1475,7 +1381,7 @@ test "a record in the oldest format has its marks turned on an even board" with 
 }
 
 test "a game that dims nothing ends the dimming only on its own branch" with scenarios {
-  with_tool(() => {
+  with_usual_files(() => {
     write_file("a.sgf", "(;RE[B+R];B[qd]DD[aa];W[dd](;B[pp])(;B[dp]))\n")
     write_file("b.sgf", "(;RE[W+R];B[qd]DD[];W[dp])\n")
     expect run_command("a.sgf b.sgf") == printed("""
