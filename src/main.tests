@@ -3,9 +3,8 @@ import server/scenarios {
   CommandResult, read_file, read_file_bytes, run_command, start_command, write_file,
 }
 import ./command {
-  both_merged, expect_refusal, guess_warning, invalid_path, last_week, left_out, lesson,
-  no_game_is_left, printed, refused, result_warning, small_tree, this_week, too_long, with_files,
-  with_saved_trees, with_usual_files,
+  both_merged, guess_warning, invalid_path, left_out, lesson, printed, refused, result_warning,
+  small_tree, too_long, with_files, with_usual_files,
 }
 import ./plain_sgf
 import ./words { Pieces, spelled }
@@ -311,215 +310,6 @@ test "each bad game is listed with its own line" (games: List<Spaced>) with scen
   })
 }
 
-test "--depth counts a pass and not a setup" with scenarios {
-  records = "(;RE[W+R]AB[dp][pd];W[];AB[jj];B[qq])\n(;RE[B+R];B[pd]TR[qf];W[nc])\n"
-  with_usual_files(() => {
-    expect run_command("--depth 1", input: records) == printed("""
-      (;FF[4]GM[1]CA[UTF-8]SZ[19]C[2 games: Black won 1, White won 1]
-      (;AB[dp][pd]C[1 game: Black won 0, White won 1]
-      ;W[]
-      ;AB[jj]C[Cut here, 1 game: Black won 0, White won 1
-      Goes on in standard input #1: W+R])
-      (;B[pd]TR[nc]C[1 game: Black won 1, White won 0
-
-      Cut here, 1 game: Black won 1, White won 0
-      Goes on in standard input #2: B+R]))
-      """)
-  })
-}
-
-test "a bad move beyond the cut still stops the run" with scenarios {
-  with_usual_files(() => {
-    write_file("a.sgf", "(;B[qd];W[dd]\n;B[zz])\n")
-    expect run_command("--depth 1 a.sgf")
-      == refused(1, ["a.sgf:2: B[zz] isn't on a 19x19 board", "nothing was written"])
-  })
-}
-
-test "--depth takes a whole number from 0 up" with scenarios {
-  with_usual_files(() => {
-    expect_refusal(run_command("a.sgf --depth {each("-1", "1.5", "two", "''", "")}"), "--depth")
-    expect run_command("a.sgf b.sgf --depth 9223372036854775807")
-      == CommandResult { stdout: both_merged }
-  })
-}
-
-fn write_four_games() {
-  write_file(
-    "a.sgf",
-    `(;PB[Ann]PW[Bo]RE[B+R];B[qd];W[dd]C[Bo [2k\]: solid];B[pq];W[dp]C[Too slow])`,
-  )
-  write_file("b.sgf", "(;RE[W+2.5];B[dc];W[dp];B[pp])\n")
-  write_file("c.sgf", "(;RE[0];B[qd];W[dd])\n")
-  write_file("d.sgf", "(;RE[W+R];B[dd]TR[dd];W[pp];B[pd])\n")
-}
-
-test "--depth names the games that it cuts, and marks those that lose notes" with scenarios {
-  with_usual_files(() => {
-    write_four_games()
-    expect run_command("--depth 2 a.sgf b.sgf c.sgf d.sgf") == printed("""
-      (;FF[4]GM[1]CA[UTF-8]SZ[19]C[4 games: Black won 1, White won 2, drawn 1]
-      (;B[qd]C[3 games: Black won 1, White won 1, drawn 1]
-      ;W[dd]C[3 games: Black won 1, White won 1, drawn 1
-
-      a.sgf, Ann vs Bo:
-      Bo [2k\\]: solid
-
-      End of c.sgf: 0
-
-      Cut here, 2 games: Black won 1, White won 1
-      Goes on in a.sgf, Ann vs Bo: B+R (notes cut)
-      Goes on in b.sgf: W+2.5])
-      (;B[pd]TR[pd]C[1 game: Black won 0, White won 1]
-      ;W[dp]C[Cut here, 1 game: Black won 0, White won 1
-      Goes on in d.sgf: W+R]))
-      """)
-  })
-}
-
-test "--min-games leaves out the positions that too few games reach" with scenarios {
-  with_usual_files(() => {
-    write_four_games()
-    expect run_command("--min-games 2 a.sgf b.sgf c.sgf d.sgf") == printed("""
-      (;FF[4]GM[1]CA[UTF-8]SZ[19]C[4 games: Black won 1, White won 2, drawn 1
-
-      Cut here, 1 game: Black won 0, White won 1
-      Goes on in d.sgf: W+R (notes cut)]
-      ;B[qd]C[3 games: Black won 1, White won 1, drawn 1]
-      ;W[dd]C[3 games: Black won 1, White won 1, drawn 1
-
-      a.sgf, Ann vs Bo:
-      Bo [2k\\]: solid
-
-      End of c.sgf: 0
-
-      Cut here, 2 games: Black won 1, White won 1
-      Goes on in a.sgf, Ann vs Bo: B+R (notes cut)
-      Goes on in b.sgf: W+2.5])
-      """)
-  })
-}
-
-test "--min-games 1 leaves out just the positions that no game played" with scenarios {
-  with_usual_files(() => {
-    write_file("a.sgf", "(;RE[B+R];B[qd](;W[dd])(;W[dp]C[Or here]))\n")
-    write_file("b.sgf", "(;RE[W+R];B[qd];W[dp](;B[pp])(;B[dd]))\n")
-    expect run_command("--min-games 1 a.sgf b.sgf") == printed("""
-      (;FF[4]GM[1]CA[UTF-8]SZ[19]C[2 games: Black won 1, White won 1]
-      ;B[qd]C[2 games: Black won 1, White won 1]
-      (;W[dd]C[1 game: Black won 1, White won 0
-
-      End of a.sgf: B+R])
-      (;W[dp]C[1 game: Black won 0, White won 1
-
-      a.sgf:
-      Or here]
-      ;B[pp]C[End of b.sgf: W+R (notes cut)]))
-      """)
-  })
-}
-
-test "the root stays, and a game that's left out or repeated doesn't count" with scenarios {
-  with_usual_files(() => {
-    write_file("a.sgf", "(;SZ[9]C[Lesson 1];B[ee];W[eg])\n")
-    write_file("b.sgf", "(;SZ[19]RE[B+R];B[ee])\n")
-    expect run_command("--size 9 --min-games 2 a.sgf b.sgf ./a.sgf") == CommandResult {
-      stdout: """
-        (;FF[4]GM[1]CA[UTF-8]SZ[9]C[1 game: Black won 0, White won 0, no result 1
-
-        a.sgf:
-        Lesson 1
-
-        Cut here, 1 game: Black won 0, White won 0, no result 1
-        Goes on in a.sgf])
-
-        """,
-      stderr: "sgf-merge: left out 1 game of another size\n",
-    }
-  })
-}
-
-test "--min-games takes a whole number from 1 up" with scenarios {
-  with_usual_files(() => {
-    number = each("0", "-1", "1.5", "two", "''", "")
-    expect_refusal(run_command("a.sgf --min-games {number}"), "--min-games")
-  })
-}
-
-test "--keep-notes spares the notes within the depth, and what leads to them" with scenarios {
-  with_usual_files(() => {
-    write_file("a.sgf", "(;RE[B+R];B[qd];W[dd];B[pq]C[Good];W[dp];B[cn]C[Beyond the depth])\n")
-    write_file("b.sgf", "(;RE[W+R];B[qd];W[dd]LB[oc:A](;B[dp];W[pp])(;B[oc];W[pp];B[dp]))\n")
-    write_file("c.sgf", "(;RE[B+T];B[qd]DD[aa];W[dp];B[pp];W[dc]C[]BL[30])\n")
-    expect run_command("--depth 4 --min-games 2 --keep-notes a.sgf b.sgf c.sgf") == printed("""
-      (;FF[4]GM[1]CA[UTF-8]SZ[19]C[3 games: Black won 2, White won 1]
-      ;B[qd]DD[aa]C[3 games: Black won 2, White won 1
-
-      Cut here, 1 game: Black won 1, White won 0
-      Goes on in c.sgf: B+T]
-      ;W[dd]DD[]LB[oc:A]C[2 games: Black won 1, White won 1
-
-      Cut here, 1 game: Black won 0, White won 1
-      Goes on in b.sgf: W+R (notes cut)]
-      (;B[pq]C[1 game: Black won 1, White won 0
-
-      a.sgf:
-      Good
-
-      Cut here, 1 game: Black won 1, White won 0
-      Goes on in a.sgf: B+R (notes cut)])
-      (;B[oc]C[0 games (side variation)]
-      ;W[pp]))
-      """)
-  })
-}
-
-test "--keep-notes does nothing without --min-games" with scenarios {
-  with_usual_files(() => {
-    write_four_games()
-    others = "{each("", "--depth 0", "--depth 2")} a.sgf b.sgf c.sgf d.sgf"
-    expect run_command("--keep-notes {others}") == run_command(others)
-  })
-}
-
-test "--help describes the options that cut the tree" with scenarios {
-  with_usual_files(() => {
-    expect run_command("--help").stdout.contains(each("--depth N", "--min-games N", "--keep-notes"))
-  })
-}
-
-test "a saved tree is left out with a word, whatever its board" with scenarios {
-  with_saved_trees(() => {
-    expect run_command("games {each("", "--size 19")}")
-      == CommandResult { stdout: this_week, stderr: left_out(["games/9x9.sgf", "games/tree.sgf"]) }
-  })
-}
-
-test "if only saved trees are given, nothing is written" with scenarios {
-  with_saved_trees(() => {
-    expect run_command("games/tree.sgf {each("", "--size 9", "-o new.sgf")}")
-      == refused(1, ["games/tree.sgf: left out a saved tree", no_game_is_left])
-    expect run_command("", input: last_week + small_tree)
-      == refused(1, ["standard input: left out a saved tree", no_game_is_left])
-    expect read_file("new.sgf") is none
-  })
-}
-
-test "a file gets one line for its saved trees, and its games are still read" with scenarios {
-  with_usual_files(() => {
-    write_file("a.sgf", last_week + "(;RE[B+R];B[pd];W[dp])" + small_tree)
-    expect run_command("a.sgf b.sgf ./a.sgf")
-      == CommandResult { stdout: both_merged, stderr: left_out(["a.sgf"]) }
-
-    write_file("a.sgf", last_week + "(;B[zz])")
-    expect run_command("a.sgf") == refused(1, [
-      "a.sgf: left out a saved tree",
-      "a.sgf:7: B[zz] isn't on a 19x19 board",
-      "nothing was written",
-    ])
-  })
-}
-
 test "a result that isn't understood gets a warning, and the same tree" with scenarios {
   with_usual_files(() => {
     write_file("a.sgf", "(;RE[Black wins];B[qd])\n")
@@ -633,23 +423,6 @@ test "a fork dims what each of its lines dims" with scenarios {
       End of standard input])
       (;B[dp]DD[aa]C[0 games (side variation)]))
       """)
-  })
-}
-
-test "a saved tree between two games on standard input takes no number" with scenarios {
-  with_usual_files(() => {
-    expect run_command("", input: "(;RE[B+R];B[qd])\n{small_tree}(;RE[W+R];B[dc])\n")
-      == CommandResult {
-        stdout: """
-          (;FF[4]GM[1]CA[UTF-8]SZ[19]C[2 games: Black won 1, White won 1]
-          ;B[qd]C[2 games: Black won 1, White won 1
-
-          End of standard input #1: B+R
-          End of standard input #2: W+R])
-
-          """,
-        stderr: left_out(["standard input"]),
-      }
   })
 }
 

@@ -1,4 +1,9 @@
+import server/scenarios { CommandResult, read_file, run_command, write_file }
 import ./collection { Collection }
+import ./command {
+  both_merged, last_week, left_out, no_game_is_left, refused, small_tree, this_week,
+  with_saved_trees, with_usual_files,
+}
 import ./cut { Limits }
 import ./records { Study }
 import ./samples { merged }
@@ -68,4 +73,55 @@ test "anything else is a game" {
       "(;C[ games: Black won 1, White won 1])",
     )
   )
+}
+
+// ---- Through the command
+
+test "a saved tree is left out with a word, whatever its board" with scenarios {
+  with_saved_trees(() => {
+    expect run_command("games {each("", "--size 19")}")
+      == CommandResult { stdout: this_week, stderr: left_out(["games/9x9.sgf", "games/tree.sgf"]) }
+  })
+}
+
+test "if only saved trees are given, nothing is written" with scenarios {
+  with_saved_trees(() => {
+    expect run_command("games/tree.sgf {each("", "--size 9", "-o new.sgf")}")
+      == refused(1, ["games/tree.sgf: left out a saved tree", no_game_is_left])
+    expect run_command("", input: last_week + small_tree)
+      == refused(1, ["standard input: left out a saved tree", no_game_is_left])
+    expect read_file("new.sgf") is none
+  })
+}
+
+test "a file gets one line for its saved trees, and its games are still read" with scenarios {
+  with_usual_files(() => {
+    write_file("a.sgf", last_week + "(;RE[B+R];B[pd];W[dp])" + small_tree)
+    expect run_command("a.sgf b.sgf ./a.sgf")
+      == CommandResult { stdout: both_merged, stderr: left_out(["a.sgf"]) }
+
+    write_file("a.sgf", last_week + "(;B[zz])")
+    expect run_command("a.sgf") == refused(1, [
+      "a.sgf: left out a saved tree",
+      "a.sgf:7: B[zz] isn't on a 19x19 board",
+      "nothing was written",
+    ])
+  })
+}
+
+test "a saved tree between two games on standard input takes no number" with scenarios {
+  with_usual_files(() => {
+    expect run_command("", input: "(;RE[B+R];B[qd])\n{small_tree}(;RE[W+R];B[dc])\n")
+      == CommandResult {
+        stdout: """
+          (;FF[4]GM[1]CA[UTF-8]SZ[19]C[2 games: Black won 1, White won 1]
+          ;B[qd]C[2 games: Black won 1, White won 1
+
+          End of standard input #1: B+R
+          End of standard input #2: W+R])
+
+          """,
+        stderr: left_out(["standard input"]),
+      }
+  })
 }
