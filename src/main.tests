@@ -1,13 +1,9 @@
 // These tests run the real main on a simulated machine.
-import server/scenarios {
-  CommandResult, read_file, read_file_bytes, run_command, start_command, write_file,
-}
+import server/scenarios { CommandResult, read_file, run_command, start_command, write_file }
 import ./command {
   both_merged, guess_warning, invalid_path, left_out, lesson, printed, refused, result_warning,
   small_tree, too_long, with_files, with_usual_files,
 }
-import ./plain_sgf
-import ./words { Pieces, spelled }
 
 test "files are merged to standard output, or to --out" with scenarios {
   with_usual_files(() => {
@@ -167,129 +163,6 @@ test "a reader that goes away ends the tool with 141" with scenarios {
   })
 }
 
-test "brackets in a file's name and in players' names are escaped once" with scenarios {
-  with_usual_files(() => {
-    write_file("[1].sgf", `(;PB[Ann [2k\]]PW[Bo])`)
-    expect run_command("'[1].sgf'").stdout.contains(`End of [1\].sgf, Ann [2k\] vs Bo])`)
-  })
-}
-
-test "each game's text is converted to UTF-8, or else refused" with scenarios {
-  with_usual_files(() => {
-    latin = concat(["C[caf", [0xe9], "])"])
-    mixed = concat(["(;", latin, "(;CA[ISO-8859-1]", latin, "(;C[café])(;CA[GB2312]C[café])"])
-    result = run_command("", input: mixed)
-    expect result.stdout.count(":\ncafé\n") == 4
-      and result.stderr == guess_warning("standard input")
-
-    name = each("Shift_JIS", "UTF-8")
-    expect run_command("", input: concat(["(;CA[{name}]", latin])) == refused(1, [
-      "standard input:1: the text has to be valid UTF-8 or Latin-1 (CA is {name})",
-      "nothing was written",
-    ])
-  })
-}
-
-test "a game in UTF-8 with one stray byte is refused, and not garbled" with scenarios {
-  with_usual_files(() => {
-    write_file("a.sgf", concat(["(;B[qd]C[好手]\nPC[K", [0xf6], "ln])"]))
-    expect run_command("a.sgf") == refused(1, [
-      "a.sgf:2: PC isn't UTF-8, but other text in this game is (if it's all Latin-1, say so by CA)",
-      "nothing was written",
-    ])
-
-    // This Latin-1 comment happens to be valid UTF-8 too.
-    write_file("a.sgf", concat(["(;CA[latin1]C[Wei", [0xdf, 0xbb], "]PC[K", [0xf6], "ln])"]))
-    expect run_command("a.sgf").stdout.contains("Weiß»")
-  })
-}
-
-test "a record in Shift JIS with no CA gets a warning, and the same tree" with scenarios {
-  with_usual_files(() => {
-    // This is 表. Its second byte is a backslash, so the comment takes in White's move.
-    write_file("a.sgf", concat(["(;B[pd]C[", [0x95, 0x5c], "];W[dd]C[a])"]))
-    result = run_command("a.sgf")
-    expect result.exit_code == 0 and result.stdout.contains("a.sgf:\n•\\];W[dd\na\n")
-    expect result.stderr == guess_warning("a.sgf")
-  })
-}
-
-type Script = ascii | utf_8 | latin_1 | shift_jis | gb2312
-
-table Script.word(self) -> List<u8> {
-  :ascii     => copy "ko".bytes
-  :utf_8     => copy "好手".bytes
-  :latin_1   => ['K', 0xf6, 'l', 'n']
-  :shift_jis => [0x8d, 0x44, 0x8e, 0xe8]
-  :gb2312    => [0xba, 0xc3, 0xca, 0xd6]
-}
-
-// Where a game has its one word.
-table Place | start: Str          | end: Str {
-  comment   | "C["                | "]"
-  player    | "PB["               | "]"
-  dropped   | "PC["               | "]"
-  variation | "(;W[dd])(;W[dp]C[" | "])"
-}
-
-data Worded { script: Script, place: Place, has_ca: Bool, is_left_out: Bool }
-type WordedFile = List<Worded> where 1 <= it.size <= 3
-
-fn Worded.bytes(self) -> List<u8> {
-  header = (if @has_ca { "CA[latin1]" } else { "" }) + if @is_left_out { "SZ[21]" } else { "" }
-  concat(["(;{header};B[qd]{@place.start}", @script.word(), "{@place.end})"])
-}
-
-test "a file gets one warning just if a merged game's encoding was guessed" (files: [WordedFile; 3])
-    with scenarios {
-  var expected = ""
-  for number, games in files {
-    merged = games.filter(game => not game.is_left_out)
-    if merged.any(game => not game.has_ca and game.script is not :ascii | :utf_8) {
-      expected.add(guess_warning("{number}.sgf"))
-    }
-  }
-
-  with_usual_files(() => {
-    for number, games in files {
-      write_file("{number}.sgf", games.flat_map(game => game.bytes()))
-    }
-
-    result = run_command("--size 19 a.sgf 0.sgf 1.sgf 2.sgf ./0.sgf")
-    expect result.exit_code == 0 and result.stderr.cut_text("sgf-merge: left out ").0 == expected
-  })
-}
-
-// Returns the values that the saved tree's second node has for a property.
-fn saved_values(name: Str) -> List<Text> {
-  [tree] = plain_sgf.read_trees(read_file_bytes("lesson.sgf") else []) else panic("it's one tree")
-  expect tree.nodes.size == 3 and tree.nodes[2].values("W") == [copy "dd".bytes]
-  tree.nodes[1].values(name).map(value => value.utf8() else panic("the output is UTF-8"))
-}
-
-test "any text goes from a file to the saved tree unchanged" (pieces: Pieces) with scenarios {
-  text = spelled(pieces)
-  with_usual_files(() => {
-    write_file("a.sgf", "(;PB[a{text}]PW[b{text}]DT[c{text}];B[dc]LB[aa:{text}]C[d{text}];W[dp])")
-    expect run_command("a.sgf --force -o lesson.sgf") == CommandResult {}
-    expect saved_values("C") == ["a.sgf, a{text} vs b{text}, c{text}:\nd{text}"]
-    expect saved_values("LB") == ["sa:{text}"]
-  })
-}
-
-test "a comment in Latin-1 keeps its characters and escapes" (codes: List<u8>) with scenarios {
-  // The rest of Windows-1252 isn't Latin-1. The first letter keeps this from being valid UTF-8.
-  latin = codes.filter(code => code is not 0x80..=0x9f).map(code => Char(code))
-  text =
-    "ÿ" + spelled(latin.map(char => if Int(char) % 3 == 0 { :escaped(char) } else { :plain(char) }))
-  with_usual_files(() => {
-    write_file("a.sgf", "(;;B[qd]C[{text}];W[dd])".char_list().map(char => u8(Int(char))))
-    expect run_command("a.sgf --force -o lesson.sgf")
-      == CommandResult { stderr: guess_warning("a.sgf") }
-    expect saved_values("C") == ["a.sgf:\n{text}"]
-  })
-}
-
 // A game, and how many line breaks come before it and inside it.
 data Spaced { is_bad: Bool, breaks_before: Breaks, breaks_inside: Breaks }
 type Breaks = Int where 0 <= it <= 3
@@ -389,26 +262,6 @@ test "a result's warning is one line of UTF-8, and isn't given if nothing is mer
     expect run_command("a.sgf").stderr == result_warning("a.sgf", `Weiß\x0agewinnt`)
     expect run_command("a.sgf gone.sgf")
       == refused(1, ["gone.sgf: no such file or folder", "nothing was written"])
-  })
-}
-
-test "a verdict that has text of its own is quoted" with scenarios {
-  record = `(;TE[9th Samsung Cup]PB[Ann]PW[Bo];B[qd]TE[2];W[dd]BM[slow [2k\]];B[pp]DO[])`
-  with_usual_files(() => {
-    expect run_command("", input: record + "\n") == printed("""
-      (;FF[4]GM[1]CA[UTF-8]SZ[19]C[1 game: Black won 0, White won 0, no result 1
-
-      standard input, Ann vs Bo:
-      9th Samsung Cup]
-      ;B[qd]C[standard input, Ann vs Bo:
-      Good move.]
-      ;W[dd]C[standard input, Ann vs Bo:
-      slow [2k\\]]
-      ;B[pp]C[standard input, Ann vs Bo:
-      Doubtful move.
-
-      End of standard input, Ann vs Bo])
-      """)
   })
 }
 

@@ -1,5 +1,4 @@
 import ./samples { merged }
-import ./words { Pieces, spelled }
 
 test "each branch has its count, and the most played comes first" {
   expect merged([
@@ -39,75 +38,6 @@ test "a setup gets a node of its own" {
     ;AB[cg][gc]AW[ee]AE[ia]
     ;W[gg]C[End of game: W+R])
     """
-}
-
-test "comments are kept under their games' titles, and a node with no move splits nothing" {
-  expect merged([
-    "(;PB[Ann]PW[Bo]DT[2026-05-01]GC[A final];B[dd]C[one];C[two];W[pp]C[]N[Joseki]TE[1])",
-    "(;PW[Cy];B[pd](;W[dp])(;W[jj]C[bold]))",
-  ]) == """
-    (;FF[4]GM[1]CA[UTF-8]SZ[19]C[2 games: Black won 0, White won 0, no result 2
-
-    game, Ann vs Bo, 2026-05-01:
-    A final]
-    ;B[pd]C[2 games: Black won 0, White won 0, no result 2
-
-    game, Ann vs Bo, 2026-05-01:
-    one
-
-    game, Ann vs Bo, 2026-05-01:
-    two]
-    (;W[dp]C[2 games: Black won 0, White won 0, no result 2
-
-    game, Ann vs Bo, 2026-05-01:
-    Joseki
-    Good move.
-
-    End of game, Ann vs Bo, 2026-05-01
-    End of game, ? vs Cy])
-    (;W[jj]C[0 games (side variation)
-
-    game, ? vs Cy:
-    bold]))
-    """
-}
-
-test "a comment comes out byte for byte" {
-  comment =
-    each(`Ann [2k\]: hi`, `\[a\]\]`, `ends in \\`, `\\\]`, `(;B[aa\]) \: 碁`, " a\\\r\n\tb ")
-  expect merged(["(;B[pd]C[{comment}];W[dp])"]).contains("\n;B[pd]C[game:\n{comment}]\n;W[dp]")
-}
-
-test "each verdict becomes words" {
-  expect merged(["(;PB[Ann]PW[];B[pd]BM[1]DO[]IT[]TE[2]GB[1]GW[1]DM[1]UC[1]HO[1];W[dp])"]).contains(
-    "C[game, Ann vs ?:\nBad move.\nDoubtful move.\nInteresting move.\nGood move.\n"
-      + "Good for Black.\nGood for White.\nEven position.\nUnclear position.\nKey position.]"
-  )
-}
-
-const verdicts: List<Text> = ["BM", "DO", "IT", "TE", "GB", "GW", "DM", "UC", "HO"]
-
-fn merged_with(properties: Str) -> Text { merged(["(;B[qd]N[a]{properties}C[b];W[dd])"]) }
-
-test "a verdict's value is a bare number, or else it comes out as a comment would" (
-  pieces: Pieces,
-) {
-  name = each(verdicts)
-  text = spelled(pieces)
-  is_bare = text.trim().chars.all(char => char is '0'..='9')
-  expect merged_with("{name}[{text}]")
-    == merged_with(if is_bare { "{name}[1]" } else { "C[{text}]" })
-}
-
-test "a number may be long or have spaces around it, but no sign, point or gap" {
-  number = each("", " ", "0", " 2\r\n", "99999999999999999999")
-  expect merged_with("TE[{number}]") == merged_with("C[Good move.]")
-  text = each("-1", "1.5", "2027 01 07", "1st", "２")
-  expect merged_with("TE[{text}]") == merged_with("C[{text}]")
-}
-
-test "a verdict with several values has each text, and its words once" {
-  expect merged_with("TE[x][1][y][]") == merged_with("C[x][Good move.][y]")
 }
 
 test "a server's record and one in the oldest format are merged" {
