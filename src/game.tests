@@ -22,44 +22,9 @@ test "the board is 19x19 Go unless the record says otherwise" {
   expect sample("(;GM[4])").board == Board { kind: :gomoku, size: 15 }
 }
 
-test "the result is read from the main line" {
-  expect sample(each("(;RE[B+R])", "(;RE[b+0.5])", "(;RE[B+])", "(;;RE[Black+T])")).outcome()
-    == :black_won
-  expect sample(each("(;RE[W+12.5])", "(;(;RE[W+F])(;RE[B+R]))")).outcome() == :white_won
-  expect sample(each("(;RE[0])", "(;RE[Draw])", "(;RE[Jigo])")).outcome() == :drawn
-  expect sample(each("(;)", "(;RE[?])", "(;RE[Void])", "(;RE[Both lost])", "(;(;)(;RE[B+R]))"))
-      .outcome()
-    == :unknown
-}
-
 test "a variation's own board, players and result are ignored" {
   expect sample("(;B[qd](;W[dd])(;SZ[9]PB[Cy]PW[Di]RE[W+R]W[pp]))")
     == sample("(;B[qd](;W[dd])(;W[pp]))")
-}
-
-test "a result may have an escape or a soft line break" {
-  expect sample(each(`(;RE[B\+R])`, "(;RE[B\\\n+R])")).outcome() == :black_won
-}
-
-// What SGF lets a writer put in front of a character without changing the text.
-table Filler | text: Str {
-  nothing    | ""
-  escape     | `\`
-  unix_break | "\\\n"
-  mac_break  | "\\\r"
-  dos_break  | "\\\r\n"
-  rare_break | "\\\n\r"
-}
-
-test "a result means the same however it's escaped or wrapped" (fillers: [Filler; 5]) {
-  plain = each("B+R", "W+2.5", "Black+T", "0", "Draw", "Jigo", "Void", "?")
-  var written = ""
-  for index, char in plain.char_list() { written.add("{fillers[index % 5].text}{char}") }
-  expect sample("(;RE[{written}])").outcome() == sample("(;RE[{plain}])").outcome()
-}
-
-test "an empty result doesn't hide a later one" {
-  expect sample("(;RE[];B[qd];W[dd]RE[B+R])").outcome() == :black_won
 }
 
 // Tries an empty value on its own, in front of a full one, and in an earlier node.

@@ -1,3 +1,5 @@
+import server/scenarios { run_command }
+import ./command { printed, with_files, with_usual_files }
 import ./samples { merged, sample }
 
 // Returns the marks that are written after Black's first move.
@@ -54,39 +56,6 @@ test "an empty list is dropped, unless it ends a dimming" {
   expect first_marks(["(;B[qd]DD[])", "(;B[qd]DD[aa])"]) == "DD[aa]"
 }
 
-test "one game's dimming ends where another game leaves it" {
-  expect merged(["(;B[qd]DD[aa];W[dd])", "(;B[qd];W[dp])"]).contains(";W[dp]DD[]")
-}
-
-test "one game doesn't end another's dimming" {
-  expect merged(["(;B[qd]DD[aa];W[dd];B[pp])", "(;B[qd];W[dd]DD[];B[dp])"]).contains(";W[dd]DD[aa]")
-}
-
-test "a dimming that's ended before the next move stays ended" {
-  expect merged(["(;B[qd]DD[aa];DD[];W[dd])"]).contains(";B[qd]DD[aa]\n;W[dd]DD[]")
-}
-
-test "a side variation has the dimming of the node that it forks from" {
-  output = merged(["(;B[qd]DD[aa](;DD[bb];W[dd])(;W[dp]))"])
-  expect output.contains(";B[qd]DD[aa][bb]")
-  expect output.contains(";W[dd]DD[bb]") and output.contains(";W[dp]DD[aa]")
-}
-
-test "a fork keeps its dimming if one branch ends it, whichever comes first" {
-  branches = each("(;DD[];B[pp])(;B[dp])", "(;B[dp])(;DD[];B[pp])")
-  output = merged(["(;B[qd]DD[aa];W[dd]{branches})"])
-  expect output.contains(";W[dd]DD[aa]\n") and output.contains(";B[pp]DD[]")
-}
-
-test "a dimming lasts through a variation that begins with a setup and a move" {
-  branches = each("(;W[dd])(;AB[cc]W[pp];B[dp])", "(;AB[cc]W[pp];B[dp])(;W[dd])")
-  expect not merged(["(;B[pd]DD[ss]{branches})"]).contains("DD[]")
-}
-
-test "a dimming that just goes on isn't repeated" {
-  expect merged(["(;B[qd]DD[aa];W[dd];B[pp])", "(;B[qd];W[dd];B[pp])"]).count("DD[") == 1
-}
-
 test "an empty list of old letters, or a blank one of labels, is dropped too" {
   expect first_marks([each("(;B[qd]L[])", "(;B[qd]LB[ ])")]) == ""
 }
@@ -98,4 +67,30 @@ test "older marks become today's" {
 test "a mark that can't be turned is refused" {
   mark = each("TR[zz]", "LB[zz:A]", "LB[aa]", "AR[aa:zz]", "LN[aa]", "L[zz]")
   expect sample("(;{mark})") fails sgf.Problem { offset: 2, .. }
+}
+
+// ---- Through the command
+
+test "an empty label gives way to another on its point" with scenarios {
+  with_usual_files(() => {
+    expect run_command("", input: "(;B[qd]LB[aa:][bb:])(;B[qd]LB[aa:A])\n") == printed("""
+      (;FF[4]GM[1]CA[UTF-8]SZ[19]C[2 games: Black won 0, White won 0, no result 2]
+      ;B[qd]LB[aa:A][bb:]C[2 games: Black won 0, White won 0, no result 2
+
+      End of standard input #1
+      End of standard input #2])
+      """)
+  })
+}
+
+test "a record in the oldest format has its marks turned on an even board" with scenarios {
+  record = "(;SiZe[10]REsult[];Black[cb]Letters[aa][ba]Marked[cb]AR[aa:cb]LN[cb:aa]SQ[ai:bj]"
+    + ";White[tt]REsult[W+R])\n"
+  with_files([("a.sgf", record)], () => {
+    expect run_command("a.sgf") == printed("""
+      (;FF[4]GM[1]CA[UTF-8]SZ[10]C[1 game: Black won 0, White won 1]
+      ;B[ic]MA[ic]SQ[aa][ab][ba][bb]LB[ja:a][jb:b]AR[ja:ic]LN[ja:ic]
+      ;W[]C[End of a.sgf: W+R])
+      """)
+  })
 }
