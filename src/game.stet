@@ -19,14 +19,12 @@ pub data Board { kind: Kind, size: BoardSize }
 pub type Outcome = black_won | white_won | drawn | unknown
 
 // Where a side variation leaves an earlier line of its game: after that many of the line's steps
-// and notes.
+// and notes. The steps give its position. But several nodes may write a dimming at one position, so
+// it takes the notes to say which of those the variation starts with.
 pub data Fork { line: Size, step_count: Size, note_count: Size }
 
 // What a record says about the position after that many of a line's steps.
 pub data Note { step_count: Size, comments: List<Escaped>, marks: List<Mark> }
-
-// The marks by which a note sets or ends a dimming.
-pub fn Note.dimming(self) -> List<Mark> { @marks.filter(mark => mark.kind is :dimmed) }
 
 pub data Line { fork: Fork? = none, steps: List<Step> = [], notes: List<Note> = [] }
 

@@ -1,5 +1,6 @@
 // The marks that players draw on the board.
 import ./board { BoardSize, Point, Turn, are_turned }
+import ./dimming { read_dimming }
 import ./encoding { Encoding }
 import ./properties { listed_values, off_board, read_points, refusal }
 import ./sgf
@@ -19,8 +20,8 @@ pub table Kind    | property: Str {
   line            | "LN"
 }
 
-// An arrow or a line has two points, and other marks have one. The exception is a dimmed mark with
-// none, which ends an earlier dimming. Only a label has text.
+// An arrow or a line has two points, and other marks have one, except as dimming.stet explains.
+// Only a label has text.
 pub data Mark { kind: Kind, points: List<Point>, text: Escaped = escape("") }
 
 pub fn Mark.turned(self, turn: Turn) -> Mark {
@@ -36,12 +37,6 @@ pub fn Mark.turned(self, turn: Turn) -> Mark {
 }
 
 pub fn Mark.sort_key(self) -> (Int, List<Point>, List<u8>) { (Int(@kind), @points, @text.bytes) }
-
-// The marks that dim just these points.
-pub fn dimming_of(points: [Point]) -> List<Mark> {
-  if points.is_empty() { return [Mark { kind: :dimmed, points: [] }] }
-  points.map(point => Mark { kind: :dimmed, points: [point] })
-}
 
 fn read_point(property: sgf.Property, value: [u8], name: [u8], size: BoardSize) -> Point {
   board.parse_point(name.trim(), size) else fail off_board(property, value, size)
@@ -91,7 +86,7 @@ pub fn read_marks(node: sgf.Node, size: BoardSize, encoding: Encoding) -> List<M
         }
       }
     } else if kind is :dimmed {
-      marks.append(dimming_of(read_points(node, kind.property, size)))
+      marks.append(read_dimming(node, size))
     } else {
       for point in read_points(node, kind.property, size) {
         marks.push(Mark { kind, points: [point] })
@@ -109,15 +104,11 @@ pub spec fn stands_for(kept: Mark, mark: Mark) -> Bool {
 }
 
 fn without_repeats(marks: [Mark]) -> List<Mark> {
-  claim every mark in marks { mark.points.is_empty() or result.has(mark) }
+  claim every mark in marks { result.has(mark) }
   claim every mark in result { marks.has(mark) }
 
   var distinct = marks.sorted_by(mark => mark.sort_key())
   distinct.dedup()
-  if distinct.any(mark => mark.kind is :dimmed and not mark.points.is_empty()) {
-    distinct.retain(mark => not mark.points.is_empty())  // A new dimming ends the old one anyway.
-  }
-
   distinct
 }
 
@@ -138,9 +129,9 @@ fn joined(same_place: [Mark]) -> Mark {
 // A point can show only one label, so different ones there are joined, as in "A/B". An empty one
 // adds nothing to that.
 pub fn combined(marks: [Mark]) -> List<Mark> {
-  // No mark on a point is lost, and nor is any label's text.
+  // No mark is lost, and nor is any label's text.
   claim every mark in marks {
-    mark.points.is_empty() or any kept in result { stands_for(kept, mark) }
+    any kept in result { stands_for(kept, mark) }
   }
 
   // None is made up.

@@ -48,26 +48,18 @@ fn mark_value(mark: Mark, size: BoardSize) -> Escaped {
   if mark.kind is :label { join([place, mark.text], ":") } else { place }
 }
 
-// A viewer keeps the dimming of the position before, which is `from`, until a node has its own.
-fn marks_at(tree: Tree, from: Size, position: Size) -> List<Mark> {
+fn mark_properties(tree: Tree, from: Size, position: Size) -> Text {
   var drawn = List<Mark>()
   if tree.remarks.get(position) is some(remarks) {
     drawn = remarks.flat_map(remark => remark.note.marks)
   }
 
-  if drawn.any(mark => mark.kind is :dimmed) or tree.dimming.at(position) != tree.dimming.at(from) {
-    drawn.append(tree.dimming.marks_at(position))
-  }
-
-  drawn
-}
-
-fn mark_properties(drawn: [Mark], size: BoardSize) -> Text {
+  tree.dimming.update_marks(edit drawn, from, position)
   if drawn.is_empty() { return "" }
   marks.combined(drawn)
     .chunks_by(mark => mark.kind)
     .map(same_kind => {
-      values = same_kind.map(mark => mark_value(mark, size))
+      values = same_kind.map(mark => mark_value(mark, tree.board.size))
       property(same_kind[0].kind.property, values.sorted_by(value => value.bytes))
     })
     .join("")
@@ -172,7 +164,7 @@ fn annotations(tree: Tree, cut: Cut, from: Size, position: Size, has_tally: Bool
   }
 
   comment = comment_property(tree, cut, position, has_tally)
-  mark_properties(marks_at(tree, from, position), tree.board.size) + comment
+  mark_properties(tree, from, position) + comment
 }
 
 fn root_text(tree: Tree, cut: Cut) -> Text {
