@@ -1,8 +1,8 @@
 // Chooses the part of the merged tree that's written, and where each game is named in it. The tree
 // itself isn't changed, so a position that stays has all that it had.
 import ./branches { Branches, root }
-import ./game { Outcome }
 import ./merge { MergedGame, Tree, count_through }
+import ./results { Outcome }
 import ./steps { Step, move_count }
 
 part proofs/cut

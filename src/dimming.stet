@@ -1,6 +1,6 @@
 // Other marks are for one node, but a dimming lasts until the next. In a merged tree that could be
-// another game's, so each line's dimming is followed to the positions that it covers, and
-// the tree's `DD`s are written from that.
+// another game's, so each line's dimming is followed to the positions that it covers, and the
+// tree's `DD`s are written from that.
 //
 // In a note, a dimming is a mark on each of its points, so that it's turned, ranked and written as
 // other marks are. `DD[]`, which ends one, is a mark with no point. Only this file makes those

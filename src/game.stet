@@ -4,8 +4,9 @@ import ./comments { has_comments_of, read_comments, read_detail, read_encoding, 
 import ./encoding { Encoding }
 import ./marks { Mark, read_marks }
 import ./properties { find_property, off_board, read_points, refusal }
+import ./results { Outcome }
 import ./sgf
-import ./sgf_text { Escaped, unescape }
+import ./sgf_text { Escaped }
 import ./steps { Color, Setup, Step }
 
 // These are the games whose empty board looks the same from every side. `code` is SGF's GM.
@@ -15,8 +16,6 @@ pub table Kind | code: Int | title: Str | usual_size: BoardSize {
 }
 
 pub data Board { kind: Kind, size: BoardSize }
-
-pub type Outcome = black_won | white_won | drawn | unknown
 
 // Where a side variation leaves an earlier line of its game: after that many of the line's steps
 // and notes. The steps give its position. But several nodes may write a dimming at one position, so
@@ -89,23 +88,13 @@ pub fn Game.outcome(self) -> Outcome {
   claim if @result is none { result == :unknown }
 
   written = @result else return :unknown
-
-  // The text still has its escapes and soft line breaks.
-  winner = written.bytes.cut('+').0.filter(byte => byte is not '\\' | '\r' | '\n')
-  match winner.trim().utf8_lossy().lower_ascii() {
-    "b" | "black" => :black_won
-    "w" | "white" => :white_won
-    "0" | "draw" | "jigo" => :drawn
-    else => :unknown
-  }
+  results.outcome_of(written.bytes)
 }
 
-// Returns a result that counts as none, though it doesn't say that there was none.
+// Returns the result as it was written, if it needs a warning.
 pub fn Game.unclear_result(self) -> Text? {
   written = try @result
-  if @outcome() is not :unknown { return none }
-  plain = unescape(written.bytes).trim().utf8_lossy().lower_ascii()
-  if plain is "" | "?" | "void" { none } else { written.bytes.utf8_lossy() }
+  if results.is_unclear(written.bytes) { written.bytes.utf8_lossy() } else { none }
 }
 
 fn read_setup(node: sgf.Node, size: BoardSize) -> Step? {

@@ -2,8 +2,9 @@
 import ./board { Turn }
 import ./branches { Branches, root }
 import ./dimming { Dimming }
-import ./game { Board, Game, Line, Note, Outcome, lead_in, whole_line }
+import ./game { Board, Game, Line, Note, lead_in, whole_line }
 import ./orient { are_turned_lines, is_standard, is_turned_note, opens_with, turned_steps }
+import ./results { Outcome }
 import ./sgf_text { Escaped }
 import ./steps { Step }
 

@@ -33,6 +33,13 @@ test "a result means the same however it's escaped or wrapped" (fillers: [Filler
   expect sample("(;RE[{written}])").outcome() == sample("(;RE[{plain}])").outcome()
 }
 
+test "a doubled backslash or a hard line break hides no winner, but spoils Void" {
+  stray = each(`\\`, "\n", "\r\n")
+  expect outcome_of("Bl{stray}ack+R") == :black_won and outcome_of("Ji{stray}go") == :drawn
+  expect not is_unclear("Bl{stray}ack+R")
+  expect is_unclear("Vo{stray}id") and not is_unclear("Vo{each(Filler.all).text}id")
+}
+
 test "an empty result doesn't hide a later one" {
   expect sample("(;RE[];B[qd];W[dd]RE[B+R])").outcome() == :black_won
 }
