@@ -1,62 +1,8 @@
 // What people wrote in a record: its comments, and the details that say whose game it was.
 import ./encoding { Encoding }
-import ./properties { find_property }
-import ./sgf { Problem }
+import ./properties { find_text }
+import ./sgf
 import ./sgf_text { Escaped, escape, join }
-
-pub spec fn is_utf_8(tree: sgf.Tree) -> Bool {
-  tree.lines.all(line => line.nodes.all(node => node.properties.all(property => {
-    property.values.all(value => value.utf8() is not none)
-  })))
-}
-
-// Finds the first property with such a value, in any of the game's lines.
-fn find_by_value(tree: sgf.Tree, is_wanted: fn([u8]) -> Bool) -> read sgf.Property? {
-  claim result is none or any line in tree.lines {
-    any node in line.nodes {
-      any property in node.properties { property.values.any(value => is_wanted(value)) }
-    }
-  }
-
-  for line in tree.lines {
-    for node in line.nodes {
-      for property in node.properties {
-        if property.values.any(value => is_wanted(value)) { return property }
-      }
-    }
-  }
-
-  none
-}
-
-// Valid UTF-8 is trusted over the CA property, which is often missing, or left as it was when the
-// file was converted. With no CA, SGF's default is Latin-1, but that would garble a game that's
-// partly in UTF-8.
-pub fn read_encoding(tree: sgf.Tree) -> Encoding {
-  claim if is_utf_8(tree) { succeeds and result == :utf_8 }
-  claim if succeeds {
-    (result is :unknown) == (not is_utf_8(tree) and find_property(tree, "CA") is none)
-  }
-
-  stray = find_by_value(tree, value => value.utf8() is none) else return :utf_8
-  declared = find_property(tree, "CA") else {
-    if find_by_value(tree, value => not value.is_ascii() and value.utf8() is not none) is none {
-      return :unknown
-    }
-
-    hint = "if it's all Latin-1, say so by CA"
-    fail Problem {
-      offset: stray.offset,
-      message: "{stray.name} isn't UTF-8, but other text in this game is ({hint})",
-    }
-  }
-
-  if encoding.is_western(declared.values[0]) { return :windows_1252 }
-  fail Problem {
-    offset: declared.offset,
-    message: "the text has to be valid UTF-8 or Latin-1 (CA is {declared.values[0].utf8_lossy()})",
-  }
-}
 
 // A node can hold only one of these verdicts, and games may disagree, so they're kept as words.
 table verdict(name: Str) -> Str? {
@@ -135,16 +81,7 @@ pub fn read_comments(node: sgf.Node, written_in: Encoding) -> List<Escaped> {
 
 // Returns the first value on the main line that's filled in.
 pub fn read_detail(tree: sgf.Tree, name: Str, written_in: Encoding) -> Escaped? {
-  for node in tree.lines[0].nodes {
-    for property in node.properties {
-      if property.name != name { continue }
-      if property.values.first_where(value => not value.is_empty()) is some(value) {
-        return written_in.decode(value)
-      }
-    }
-  }
-
-  none
+  written_in.decode(try find_text(tree.lines[0].nodes, name))
 }
 
 // Returns a title such as "club.sgf #2, Ann vs Bo, 2026-05-01", with Black's name first.

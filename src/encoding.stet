@@ -1,4 +1,6 @@
-// Converts a record's text to UTF-8, since one tree can only have one encoding.
+// Finds a record's encoding, and converts its text to UTF-8, since one tree can only have one.
+import ./properties { find_by_value, find_property }
+import ./sgf { Problem }
 import ./sgf_text { Escaped }
 
 // An unknown encoding is read as Windows-1252, which may garble it.
@@ -13,10 +15,45 @@ const windows_extras: List<Char> =
   "€\u{81}‚ƒ„…†‡ˆ‰Š‹Œ\u{8d}Ž\u{8f}\u{90}‘’“”•–—˜™š›œ\u{9d}žŸ".char_list()
 
 // Whether a CA property names an encoding that can be read as Windows-1252.
-pub fn is_western(name: [u8]) -> Bool {
+fn is_western(name: [u8]) -> Bool {
   western_names.has(
     name.filter(byte => byte.is_letter() or byte.is_digit()).utf8_lossy().lower_ascii()
   )
+}
+
+pub spec fn is_utf_8(tree: sgf.Tree) -> Bool {
+  tree.lines.all(line => line.nodes.all(node => node.properties.all(property => {
+    property.values.all(value => value.utf8() is not none)
+  })))
+}
+
+// Valid UTF-8 is trusted over the CA property, which is often missing, or left as it was when the
+// file was converted. With no CA, SGF's default is Latin-1, but that would garble a game that's
+// partly in UTF-8.
+pub fn read_encoding(tree: sgf.Tree) -> Encoding {
+  claim if is_utf_8(tree) { succeeds and result == :utf_8 }
+  claim if succeeds {
+    (result is :unknown) == (not is_utf_8(tree) and find_property(tree, "CA") is none)
+  }
+
+  stray = find_by_value(tree, value => value.utf8() is none) else return :utf_8
+  declared = find_property(tree, "CA") else {
+    if find_by_value(tree, value => not value.is_ascii() and value.utf8() is not none) is none {
+      return :unknown
+    }
+
+    hint = "if it's all Latin-1, say so by CA"
+    fail Problem {
+      offset: stray.offset,
+      message: "{stray.name} isn't UTF-8, but other text in this game is ({hint})",
+    }
+  }
+
+  if is_western(declared.values[0]) { return :windows_1252 }
+  fail Problem {
+    offset: declared.offset,
+    message: "the text has to be valid UTF-8 or Latin-1 (CA is {declared.values[0].utf8_lossy()})",
+  }
 }
 
 fn from_windows_1252(bytes: [u8]) -> Text {

@@ -1,7 +1,7 @@
 // A game record, and how it's read from SGF's properties.
 import ./board { BoardSize }
-import ./comments { has_comments_of, read_comments, read_detail, read_encoding, read_title }
-import ./encoding { Encoding }
+import ./comments { has_comments_of, read_comments, read_detail, read_title }
+import ./encoding { Encoding, is_utf_8, read_encoding }
 import ./marks { Mark, read_marks }
 import ./properties { find_property, off_board, read_points, refusal }
 import ./results { Outcome }
@@ -188,7 +188,7 @@ fn read_lines(tree: sgf.Tree, size: BoardSize, encoding: Encoding) -> List<Line>
 // `source` says where the record came from.
 pub fn read_game(tree: sgf.Tree, source: Str) -> Game {
   // Each comment of a record in UTF-8 is kept, byte for byte, in the line that it was written on.
-  claim if succeeds and comments.is_utf_8(tree) { keep_comments_of(result.lines, tree.lines) }
+  claim if succeeds and is_utf_8(tree) { keep_comments_of(result.lines, tree.lines) }
 
   played_on = read_board(tree)
   encoding = read_encoding(tree)

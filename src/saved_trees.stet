@@ -1,5 +1,6 @@
 // Tells a tree that this program saved from a game, by the count that its first comment begins
 // with.
+import ./properties { find_text }
 import ./sgf
 import ./sgf_text
 
@@ -20,15 +21,10 @@ fn begins_with_count(text: [u8]) -> Bool {
 }
 
 pub fn is_saved_tree(tree: sgf.Tree) -> Bool {
-  for property in tree.lines[0].nodes[0].properties {
-    if property.name != "C" { continue }
-    comment = property.values.first_where(value => not value.is_empty()) else continue
+  comment = find_text(tree.lines[0].nodes[..1], "C") else return false
 
-    // An editor that saves the tree again may escape its colons or wrap its lines.
-    return begins_with_count(sgf_text.unescape(comment))
-  }
-
-  false
+  // An editor that saves the tree again may escape its colons or wrap its lines.
+  begins_with_count(sgf_text.unescape(comment))
 }
 
 // A file that can't be parsed may hold a damaged game.
