@@ -3,22 +3,7 @@
 import ./properties { find_text }
 import ./sgf
 import ./sgf_text
-
-const digits = ascii_set_where(byte => byte.is_digit())
-
-// Returns what follows a number and then these words.
-fn after_number(text: [u8], words: Str) -> [u8]? {
-  end = text.skip(0, digits)
-  if end == 0 { none } else { text[end..].strip_prefix(words) }
-}
-
-// The rest of a count, with its draws and unknown results, is optional.
-fn begins_with_count(text: [u8]) -> Bool {
-  noun = if text.starts_with("1 ") { " game" } else { " games" }
-  black = after_number(text, "{noun}: Black won ") else return false
-  white = after_number(black, ", White won ") else return false
-  after_number(white, "") is not none
-}
+import ./tally_text { begins_with_count }
 
 pub fn is_saved_tree(tree: sgf.Tree) -> Bool {
   comment = find_text(tree.lines[0].nodes[..1], "C") else return false

@@ -7,6 +7,7 @@ import ./merge { MergedGame, Remark, Tally, Tree }
 import ./outline { Piece, outline }
 import ./sgf_text { Escaped, escape, is_escaped, join }
 import ./steps { Step }
+import ./tally_text { describe_tally }
 
 part proofs/write
 
@@ -63,22 +64,6 @@ fn mark_properties(tree: Tree, from: Size, position: Size) -> Text {
       property(same_kind[0].kind.property, values.sorted_by(value => value.bytes))
     })
     .join("")
-}
-
-fn describe_tally(tally: Tally) -> Text {
-  spec total = tally.black_won + tally.white_won + tally.drawn + tally.unknown
-  claim not result.has(']') and not result.has('\\')
-  claim result.starts_with(signed_decimal(total) + " game".bytes)
-  claim total == 0 or result.contains(": Black won {tally.black_won}, White won {tally.white_won}")
-  claim tally.drawn == 0 or result.contains(", drawn {tally.drawn}")
-  claim tally.unknown == 0 or result.contains(", no result {tally.unknown}")
-
-  if tally.games() == 0 { return "0 games (side variation)" }
-  var text = if tally.games() == 1 { "1 game" } else { "{tally.games()} games" }
-  text.add(": Black won {tally.black_won}, White won {tally.white_won}")
-  if tally.drawn > 0 { text.add(", drawn {tally.drawn}") }
-  if tally.unknown > 0 { text.add(", no result {tally.unknown}") }
-  text
 }
 
 // Where one game or a side variation just goes on, the count would only repeat the one before.
