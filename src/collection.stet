@@ -139,7 +139,8 @@ pub fn Collection.add_file(edit self, name: Str, contents: [u8]) {
   }
 }
 
-pub fn Collection.add_unreadable_file(edit self, name: Str, reason: Str) {
+// Lists a problem with a whole file or folder, as when it can't be read or has no records.
+pub fn Collection.add_problem(edit self, name: Str, reason: Str) {
   claim @problems.size == old @problems.size + 1
 
   @problems.push("{name}: {reason}")

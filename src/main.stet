@@ -57,7 +57,7 @@ const lost_output: u8 = 3
 
 fn add_input(edit games: Collection, name: Str, path: Path?) {
   contents = io.reader_or_stdin(path).read_all() catch e {
-    return games.add_unreadable_file(name, "{e.reason}")
+    return games.add_problem(name, "{e.reason}")
   }
 
   games.add_file(name, contents)
@@ -76,7 +76,7 @@ fn read_games(options: Options, inputs: [Source]) -> Collection {
   // Several names may lead to one file, which is known by its device and inode.
   var seen = Set<(Int, Int)>()
   for input in inputs {
-    if input.kind is :problem(reason) { games.add_unreadable_file(input.name, reason) }
+    if input.kind is :problem(reason) { games.add_problem(input.name, reason) }
     :file(found) = input.kind else continue
     if found is some(stat) and not seen.add((stat.device, stat.inode)) { continue }
     add_input(edit games, input.name, input.path)
