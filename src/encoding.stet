@@ -1,5 +1,5 @@
 // Finds a record's encoding, and converts its text to UTF-8, since one tree can only have one.
-import ./properties { find_by_value, find_property }
+import ./properties { find_property }
 import ./sgf { Problem }
 import ./sgf_text { Escaped }
 
@@ -25,6 +25,25 @@ pub spec fn is_utf_8(tree: sgf.Tree) -> Bool {
   tree.lines.all(line => line.nodes.all(node => node.properties.all(property => {
     property.values.all(value => value.utf8() is not none)
   })))
+}
+
+// Finds the first property with such a value, in any of the game's lines.
+fn find_by_value(tree: sgf.Tree, is_wanted: fn([u8]) -> Bool) -> read sgf.Property? {
+  claim result is none or any line in tree.lines {
+    any node in line.nodes {
+      any property in node.properties { property.values.any(value => is_wanted(value)) }
+    }
+  }
+
+  for line in tree.lines {
+    for node in line.nodes {
+      for property in node.properties {
+        if property.values.any(value => is_wanted(value)) { return property }
+      }
+    }
+  }
+
+  none
 }
 
 // Valid UTF-8 is trusted over the CA property, which is often missing, or left as it was when the

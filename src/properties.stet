@@ -3,8 +3,6 @@ import ./board { BoardSize, Point }
 import ./sgf { Problem }
 
 fn find_first(nodes: [sgf.Node], is_wanted: fn(sgf.Property) -> Bool) -> read sgf.Property? {
-  claim result is none or any node in nodes { node.properties.any(property => is_wanted(property)) }
-
   for node in nodes {
     if node.properties.first_where(property => is_wanted(property)) is some(found) { return found }
   }
@@ -24,22 +22,6 @@ fn first_text(property: sgf.Property) -> [u8]? {
 // Finds the first value of that name that's filled in, since an empty text is as good as none.
 pub fn find_text(nodes: [sgf.Node], name: Str) -> [u8]? {
   first_text(try find_first(nodes, each => each.name == name and first_text(each) is not none))
-}
-
-// Finds the first property with such a value, in any of the game's lines.
-pub fn find_by_value(tree: sgf.Tree, is_wanted: fn([u8]) -> Bool) -> read sgf.Property? {
-  claim result is none or any line in tree.lines {
-    any node in line.nodes {
-      any property in node.properties { property.values.any(value => is_wanted(value)) }
-    }
-  }
-
-  for line in tree.lines {
-    found = find_first(line.nodes, property => property.values.any(value => is_wanted(value)))
-    if found is not none { return found }
-  }
-
-  none
 }
 
 pub fn refusal(property: sgf.Property, value: [u8], reason: Str) -> Problem {
