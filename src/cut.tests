@@ -24,7 +24,9 @@ test "a branch that's left alone has no parentheses" {
 }
 
 test "cut games are in the order read, whichever branches they go on in" {
-  games = ["(;PB[a];B[qd];W[dd])", "(;PB[b];B[jj])", "(;PB[c];B[qd])", "(;PB[d];B[qd];W[dd])"]
+  games: List<Text> = [
+    "(;PB[a];B[qd];W[dd])", "(;PB[b];B[jj])", "(;PB[c];B[qd])", "(;PB[d];B[qd];W[dd])",
+  ]
   expect merged(games, Limits { depth: 0 }) == """
     (;FF[4]GM[1]CA[UTF-8]SZ[19]C[4 games: Black won 0, White won 0, no result 4
 

@@ -2,8 +2,8 @@
 // such as output.tests for --out, and command.tests has the helpers that they share.
 import server/scenarios { CommandResult, read_file, run_command, start_command, write_file }
 import ./command {
-  both_merged, guess_warning, invalid_path, left_out, refused, result_warning, small_tree, too_long,
-  with_usual_files,
+  both_merged, expect_refusal, guess_warning, invalid_path, left_out, refused, result_warning,
+  small_tree, too_long, with_usual_files,
 }
 
 test "files are merged to standard output, or to --out" with scenarios {
@@ -55,6 +55,8 @@ test "messages come in order, and each kind of failure ends them" with scenarios
       "nothing was written",
     ])
 
-    expect run_command("{inputs} gone.sgf -o new.sgf") == run_command("a.sgf -o new.sgf")
+    refusal = run_command("{inputs} gone.sgf -o lesson.sgf")
+    expect_refusal(refusal, "--force replaces it")
+    expect not refusal.stderr.contains("odd.sgf") and not refusal.stderr.contains("gone.sgf")
   })
 }

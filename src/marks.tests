@@ -3,7 +3,7 @@ import ./command { printed, with_files, with_usual_files }
 import ./samples { merged, sample }
 
 // Returns the marks that are written after Black's first move.
-fn first_marks(texts: [Str]) -> Text {
+fn first_marks(texts: [Text]) -> Text {
   (_, some(rest)) = merged(texts).cut_text(";B[qd]") else panic("the games start at a 3-4 point")
   rest.cut_text("C[").0
 }
@@ -35,7 +35,7 @@ test "a point shows each text that it was given, once, with a slash only between
   labels = [first] + more
   games = labels.map(label => "(;B[qd]LB[aa:{label.text}])")
   texts = ["/", "A", "B"].filter(text => labels.any(label => label.text == text))
-  expect first_marks(games.map(game => game[..])) == "LB[aa:{texts.join("/")}]"
+  expect first_marks(games) == "LB[aa:{texts.join("/")}]"
 }
 
 test "a label's text is left as it was" {

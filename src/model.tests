@@ -6,7 +6,7 @@ import ./records { Area, Line, Mark, Node, Record, Result, Study, Symmetry, View
 import ./samples { merged }
 import ./words { spelled }
 
-fn merge_study(study: Study) -> Text { merged(study.texts().map(text => text[..])) }
+fn merge_study(study: Study) -> Text { merged(study.texts()) }
 
 data Written { path: List<Text>, comment: Text, marks: List<Text> }
 
@@ -347,7 +347,7 @@ type FewGames = Int where 1 <= it <= 4
 data Options { depth: SmallDepth?, min_games: FewGames?, keeps_notes: Bool }
 
 fn cut_study(study: Study, options: Options) -> Text {
-  merged(study.texts().map(text => text[..]), Limits {
+  merged(study.texts(), Limits {
     depth: options.depth.map(depth => Depth(depth)),
     min_games: options.min_games.map(count => MinGames(count)),
     keeps_notes: options.keeps_notes,

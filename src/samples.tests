@@ -32,8 +32,13 @@ pub fn describe_lines(record: Game) -> Text {
     .join(" | ")
 }
 
-pub fn merged(texts: [Str], limits: Limits = Limits {}) -> Text {
+pub fn merged_tree(texts: [Text]) -> Tree {
   var tree = Tree.new(sample(texts[0]).board)
   for text in texts { tree.add(sample(text)) }
-  write.to_sgf(tree, limits).trim_end()
+  tree
+}
+
+// Returns the SGF that's written for these games.
+pub fn merged(texts: [Text], limits: Limits = Limits {}) -> Text {
+  write.to_sgf(merged_tree(texts), limits).trim_end()
 }

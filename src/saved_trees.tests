@@ -23,7 +23,7 @@ test "no tree that the program writes changes the next, wherever it's put among 
   limits: Limits,
   place: u8,
 ) {
-  saved = merged(earlier.texts().map(text => text[..]), limits)
+  saved = merged(earlier.texts(), limits)
   texts = study.texts()
   records = texts.join("")
   expected = tree_of([("a.sgf", records)])
