@@ -1,4 +1,5 @@
-// Tests of --out and --force, through the command.
+// Tests of --out and --force, through the command. test/output.sh has those that need real links,
+// pipes and streams.
 import file_details
 import server/scenarios {
   CommandResult, check_all_or_nothing, check_concurrent, read_file, run_command, start_command,

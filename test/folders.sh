@@ -1,6 +1,7 @@
 #!/bin/sh
 # Gives the built program real folders, with links, pipes and odd names in them.
 set -eu
+. "$(dirname "$0")/helpers.sh"
 
 # Checks the names of the games that the arguments stand for, each followed by a comma.
 expect_games() {
@@ -13,20 +14,6 @@ expect_games() {
     exit 1
   fi
 }
-
-# Checks that the program exits with that code, says those words and prints no tree.
-expect_refusal() {
-  expected_code=$1 words=$2
-  shift 2
-  code=0
-  "$PROGRAM" "$@" > out 2> err || code=$?
-  if [ "$code" != "$expected_code" ] || [ -s out ] || ! grep -qF -e "$words" err; then
-    echo "$*: expected exit code $expected_code and $words, but got $code: $(cat err)"
-    exit 1
-  fi
-}
-
-record() { for name in "$@"; do echo '(;B[qd])' > "$name"; done; }
 
 mkdir -p games/club games/empty elsewhere
 record games/club/a.sgf elsewhere/b.txt elsewhere/c.sgf elsewhere/d.sgf elsewhere/e.sgf
@@ -55,35 +42,6 @@ expect_games '.link/a.sgf,.link/b.sgf,.link/club/c.SGF,' .link games
 expect_games 'games/more/c.sgf,games/more/d.sgf,games/more/e.sgf,games/a.sgf,games/b.sgf,' \
   games/more games
 
-# A record that a link leads to is an input, even with --force.
-expect_refusal 2 '--out is one of the inputs' games --force -o elsewhere/b.txt
-grep -qxF '(;B[qd])' elsewhere/b.txt
-
-# A saved tree in a folder is replaced, even behind a link, unless it's an input in another way too.
-mkdir week
-record week/a.sgf
-"$PROGRAM" week -o elsewhere/tree
-ln -s ../elsewhere/tree week/tree.sgf
-chmod 640 elsewhere/tree
-record week/b.sgf
-expect_refusal 2 '--out is one of the inputs' week --force -o week/tree.sgf < elsewhere/tree
-expect_refusal 2 '--out is one of the inputs' week elsewhere/tree --force -o week/tree.sgf
-expect_refusal 2 '--out is one of the inputs' week --force -o /dev/fd/3 3>> elsewhere/tree
-"$PROGRAM" week --force -o week/tree.sgf 2> err
-[ "$(cat err)" = 'sgf-merge: week/tree.sgf: left out a saved tree' ]
-"$PROGRAM" week/a.sgf week/b.sgf | cmp - elsewhere/tree
-ls -l elsewhere/tree | grep -q '^-rw-r-----'
-[ -L week/tree.sgf ]
-
-# A game that's added to it during a run is kept. The pipe opens once the folder has been read.
-mkfifo late
-{ echo '(;B[pp])' >> elsewhere/tree; echo '(;B[qd])'; } > late &
-trap "kill $! 2> /dev/null || true" EXIT
-expect_refusal 2 '--out is one of the inputs' week late --force -o week/tree.sgf
-wait
-trap - EXIT
-grep -qxF '(;B[pp])' elsewhere/tree
-
 mkdir odd
 ln -s ../games odd/games.sgf
 expect_refusal 1 'odd: no .sgf files' odd
@@ -97,20 +55,6 @@ mkfifo odd/pipe.sgf
 expect_refusal 1 'odd/gone.sgf: no such file or folder' odd
 [ "$(cut -d : -f 2 err | tr -d '\n')" = \
   ' odd/gone.sgf odd/loop.sgf odd/null.sgf odd/pipe.sgf nothing was written' ]
-
-# The same is listed with --out, even if that's a bad path, which is reported once nothing else is.
-mv err listed
-long=$(awk 'BEGIN { for (letter = 0; letter < 300; letter++) printf "x" }')
-for force in '' --force; do
-  for name in new.sgf odd/loop.sgf "$long"; do
-    expect_refusal 1 'nothing was written' odd $force -o "$name"
-    cmp err listed
-  done
-  expect_refusal 3 "can't write the tree: odd/loop.sgf" odd/good.sgf $force -o odd/loop.sgf
-  expect_refusal 3 "can't write the tree: $long" $force -o "$long" < odd/good.sgf
-done
-[ ! -e new.sgf ]
-[ -L odd/loop.sgf ]
 
 # Names are in the order of their bytes, even if they aren't UTF-8.
 mkdir bytes
