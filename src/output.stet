@@ -97,6 +97,8 @@ fn find_role(out: Path, inputs: [Source]) -> Role {
   role
 }
 
+// An input is never replaced, unless it was only found in a folder and holds only saved trees. That
+// takes --force, as any other file with contents does.
 fn replaceable_or_refuse(out: Path, inputs: [Source], is_forced: Bool) -> Replaceable {
   if is_standard_input(out, inputs) { fail Refusal.input }
   match find_role(out, inputs) {
@@ -106,8 +108,9 @@ fn replaceable_or_refuse(out: Path, inputs: [Source], is_forced: Bool) -> Replac
       if is_forced { :saved_trees } else { fail Refusal.filled }
     }
     :not_an_input => {
-      if look_at(out) is :filled_file and not is_forced { fail Refusal.filled }
-      if is_forced { :anything } else { :nothing }
+      // This looks even with --force, so that a bad path is found before the tree is made.
+      is_filled = look_at(out) is :filled_file
+      if is_forced { :anything } else if is_filled { fail Refusal.filled } else { :nothing }
     }
   }
 }
